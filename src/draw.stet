@@ -1,0 +1,108 @@
+// How teams flow through a tournament, before anyone knows who will win.
+//
+// A contest takes in some teams and puts them in order. It's either a knockout game, whose ranks
+// are its winner and its loser, or a whole round robin. A slot stands for one team: either a team
+// by its seed, or whoever takes a rank in a contest. There is no slot for a bye. Everything counts
+// from 0.
+
+pub type Slot = team(Size) | place(contest: Size, rank: Size)
+
+pub fn winner_of(contest: Size) -> Slot { :place(contest, 0) }
+pub fn loser_of(contest: Size) -> Slot { :place(contest, 1) }
+
+// The contest that fills a slot. The teams themselves come before every contest.
+fn source(slot: Slot) -> Int {
+  match slot {
+    :team(_) => -1
+    :place(contest, _) => contest
+  }
+}
+
+pub type Contest {
+  pub readonly entrants: List<Slot>,
+  may_include: Set<Slot>,  // the earlier slots whose team could be one of the entrants
+}
+
+pub type Draw { pub readonly contests: List<Contest>, pub readonly slots: List<Slot> }
+  claim every slot in @slots { source(slot) < @contests.size }
+  claim every id, contest in @contests {
+    every entrant in contest.entrants { @slots.has(entrant) and source(entrant) < id }
+  }
+  claim every id, contest in @contests {
+    every entrant in contest.entrants {
+      every slot in @slots {
+        if source(slot) < id and overlap(@contests, entrant, slot) { contest.may_include.has(slot) }
+      }
+    }
+  }
+
+pub fn Draw.new(teams: Size) -> Draw {
+  Draw { contests: [], slots: List.filled_by(teams, seed => Slot.team(seed)) }
+}
+
+fn overlap(contests: [Contest], a: Slot, b: Slot) -> Bool {
+  if source(a) == source(b) { return a == b }
+  if source(a) > source(b) {
+    contests[source(a)].may_include.has(b)
+  } else {
+    contests[source(b)].may_include.has(a)
+  }
+}
+
+// Whether some results could put the same team in both slots.
+pub fn Draw.may_be_same(self, a: Slot, b: Slot) -> Bool { overlap(@contests, a, b) }
+
+// Returns the new contest's id.
+pub fn Draw.add_contest(edit self, entrants: [Slot]) -> Size {
+  require entrants.all(entrant => @slots.has(entrant))
+  claim result == (old @contests).size and @contests.size == result + 1
+  claim @contests[result].entrants == entrants
+  claim every id in 0..result { @contests[id].entrants == (old @contests)[id].entrants }
+
+  id = @contests.size
+  may_include = Set.of(@slots.filter(slot => entrants.any(entrant => @may_be_same(entrant, slot))))
+  @contests.push(Contest { entrants, may_include })
+  @slots += List.filled_by(entrants.size, rank => Slot.place(id, rank))
+  id
+}
+
+// Finds two slots of a list that could be the same team.
+pub fn Draw.find_repeat(self, slots: [Slot]) -> (Slot, Slot)? {
+  for at, slot in slots {
+    for earlier in slots[..at] {
+      if @may_be_same(earlier, slot) { return (earlier, slot) }
+    }
+  }
+
+  none
+}
+
+// Whether a tournament could have gone this way so far: each place that's filled went to one of its
+// contest's entrants, and no team took two places in one contest.
+pub spec fn is_outcome(draw: Draw, holders: Map<Slot, Size>) -> Bool {
+  every slot, team in holders {
+    draw.slots.has(slot) and match slot {
+      :team(seed) => team == seed
+      :place(id, _) => id < draw.contests.size
+        and (any entrant in draw.contests[id].entrants { holders.get(entrant) == team })
+        and every other, holder in holders {
+          if source(other) == id and holder == team { other == slot }
+        }
+    }
+  }
+}
+
+// However the games go, `may_be_same` never misses two slots that end up with the same team.
+pub proof fn same_team_is_foreseen(draw: Draw, holders: Map<Slot, Size>, a: Slot, b: Slot) {
+  require is_outcome(draw, holders)
+  claim if holders.has(a) and holders.get(a) == holders.get(b) { draw.may_be_same(a, b) }
+  decreases source(a) + source(b) + 2
+
+  if holders.has(a) and holders.get(a) == holders.get(b) and source(a) != source(b) {
+    (later, earlier) = if source(a) > source(b) { (a, b) } else { (b, a) }
+    entrants = draw.contests[source(later)].entrants
+    if entrants.first_where(each => holders.get(each) == holders.get(later)) is some(entrant) {
+      same_team_is_foreseen(draw, holders, entrant, earlier)
+    }
+  }
+}
