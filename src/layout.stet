@@ -1,0 +1,197 @@
+// Turns one stage's entrants, best seed first, into its games and its finishing order.
+import ./draw { Draw, Slot, loser_of, winner_of }
+import ./round_robin
+import ./words { ordinal }
+
+pub table Kind       | keyword: Str {
+  round_robin        | "round robin"
+  double_round_robin | "double round robin"
+  knockout           | "knockout"
+  placement          | "placement"
+  playoff            | "playoff"
+  game               | "game"
+}
+
+pub data Game { round: Int, label: Text, contest: Size, home: Slot, away: Slot, needs_winner: Bool }
+
+// Teams that finish level, such as the losers of two semifinals.
+pub type Tier = List<Slot>
+
+// Who goes through a knockout round and who goes out, with the best seed first.
+pub data Cut { winners: List<Slot>, losers: List<Slot> }
+
+pub data Layout {
+  games: List<Game> = [],  // with rounds that count from the stage's own start
+  round_count: Size = 0,
+  cuts: List<Cut> = [],  // one for each round on the way to first place
+  finish: List<Tier> = [],
+}
+
+pub fn lay_out(edit draw: Draw, kind: Kind, name: Str, entrants: [Slot]) -> Layout {
+  if entrants.size < 2 { return Layout { finish: entrants.map(slot => alone(slot)) } }
+
+  match kind {
+    :round_robin => group(edit draw, name, entrants, legs: 1)
+    :double_round_robin => group(edit draw, name, entrants, legs: 2)
+    :knockout => bracket(edit draw, name, entrants, losers_play_on: false)
+    :placement => bracket(edit draw, name, entrants, losers_play_on: true)
+    :playoff | :game => playoff(edit draw, name, entrants)
+  }
+}
+
+pub fn alone(slot: Slot) -> Tier { [slot] }
+
+fn group(edit draw: Draw, name: Str, entrants: [Slot], legs: Size) -> Layout {
+  // allow(slow-guard): adding a contest visits every slot anyway
+  contest = draw.add_contest(entrants)
+  leg_length = round_robin.round_count(entrants.size)
+  var games = round_robin.pairings(entrants.size).map(pairing => Game {
+    round: pairing.round,
+    label: name,
+    contest,
+    home: entrants[pairing.home],
+    away: entrants[pairing.away],
+    needs_winner: false,
+  })
+
+  if legs == 2 {
+    games += games.map(game => Game {
+      ..game,
+      round: game.round + leg_length,
+      home: game.away,
+      away: game.home,
+    })
+  }
+
+  finish = List.filled_by(entrants.size, rank => alone(:place(contest, rank)))
+  Layout { games, round_count: legs * leg_length, finish }
+}
+
+// Plays just enough games to leave `survivors` teams. The best seeds have the byes, and the best of
+// the rest plays the worst. The games become the draw's last contests.
+fn cut_to(edit draw: Draw, entrants: [Slot], survivors: Size) -> Cut {
+  require survivors <= entrants.size <= 2 * survivors
+
+  // There's one game, and one loser, for each team that has to go out. A bye adds neither.
+  claim draw.contests.size - (old draw).contests.size == entrants.size - survivors
+  claim result.losers.size == entrants.size - survivors and result.winners.size == survivors
+
+  // Each loser lost a game of its own, between two of the entrants.
+  claim every at, loser in result.losers {
+    loser is :place(id, 1)
+      and id == draw.contests.size - 1 - at
+      and draw.contests[id].entrants == [entrants[survivors - 1 - at], entrants[survivors + at]]
+  }
+
+  // A team with a bye goes through as itself.
+  claim every seed in 0..2 * survivors - entrants.size { result.winners[seed] == entrants[seed] }
+
+  game_count = entrants.size - survivors
+  byes = survivors - game_count
+  first = draw.contests.size
+  for at in 0..game_count {
+    invariant draw.contests.size == first + at
+    invariant every id in first..first + at {
+      draw.contests[id].entrants
+        == [entrants[byes + id - first], entrants[entrants.size - 1 - (id - first)]]
+    }
+
+    // allow(slow-guard): adding a contest visits every slot anyway
+    _ = draw.add_contest([entrants[byes + at], entrants[entrants.size - 1 - at]])
+  }
+
+  Cut {
+    winners: entrants[..byes] + List.filled_by(game_count, at => winner_of(first + at)),
+    losers: List.filled_by(game_count, at => loser_of(first + game_count - 1 - at)),
+  }
+}
+
+// Adds a knockout round. If it has several games, their labels are numbered.
+fn Layout.add_round(
+  edit self,
+  edit draw: Draw,
+  label: Str,
+  entrants: [Slot],
+  survivors: Size,
+) -> Cut {
+  first = draw.contests.size
+  cut = cut_to(edit draw, entrants, survivors)
+  for contest in first..draw.contests.size {
+    sides = draw.contests[contest].entrants
+    @games.push(Game {
+      round: @round_count,
+      label: if cut.losers.size == 1 { "{label}" } else { "{label} {contest - first + 1}" },
+      contest,
+      home: sides[0],
+      away: sides[1],
+      needs_winner: true,
+    })
+  }
+
+  @round_count += 1
+  @cuts.push(cut)
+  cut
+}
+
+fn playoff(edit draw: Draw, name: Str, entrants: [Slot]) -> Layout {
+  var layout = Layout {}
+  label = if entrants.size < 4 { "{name}" } else { "{name} game" }
+  cut = layout.add_round(edit draw, label, entrants, entrants.size.ceil_div(2))
+  layout.finish = [cut.winners, cut.losers]
+  layout
+}
+
+// `top_place` is the place in the stage that this bracket's winner takes.
+fn bracket(
+  edit draw: Draw,
+  name: Str,
+  entrants: [Slot],
+  losers_play_on: Bool,
+  top_place: Int = 1,
+) -> Layout {
+  var layout = Layout {}, left = copy entrants
+  while left.size > 1 {
+    title = round_title(layout.round_count, left.size, top_place)
+    cut = layout.add_round(edit draw, "{name} {title}", left, power_of_two_below(left.size))
+    if losers_play_on {
+      lower = bracket(edit draw, name, cut.losers, true, top_place + cut.winners.size)
+      layout.games += delayed(lower.games, layout.round_count)
+      layout.finish = lower.finish + layout.finish
+    } else {
+      layout.finish.insert(0, cut.losers)
+    }
+
+    left = cut.winners
+  }
+
+  layout.finish.insert(0, left)
+  layout
+}
+
+pub fn delayed(games: [Game], rounds: Int) -> List<Game> {
+  games.map(game => Game { ..game, round: game.round + rounds })
+}
+
+fn power_of_two_below(limit: Size) -> Size {
+  var power = 1
+  while power * 2 < limit { power *= 2 }
+  power
+}
+
+fn round_title(round: Int, teams: Size, top_place: Int) -> Text {
+  if top_place > 1 {
+    top = ordinal(top_place)
+    return if teams == 2 {
+      "{top} place game"
+    } else {
+      "{top}-{ordinal(top_place + teams - 1)} game"
+    }
+  }
+
+  match teams {
+    2 => "final"
+    3..=4 => "semifinal"
+    5..=8 => "quarterfinal"
+    else => "round {round + 1} game"
+  }
+}
