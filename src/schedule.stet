@@ -1,0 +1,88 @@
+// Merges the stages' games into one list in playing order, and refuses a round that could ask a
+// team to play twice.
+import ./draw { Draw, Slot, is_outcome, same_team_is_foreseen }
+import ./layout { Game }
+
+// `one` and `other` could be the same team, and are due in the same round.
+pub data Clash { game: Game, one: Slot, other_game: Game, other: Slot }
+
+// A game's number, as it's printed, is one more than its position in `games`.
+pub type Schedule { pub readonly draw: Draw, pub readonly games: List<Game> }
+  claim is_safe(@draw, @games)
+
+spec fn are_apart(draw: Draw, a: Game, b: Game) -> Bool {
+  not draw.may_be_same(a.home, b.home)
+    and not draw.may_be_same(a.home, b.away)
+    and not draw.may_be_same(a.away, b.home)
+    and not draw.may_be_same(a.away, b.away)
+}
+
+spec fn is_safe(draw: Draw, games: [Game]) -> Bool {
+  every at, game in games {
+    not draw.may_be_same(game.home, game.away) and every earlier in 0..at {
+      if games[earlier].round == game.round { are_apart(draw, game, games[earlier]) }
+    }
+  }
+}
+
+// Games in the same round keep their order.
+pub fn arrange(take draw: Draw, games: [Game]) -> Schedule {
+  claim if succeeds {
+    is_permutation(result.games, games) and identical(result.draw, old draw)
+  }
+
+  ordered = games.sorted_by(game => game.round)
+  for at, game in ordered {
+    invariant is_safe(draw, ordered[..at])
+
+    keep_apart(draw, game, game.home, game, game.away)
+    for earlier in reverse 0..at {
+      invariant every seen in earlier..at { are_apart(draw, game, ordered[seen]) }
+
+      other = ordered[earlier]
+      if other.round < game.round { break }
+      keep_apart(draw, game, game.home, other, other.home)
+      keep_apart(draw, game, game.home, other, other.away)
+      keep_apart(draw, game, game.away, other, other.home)
+      keep_apart(draw, game, game.away, other, other.away)
+    }
+  }
+
+  Schedule { draw, games: ordered }
+}
+
+fn keep_apart(draw: Draw, game: Game, one: Slot, other_game: Game, other: Slot) {
+  if draw.may_be_same(one, other) { fail Clash { game, one, other_game, other } }
+}
+
+spec fn plays(holders: Map<Slot, Size>, team: Size, game: Game) -> Bool {
+  holders.get(game.home) == team or holders.get(game.away) == team
+}
+
+// `holders` is any way at all that the games could go.
+pub proof fn nobody_plays_twice_in_a_round(
+  schedule: Schedule,
+  holders: Map<Slot, Size>,
+  team: Size,
+  first: Size,
+  second: Size,
+) {
+  require is_outcome(schedule.draw, holders), first < second < schedule.games.size
+  claim if plays(holders, team, schedule.games[first])
+      and plays(holders, team, schedule.games[second]) {
+    schedule.games[first].round != schedule.games[second].round
+  }
+
+  (a, b) = (schedule.games[second], schedule.games[first])
+  same_team_is_foreseen(schedule.draw, holders, a.home, b.home)
+  same_team_is_foreseen(schedule.draw, holders, a.home, b.away)
+  same_team_is_foreseen(schedule.draw, holders, a.away, b.home)
+  same_team_is_foreseen(schedule.draw, holders, a.away, b.away)
+}
+
+pub proof fn nobody_plays_itself(schedule: Schedule, holders: Map<Slot, Size>, game: Game) {
+  require is_outcome(schedule.draw, holders), schedule.games.has(game)
+  claim if holders.has(game.home) { holders.get(game.home) != holders.get(game.away) }
+
+  same_team_is_foreseen(schedule.draw, holders, game.home, game.away)
+}
