@@ -1,0 +1,52 @@
+// What format files and results files share: lines, comments, names and messages.
+import unicode
+
+// A mistake that stops the program, or a note that doesn't.
+pub data Message { line: Int, text: Text }
+
+// `text` has no comment, and has one space between words.
+pub data Line { number: Int, text: Text }
+
+pub fn Line.mistake(self, text: Str) -> Message { Message { line: @number, text } }
+
+// Leaves out blank lines. A line that ends with a comma is joined to the next.
+pub fn lines(file: Str) -> List<Line> {
+  var found = List<Line>()
+  for index, raw in file.trim_prefix("\u{feff}").lines() {
+    line = Line { number: index + 1, text: without_comment(raw) }
+    if line.text.is_empty() { continue }
+    if line.text.char_list().any(char => char.is_unsafe_to_print()) {
+      fail line.mistake("this line has a control character in it")
+    }
+
+    if edit found.last() is some(previous) and previous.text.ends_with(",") {
+      previous.text.add(" {line.text}")
+    } else {
+      found.push(line)
+    }
+  }
+
+  found
+}
+
+// After the start of a line, a comment's # has to stand alone, so that a team can be "Tigers #2".
+fn without_comment(line: Str) -> Text {
+  if unicode.trim(line).starts_with("#") { return "" }
+  words = unicode.words(line)
+  words[..words.find_where(word => word == "#") else words.size].join(" ")
+}
+
+// Names are compared by this, so that capitals don't matter.
+pub fn key(name: Str) -> Text { unicode.name_key(name) }
+
+// A whole number from 1 up, in digits alone.
+pub fn counting_number(word: Str) -> Size? {
+  number = try Size.of(try word.parse_digits(10))
+  if number > 0 { number } else { none }
+}
+
+test "comments and blank lines go, and a comma continues a line" {
+  expect lines("\u{feff}#note\r\n a,  # one\n\n\tTigers  #2\nc")
+    == [Line { number: 2, text: "a, Tigers #2" }, Line { number: 5, text: "c" }]
+  expect lines("a\nb\u{1b}[0m") fails Message { line: 2, .. }
+}

@@ -1,0 +1,95 @@
+// Reads a format file. Names are looked up later, when it's expanded.
+import ./entry { Entry }
+import ./layout { Kind }
+import ./source { Line, Message, key }
+
+// A line such as "East, West = knockout after League: all teams".
+pub data StageLine {
+  line: Int,
+  names: List<Text>,
+  kind: Kind,
+  after: List<Text>,
+  entries: List<Entry>,
+}
+
+pub data Format { title: Text? = none, teams: List<Text> = [], stages: List<StageLine> = [] }
+
+pub fn parse(file: Str) -> Format {
+  var format = Format {}, headings = Set<Text>()
+  for line in source.lines(file) {
+    (head, some(body)) = line.text.cut(':') else fail unrecognized(line)
+    if head.cut('=') is (names, some(how)) {
+      format.stages.push(stage_line(line, names, how, body))
+      continue
+    }
+
+    heading = head.trim().lower_ascii()
+    if not headings.add(heading) { fail line.mistake("there's already a \"{heading}:\" line") }
+    match heading {
+      "title" => format.title = "{body.trim()}"
+      "teams" => format.teams = team_names(line, body)
+      else => fail unrecognized(line)
+    }
+  }
+
+  if format.teams.is_empty() {
+    fail Message { line: 1, text: "a format needs a line like \"teams: Lions, Tigers, Bears\"" }
+  }
+
+  if format.stages.is_empty() {
+    fail Message { line: 1, text: "a format needs a stage, like \"Cup = knockout: all teams\"" }
+  }
+
+  format
+}
+
+fn unrecognized(line: Line) -> Message {
+  line.mistake("expected \"title:\", \"teams:\" or a stage, like \"Cup = knockout: all teams\"")
+}
+
+fn comma_list(line: Line, text: Str) -> List<Text> {
+  items = text.split(',').map(item => "{item.trim()}")
+  if items.any(item => item.is_empty()) {
+    fail line.mistake("a name is missing, or there's a spare comma")
+  }
+
+  items
+}
+
+fn team_names(line: Line, text: Str) -> List<Text> {
+  names = comma_list(line, text)
+  var seen = Set<Text>()
+  for name in names {
+    if name.has(':') {
+      fail line.mistake(
+        "\"{name}\" can't be a team's name, since it has a colon. Is there a spare comma before it?"
+      )
+    }
+
+    if entry.parse(name) is not :team(_) {
+      fail line.mistake("\"{name}\" can't be a team's name, since it reads as a placeholder")
+    }
+
+    if not seen.add(key(name)) { fail line.mistake("two teams are called \"{name}\"") }
+  }
+
+  names
+}
+
+fn stage_line(line: Line, names: Str, how: Str, entrants: Str) -> StageLine {
+  words = how.words().list()
+  after_at = words.find_where(word => word.equals_no_case_ascii("after"))
+  keyword = words[..after_at else words.size].join(" ")
+  kind = Kind.all.first_where(each => each.keyword.equals_no_case_ascii(keyword)) else {
+    kinds = Kind.all.map(each => each.keyword).join(", ")
+    fail line.mistake("\"{keyword}\" isn't a kind of stage. The kinds are: {kinds}")
+  }
+
+  StageLine {
+    line: line.number,
+    names: comma_list(line, names),
+    kind,
+    after: if after_at is some(at) { comma_list(line, words[at + 1..].join(" ")) } else { [] },
+    entries: comma_list(line, entrants).map(item => entry.parse(item)),
+  }
+}

@@ -1,0 +1,33 @@
+test "a whole format" {
+  format =
+    parse("Title: Cup: 2027\nteams: Lions,\n  Red Kites\nE, W = Round Robin after A, B C: Lions")
+  expect format.title == "Cup: 2027" and format.teams == ["Lions", "Red Kites"]
+  expect format.stages == [
+    StageLine {
+      line: 4,
+      names: ["E", "W"],
+      kind: :round_robin,
+      after: ["A", "B C"],
+      entries: [:team("Lions")],
+    },
+  ]
+}
+
+fn mistake(file: Str) -> Text {
+  _ = parse(file) catch e { return "{e.line}: {e.text}" }
+  "none"
+}
+
+test "mistakes say where and what" {
+  expect mistake("").starts_with("1: a format needs a line like")
+  expect mistake("teams: a").starts_with("1: a format needs a stage")
+  expect mistake("teams: a\nCup knockout").starts_with("2: expected \"title:\"")
+  expect mistake("teams: a\nCup: a").starts_with("2: expected \"title:\"")
+  expect mistake("teams: a\nTeams: b") == "2: there's already a \"teams:\" line"
+  expect mistake("teams: Étoile, éTOILE") == "1: two teams are called \"éTOILE\""
+  expect mistake("teams: a,, b") == "1: a name is missing, or there's a spare comma"
+  expect mistake("teams: a,\nCup = game: a").ends_with("Is there a spare comma before it?")
+  expect mistake("teams: Seed 1").ends_with("it reads as a placeholder")
+  expect mistake("Cup = ladder: a").starts_with("1: \"ladder\" isn't a kind of stage")
+  expect mistake("Cup = game after: a") == "1: a name is missing, or there's a spare comma"
+}
