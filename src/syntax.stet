@@ -12,7 +12,12 @@ pub data StageLine {
   entries: List<Entry>,
 }
 
-pub data Format { title: Text? = none, teams: List<Text> = [], stages: List<StageLine> = [] }
+pub data Format {
+  title: Text? = none,
+  teams: List<Text> = [],
+  teams_line: Int = 1,
+  stages: List<StageLine> = [],
+}
 
 pub fn parse(file: Str) -> Format {
   var format = Format {}, headings = Set<Text>()
@@ -27,7 +32,10 @@ pub fn parse(file: Str) -> Format {
     if not headings.add(heading) { fail line.mistake("there's already a \"{heading}:\" line") }
     match heading {
       "title" => format.title = "{body.trim()}"
-      "teams" => format.teams = team_names(line, body)
+      "teams" => {
+        format.teams = team_names(line, body)
+        format.teams_line = line.number
+      }
       else => fail unrecognized(line)
     }
   }

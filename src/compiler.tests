@@ -1,0 +1,92 @@
+fn with_teams(count: Size, stages: Str) -> Tournament {
+  compile("teams: {List.filled_by(count, seed => "T{seed + 1}").join(", ")}\n{stages}")
+}
+
+fn outline(tournament: Tournament, from_round: Int = 1) -> List<Text> {
+  called = tournament.names
+  tournament.schedule.games
+    .filter(game => game.round + 1 >= from_round)
+    .map(
+      game => "{game.round + 1} {game.label}: {called.placeholder(game.home)} v {called.placeholder(game.away)}"
+    )
+}
+
+fn mistake(count: Size, stages: Str) -> Text {
+  _ = with_teams(count, stages) catch e { return "{e.line}: {e.text}" }
+  "none"
+}
+
+const two_groups = "A, B = round robin: all teams\n"
+const cup = "Cup = knockout: all teams\n"
+
+test "groups are dealt evenly, and feed a bracket and placement games" {
+  tournament = with_teams(
+    7,
+    two_groups + """
+      Cup = knockout: 1st in A, 1st in B, 2nd in A, 2nd in B
+      Bronze = game: semifinal losers of Cup
+      Fifth = game: 3rd in A, 3rd in B
+      Seventh = game: 4th in A, 4th in B
+      """,
+  )
+  expect tournament.schedule.draw.contests[0].entrants == [:team(0), :team(3), :team(4)]
+  expect outline(tournament, from_round: 4) == [
+    "4 Cup semifinal 1: 1st in A v 2nd in B",
+    "4 Cup semifinal 2: 1st in B v 2nd in A",
+    "4 Fifth: 3rd in A v 3rd in B",
+    "5 Cup final: winner of Cup semifinal 1 v winner of Cup semifinal 2",
+    "5 Bronze: loser of Cup semifinal 2 v loser of Cup semifinal 1",
+  ]
+  expect tournament.notes.map(note => "{note.line}: {note.text}")
+    == ["6: A has 3 teams, so nobody is 4th", "6: Seventh isn't played: 4th in B has a bye"]
+}
+
+test "a consolation bracket has only the teams that really lost" {
+  games = with_teams(each(2..34), cup + "Plate = knockout: round 1 losers of Cup").schedule.games
+  openers = games.count(game => game.round == 0)
+  expect games.count(game => game.label.starts_with("Plate")) == openers - 1
+}
+
+test "a game that's a bye passes on its winner, and has no loser" {
+  tournament = with_teams(
+    3,
+    "One = game: T1, seed 4\nWon = game: winner of One, T2\nLost = game: loser of One, T3",
+  )
+  expect outline(tournament) == ["1 Won: T1 v T2"]
+  expect tournament.notes.last() == Message { line: 1, text: "there are no games for T3" }
+}
+
+test "a place can feed a second stage only after the first" {
+  gold = two_groups + "Gold = game: 1st in A, 1st in B\n"
+  expect mistake(6, gold + "Silver = game: winner of A, 2nd in B")
+    == "4: 1st in A can't feed both Gold and Silver, which run together. "
+      + "If you mean it to, write \"game after Gold:\""
+  expect outline(
+    with_teams(6, gold + "Silver = game after Gold: 1st in A, 2nd in B"),
+    from_round: 4,
+  ) == ["4 Gold: 1st in A v 1st in B", "5 Silver: 1st in A v 2nd in B"]
+}
+
+test "teams that are still in a bracket can't be taken out of it" {
+  expect mistake(8, cup + "Side = playoff: round 1 winners of Cup")
+    .starts_with("3: winner of Cup quarterfinal 1 can't feed both Cup and Side")
+  expect mistake(4, "Cup = placement: all teams\nBronze = game: semifinal losers of Cup")
+    .contains("can't feed both Cup and Bronze")
+}
+
+test "one team can't get into a round twice under two names" {
+  expect mistake(6, two_groups + "Gold = game: 1st in A, 1st in B\nExtra = game after A, B: T1, T2")
+    == "4: T1 (Extra) and 1st in A (Gold) could be the same team, and both play in round 4. "
+      + "Add \"after Gold\" before the colon"
+  expect mistake(6, two_groups + "Gold = game: 1st in A, T1")
+    == "3: 1st in A and T1 could be the same team"
+  expect mistake(3, "A = round robin: all teams, T2") == "2: T2 is listed twice"
+}
+
+test "other mistakes" {
+  expect mistake(3, "Final = game: all teams").starts_with("2: Final is one game, but has 3 teams")
+  expect mistake(4, "A, a = game: all teams") == "2: there's already a stage or a game called \"a\""
+  expect mistake(4, cup + "Cup final = game: 1st to 2nd in Cup").contains("called \"Cup final\"")
+  expect mistake(2, "A = game: winner of A, T1") == "2: no stage above this line is called \"A\""
+  expect mistake(2, "A = game after A: all teams") == "2: no stage above this line is called \"A\""
+}
