@@ -2,15 +2,18 @@ import cli
 import io
 import system
 import ./compiler
+import ./progress
 import ./report
+import ./results
 import ./source { Message }
 
-// Expands a tournament format into fixtures.
+// Expands a tournament format into fixtures, and fills them in from the results so far.
 data Options {
-  format: cli.File,  // the teams and the stages
+  format: cli.File,    // the teams and the stages
+  results: cli.File?,  // lines such as "7: Lions 2-1 Tigers"
 }
 
-Options is cli.Cli { format as "FORMAT" }
+Options is cli.Cli { format as "FORMAT", results as "RESULTS" }
 
 type Failure = mistake(Text) | read_failed(Text) | write_failed(Text)
 
@@ -20,6 +23,12 @@ fn read_text(file: cli.File) -> Text {
 
 fn located(file: cli.File, message: Message) -> Text { "{file}:{message.line}: {message.text}" }
 
+fn read_progress(tournament: compiler.Tournament, named: cli.File?) -> progress.Progress {
+  file = named else return progress.Progress.before_kickoff(tournament)
+  text = read_text(file)
+  progress.apply(tournament, results.parse(text)) catch e { fail Failure.mistake(located(file, e)) }
+}
+
 fn run(options: Options) {
   format = read_text(options.format)
   tournament = compiler.compile(format) catch e { fail Failure.mistake(located(options.format, e)) }
@@ -27,7 +36,8 @@ fn run(options: Options) {
     io.print_error("fixtures: note: {located(options.format, note)}")
   }
 
-  io.with_stdout(add => add(report.page(tournament))) catch e {
+  page = report.page(tournament, read_progress(tournament, options.results))
+  io.with_stdout(add => add(page)) catch e {
     fail Failure.write_failed("the output is incomplete: {e.text()}")
   }
 }

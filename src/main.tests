@@ -30,11 +30,57 @@ test "fixtures are printed with placeholders" with scenarios {
   })
 }
 
+test "results fill them in" with scenarios {
+  stdout = """
+    Autumn Cup
+
+    Round 1
+      1  Cup semifinal  Tigers  1-1  Red Kites  3-4 on penalties
+
+    Round 2
+      2  Cup final       Lions   v   Red Kites
+
+    """
+  with_tool(() => {
+    write_file("scores", "1: red kites 1-1 Tigers, 4-3 on penalties\r\n")
+    expect run_command("cup scores") == CommandResult { stdout, stderr: bye_note }
+  })
+}
+
+test "a group's table says how to settle a tie" with scenarios {
+  ending = """
+    League
+               P  W  D  L  GF  GA  GD  Pts
+      1st   c  2  2  0  0   4   0  +4    6
+      2nd=  a  2  0  1  1   1   3  -2    1
+      2nd=  b  2  0  1  1   1   3  -2    1
+      To settle 2nd place, add this to the results, best team first:
+        tie in League: a, b
+
+    """
+  with_tool(() => {
+    write_file("league", "teams: a, b, c\nLeague = round robin: all teams")
+    write_file("scores", "1: b 0-2 c\n2: c 2-0 a")
+    expect run_command("league scores").stdout.contains("League (1 game left)")
+    write_file("scores", "1: b 0-2 c\n2: c 2-0 a\n3: a 1-1 b")
+    expect run_command("league scores").stdout.ends_with(ending)
+    write_file("scores", "1: b 0-2 c\n2: c 2-0 a\n3: a 1-1 b\ntie in League: b, a")
+    expect run_command("league scores").stdout.ends_with("3rd  a  2  0  1  1   1   3  -2    1\n")
+  })
+}
+
 test "each exit code" with scenarios {
   with_tool(() => {
     write_file("bad", "teams: a, b\nFinal = game: a, a")
     expect run_command("bad")
       == CommandResult { exit_code: 1, stderr: "fixtures: bad:2: a is listed twice\n" }
+    write_file("scores", "\n9: Lions 1-0 Tigers")
+    expect run_command("cup scores") == CommandResult {
+      exit_code: 1,
+      stderr: bye_note + "fixtures: scores:2: there's no game 9\n",
+    }
+
+    expect run_command("cup x").exit_code == 2
     expect run_command("x")
       == CommandResult { exit_code: 2, stderr: "fixtures: \"x\": no such file or folder\n" }
     expect run_command("").exit_code == 2

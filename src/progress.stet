@@ -72,7 +72,7 @@ fn entrants(tournament: Tournament, contest: Size) -> [Slot] {
   tournament.schedule.draw.contests[contest].entrants
 }
 
-fn Progress.before_kickoff(tournament: Tournament) -> Progress {
+pub fn Progress.before_kickoff(tournament: Tournament) -> Progress {
   var progress = Progress { names: tournament.names }
   for seed in 0..tournament.names.teams.size { progress.holders[:team(seed)] = seed }
   for game in tournament.schedule.games {

@@ -3,6 +3,10 @@ import ./draw { Slot }
 
 pub data Score { home: u32, away: u32 }
 
+pub Score is Shown {
+  fn text(self) -> Text { "{@home}-{@away}" }
+}
+
 pub fn Score.flipped(self) -> Score { Score { home: @away, away: @home } }
 pub fn Score.is_draw(self) -> Bool { @home == @away }
 
