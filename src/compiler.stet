@@ -9,7 +9,13 @@ import ./stages { Refusal, Stages }
 import ./syntax { StageLine }
 import ./timetable { Need, Timetable }
 
-pub data Tournament { title: Text?, names: Names, schedule: Schedule, notes: List<Message> }
+pub data Tournament {
+  title: Text?,
+  names: Names,
+  schedule: Schedule,
+  places: List<Tier>,
+  notes: List<Message>,
+}
 
 type Origin { stage: Text, line: Int }
 
@@ -38,11 +44,17 @@ pub fn compile(file: Str) -> Tournament {
   }
 
   arranged = arrange(compiler.draw, compiler.games) catch e { fail compiler.explain(e) }
+  var ignored_needs = List<Need>()
+  places = compiler.select(format.places, format.places_line, edit ignored_needs) catch e {
+    fail Message { line: format.places_line, text: e.text }
+  }
+
   compiler.note_idle_teams(format.teams_line)
   Tournament {
     title: format.title,
     names: compiler.names,
     schedule: arranged,
+    places,
     notes: compiler.notes,
   }
 }

@@ -83,6 +83,11 @@ test "one team can't get into a round twice under two names" {
   expect mistake(3, "A = round robin: all teams, T2") == "2: T2 is listed twice"
 }
 
+test "no team can take two final places" {
+  expect mistake(4, cup + "places: winner of Cup, winner of Cup semifinal 1")
+    == "3: winner of Cup final and winner of Cup semifinal 1 could be the same team"
+}
+
 test "other mistakes" {
   expect mistake(3, "Final = game: all teams").starts_with("2: Final is one game, but has 3 teams")
   expect mistake(4, "A, a = game: all teams") == "2: there's already a stage or a game called \"a\""

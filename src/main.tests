@@ -69,6 +69,23 @@ test "a group's table says how to settle a tie" with scenarios {
   })
 }
 
+test "final places fill in, and level teams share one" with scenarios {
+  ending = """
+    Final places
+      1st   winner of Cup final
+      2nd   loser of Cup final
+      3rd=  b
+      3rd=  loser of Cup semifinal 1
+      5th   e
+
+    """
+  with_tool(() => {
+    write_file("five", "teams: a, b, c, d, e\nCup = knockout: all teams\nplaces: all in Cup")
+    write_file("scores", "1: d 1-0 e\n3: b 0-1 c")
+    expect run_command("five scores").stdout.ends_with(ending)
+  })
+}
+
 test "each exit code" with scenarios {
   with_tool(() => {
     write_file("bad", "teams: a, b\nFinal = game: a, a")

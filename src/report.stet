@@ -1,7 +1,7 @@
 // The page that's printed.
 import unicode
 import ./compiler { Tournament }
-import ./layout { Game }
+import ./layout { Game, Tier }
 import ./progress { Group, Progress }
 import ./standings { Row }
 import ./words { ordinal }
@@ -16,6 +16,7 @@ pub fn page(tournament: Tournament, progress: Progress) -> Text {
     }
   }
 
+  if not tournament.places.is_empty() { sections.push(final_places(tournament.places, progress)) }
   sections.join("\n")
 }
 
@@ -79,6 +80,16 @@ fn table_row(place: Str, team: Str, row: Row) -> List<Text> {
   )
   cells.push("{row.points()}")
   cells
+}
+
+fn final_places(tiers: [Tier], progress: Progress) -> Text {
+  var rows = List<List<Text>>()
+  for tier in tiers {
+    place = shared_place(rows.size + 1, tier.size)
+    for slot in tier { rows.push([place, progress.name(slot)]) }
+  }
+
+  "Final places\n{indented(unicode.format_table(rows, []))}"
 }
 
 fn shared_place(place: Int, teams: Size) -> Text {

@@ -17,6 +17,8 @@ pub data Format {
   teams: List<Text> = [],
   teams_line: Int = 1,
   stages: List<StageLine> = [],
+  places: List<Entry> = [],  // the whole tournament's finishing order
+  places_line: Int = 1,
 }
 
 pub fn parse(file: Str) -> Format {
@@ -36,6 +38,10 @@ pub fn parse(file: Str) -> Format {
         format.teams = team_names(line, body)
         format.teams_line = line.number
       }
+      "places" => {
+        format.places = entries(line, body)
+        format.places_line = line.number
+      }
       else => fail unrecognized(line)
     }
   }
@@ -52,7 +58,9 @@ pub fn parse(file: Str) -> Format {
 }
 
 fn unrecognized(line: Line) -> Message {
-  line.mistake("expected \"title:\", \"teams:\" or a stage, like \"Cup = knockout: all teams\"")
+  line.mistake(
+    "expected \"title:\", \"teams:\", \"places:\" or a stage, like \"Cup = knockout: all teams\""
+  )
 }
 
 fn comma_list(line: Line, text: Str) -> List<Text> {
@@ -62,6 +70,10 @@ fn comma_list(line: Line, text: Str) -> List<Text> {
   }
 
   items
+}
+
+fn entries(line: Line, text: Str) -> List<Entry> {
+  comma_list(line, text).map(item => entry.parse(item))
 }
 
 fn team_names(line: Line, text: Str) -> List<Text> {
@@ -98,6 +110,6 @@ fn stage_line(line: Line, names: Str, how: Str, entrants: Str) -> StageLine {
     names: comma_list(line, names),
     kind,
     after: if after_at is some(at) { comma_list(line, words[at + 1..].join(" ")) } else { [] },
-    entries: comma_list(line, entrants).map(item => entry.parse(item)),
+    entries: entries(line, entrants),
   }
 }
