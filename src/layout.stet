@@ -135,7 +135,7 @@ fn Layout.add_round(
 
 fn playoff(edit draw: Draw, name: Str, entrants: [Slot]) -> Layout {
   var layout = Layout {}
-  label = if entrants.size < 4 { "{name}" } else { "{name} game" }
+  label = if entrants.size == 2 { "{name}" } else { "{name} game" }
   cut = layout.add_round(edit draw, label, entrants, entrants.size.ceil_div(2))
   layout.finish = [cut.winners, cut.losers]
   layout

@@ -1,5 +1,6 @@
 import ./draw { Draw }
-import ./layout { lay_out }
+import ./layout { Kind, lay_out }
+import ./names { Names }
 
 // Five teams in a knockout, whose contests are 4 v 5, two semifinals and the final, and then three
 // others in a group.
@@ -44,6 +45,18 @@ test "a place that nobody can fill is left out, with a note" {
   expect slots("3rd to 4th in Group") == [:place(4, 2)]
   expect select("4th in Group").note == "Group has 3 teams, so nobody is 4th"
   expect select("round 4 losers of Cup") == Selection { tiers: [], note: "Cup has no round 4" }
+}
+
+test "a printed placeholder can be used as an entry" {
+  teams = List.filled_by(each(2..10), seed => "T{seed + 1}")
+  var draw = Draw(teams.size), stages = Stages(teams), called = Names(teams)
+  entrants = copy draw.slots
+  cup = lay_out(edit draw, each(Kind.all), "Cup", entrants)
+  stages.add("Cup", cup)
+  called.learn(cup.games)
+  for slot in draw.slots {
+    expect stages.select(entry.parse(called.placeholder(slot))).tiers == [alone(slot)]
+  }
 }
 
 test "entries that make no sense" {
