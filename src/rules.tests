@@ -134,6 +134,16 @@ test "any format that compiles can be played by the rules" (seed: u32) {
   check_rules(tournament, play(edit rng, tournament).0)
 }
 
+test "the random formats pass plenty of teams between stages" {
+  var rng = random.new(1), later_games = 0
+  for _ in 0..20 {
+    games = compile(random_format(edit rng)).schedule.games
+    later_games += games.count(game => not game.label.contains("#0."))
+  }
+
+  expect later_games > 100
+}
+
 const double_elimination: [u8] = embed "../examples/double-elimination.txt"
 
 test "in the double elimination, all but the finalists go out with two defeats" (seed: u32) {

@@ -13,3 +13,16 @@ test "$(grep -c '^ *[0-9]*  League ' out)" = 19900
 test "$(grep -c '^ *[0-9]*  Cup ' out)" = 199
 test "$(grep -c '^ *[0-9]*  Plate ' out)" = 71
 test "$(grep -c '^Round ' out)" = 207
+
+# The better seed wins every league game, so the cup's games fill in by seed.
+awk '$2 == "League" { print $1 ": Team", $4, ($4 < $7 ? "1-0" : "0-1"), "Team", $7 }' out > results
+"$PROGRAM" large results > out
+grep -Eq 'Cup round 1 game 1 +Team 57 +v +Team 200$' out
+grep -Eq 'Cup round 2 game 1 +Team 1 +v +winner of Cup round 1 game 72$' out
+
+# Lost output isn't a success.
+if [ -w /dev/full ]; then
+  code=0
+  "$PROGRAM" large > /dev/full 2> err || code=$?
+  test "$code" = 3
+fi
