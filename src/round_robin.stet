@@ -78,12 +78,8 @@ pub fn pairings(teams: Size) -> List<Pairing> {
   var games = List<Pairing>()
   for high in 0..teams {
     invariant every game in games { is_planned(teams, game) }
-    invariant every a in 0..teams {
-      every b in 0..a { games.count(game => is_between(game, a, b)) == Int(a < high) }
-    }
 
     for low in 0..high {
-      invariant every game in games { is_planned(teams, game) }
       invariant every a in 0..teams {
         every b in 0..a {
           games.count(game => is_between(game, a, b)) == Int(a < high or (a == high and b < low))

@@ -73,6 +73,7 @@ pub proof fn nobody_plays_twice_in_a_round(
     schedule.games[first].round != schedule.games[second].round
   }
 
+  // The team could be on either side of either game.
   (a, b) = (schedule.games[second], schedule.games[first])
   same_team_is_foreseen(schedule.draw, holders, a.home, b.home)
   same_team_is_foreseen(schedule.draw, holders, a.home, b.away)
