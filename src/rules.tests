@@ -2,7 +2,9 @@
 // the teams that really meet.
 import random
 import ./compiler { Tournament, compile }
+import ./format_model { Format }
 import ./progress { Progress }
+import ./random_formats { random_format, random_line }
 import ./report
 import ./results
 
@@ -11,50 +13,6 @@ fn team_line(count: Size) -> Text {
 }
 
 fn is_team(name: Str) -> Bool { name.starts_with("T") }
-
-fn random_entry(edit rng: random.Rng, stages: [Text]) -> Text {
-  stage = rng.choice(stages) else return "all teams"
-  number = 1 + rng.below(4)
-  match rng.below(10) {
-    0 => "seed {number}"
-    1 => "{number}th to last in {stage}"
-    2 => "1st to {number}th in {stage}"
-    3 => "winners of {stage}"
-    4 => "losers of {stage}"
-    5 => "round 1 losers of {stage}"
-    6 => "semifinal losers of {stage}"
-    7 => "round {number} winners of {stage}"
-    else => "{number}th in {stage}"
-  }
-}
-
-const kinds: List<Text> = [
-  "round robin", "double round robin", "knockout", "placement", "playoff", "game",
-]
-
-// Tries stages at random, and keeps whichever the compiler accepts.
-fn random_format(edit rng: random.Rng) -> Text {
-  var format = team_line(2 + rng.below(11)), stages = List<Text>()
-  for attempt in 0..16 {
-    // The first stage takes all the teams, so it mustn't be a single game.
-    kind = rng.below(if attempt == 0 { kinds.size - 1 } else { kinds.size })
-    names = List.filled_by(1 + rng.below(3) / 2, at => "{kinds[kind]} #{attempt}.{at}")
-    after = if rng.below(4) == 0 and rng.choice(stages) is some(stage) {
-      " after {stage}"
-    } else {
-      ""
-    }
-
-    entries =
-      List.filled_by(1 + rng.below(min(3, attempt + 1)), _ => random_entry(edit rng, stages))
-    longer = "{format}{names.join(", ")} = {kinds[kind]}{after}: {entries.join(", ")}\n"
-    _ = compile(longer) catch _ { continue }
-    format = longer
-    stages += names
-  }
-
-  format
-}
 
 data Meeting { round: Int, label: Text, teams: List<Text>, loser: Text? }
 
@@ -128,16 +86,76 @@ fn check_rules(tournament: Tournament, meetings: [Meeting]) {
   }
 }
 
-test "any format that compiles can be played by the rules" (seed: u32) {
+// Whenever a place is in the games of two stages, one's last round is before the other's first.
+fn check_feeds(tournament: Tournament) {
+  stages = tournament.schedule.games.group_by(game => stage_name(game.label)).values()
+  for at, later in stages {
+    places = Set.of(later.flat_map(game => [game.home, game.away]))
+    for earlier in stages[..at] {
+      if earlier.any(game => places.has(game.home) or places.has(game.away)) {
+        expect earlier.all(game => game.round < later[0].round)
+      }
+    }
+  }
+}
+
+// The "#2.0" of "knockout #2.0 semifinal 1".
+fn stage_name(label: Str) -> Text {
+  label.words().first_where(word => word.starts_with("#")) else panic("not a random stage")
+}
+
+test "any good format can be played by the rules" (seed: u32) {
   var rng = random.new(seed)
-  tournament = compile(random_format(edit rng))
+  tournament = compile(random_format(edit rng).text)
+  check_feeds(tournament)
   check_rules(tournament, play(edit rng, tournament).0)
+}
+
+test "the compiler gives the plain model's fixtures, and refuses just what it refuses" (seed: u32) {
+  var rng = random.new(seed), format = Format(2 + rng.below(17))
+  for _ in 0..24 {
+    line = random_line(edit rng, format)
+    format = format.with_line(line) catch refused {
+      longer = format.text + line.text()
+      expect mistake(longer).starts_with("{longer.lines().size}: ")
+      expect mistake(longer).contains(refused.phrase)
+      continue
+    }
+
+    tournament = compile(format.text)
+    called = tournament.names
+    expect tournament.schedule.games.map(
+      game => (game.round, game.label, called.placeholder(game.home), called.placeholder(game.away))
+    ) == format.fixtures.map(game => (game.round, game.label, game.home, game.away))
+  }
+}
+
+fn mistake(format: Str) -> Text {
+  _ = compile(format) catch e { return "{e.line}: {e.text}" }
+  "none"
+}
+
+test "the random lines make each kind of mistake" {
+  var rng = random.new(1), phrases = List<Text>()
+  for _ in 0..20 {
+    format = random_format(edit rng)
+    for _ in 0..20 {
+      _ = format.with_line(random_line(edit rng, format)) catch e { phrases.push(e.phrase) }
+    }
+  }
+
+  for kind in [
+    "listed twice", "could be the same", "both play in round", "can't feed both", "is one game",
+    "doesn't put", "For all of them", "is a round robin",
+  ] {
+    expect phrases.any(phrase => phrase.contains(kind))
+  }
 }
 
 test "the random formats pass plenty of teams between stages" {
   var rng = random.new(1), later_games = 0
   for _ in 0..20 {
-    games = compile(random_format(edit rng)).schedule.games
+    games = compile(random_format(edit rng).text).schedule.games
     later_games += games.count(game => not game.label.contains("#0."))
   }
 
