@@ -1,0 +1,107 @@
+// Edits a results file at random, as a league's secretary might: results arrive in any order, and
+// some are wrong, corrected or taken back. After each edit, the page has to be the plain model's.
+import random
+import ./compiler { Tournament, compile }
+import ./format_model { Format }
+import ./progress
+import ./random_formats { random_format }
+import ./report
+import ./results
+import ./season_model { Known, Report, Season, Tie, work_out }
+
+// Low scores make plenty of ties.
+fn random_report(edit rng: random.Rng, format: Format, known: Known, at: Size) -> Report {
+  game = format.fixtures[at]
+  goals: List<Int> = [rng.below(5) / 2, rng.below(5) / 2]
+  needs_kicks = goals[0] == goals[1] and not format.stage(game.stage).is_group
+  report = Report {
+    number: at + 1,
+    teams: [known.name(game.home), known.name(game.away)],
+    goals,
+    kicks: if needs_kicks { rng.sample([2, 3, 4], 2) } else { [] },
+  }
+
+  if rng.below(2) == 0 { report } else { report.flipped() }
+}
+
+// Reports some of the games whose teams are known, and settles some of the ties.
+fn play_some(edit rng: random.Rng, format: Format, known: Known, edit season: Season) {
+  for at, game in format.fixtures {
+    is_ready = known.teams.has(game.home) and known.teams.has(game.away)
+    if is_ready and not known.reports.has(at + 1) and rng.below(4) > 0 {
+      season.reports.push(random_report(edit rng, format, known, at))
+    }
+  }
+
+  for tie in known.open_ties {
+    if rng.below(2) == 0 {
+      season.ties.push(Tie { ..tie, order: rng.sample(tie.order, tie.order.size) })
+    }
+  }
+}
+
+// Makes a change that may or may not fit the other results.
+fn meddle(edit rng: random.Rng, format: Format, known: Known, edit season: Season) {
+  at = rng.below(format.fixtures.size)
+  var report = random_report(edit rng, format, known, at)
+  season.reports.retain(each => each.number != report.number)
+  match rng.below(7) {
+    0 => return
+    1 => report.teams[rng.below(2)] = format.teams[rng.below(format.teams.size)]
+    2 => report.kicks = if report.kicks.is_empty() { [3, 2] } else { [] }
+    3 => report.kicks = [3, 3]
+    4 => report.number = 1 + rng.below(format.fixtures.size + 1)
+    5 => season.ties.push(Tie { group: format.fixtures[at].stage, order: report.teams })
+    else => {}
+  }
+
+  season.reports.push(report)
+}
+
+fn printed(tournament: Tournament, lines: [Text]) -> List<Text>? {
+  known = progress.apply(tournament, results.parse(lines.join("\n"))) catch _ { return none }
+  report.page(tournament, known)
+    .lines()
+    .filter(line => not line.is_blank())
+    .map(line => line.words().list().join(" "))
+}
+
+// Returns what's known at the end.
+fn check_season(edit rng: random.Rng) -> Known {
+  format = random_format(edit rng)
+  last = format.stages[rng.below(format.stages.size)]
+  tournament = compile("{format.text}places: all in {last.name}")
+  var season = Season {}, known = work_out(format, season)
+  for step in 0..20 {
+    var edited = copy season
+    if step % 2 == 0 or format.fixtures.is_empty() {
+      play_some(edit rng, format, known, edit edited)
+    } else {
+      meddle(edit rng, format, known, edit edited)
+    }
+
+    var lines = edited.lines()
+    rng.shuffle(edit lines)
+    known = work_out(format, edited) catch _ {
+      expect printed(tournament, lines) is none
+      continue
+    }
+
+    expect printed(tournament, lines) == season_model.page(format, last.finish, known)
+    season = edited
+  }
+
+  known
+}
+
+test "the page is the plain model's after each edit, and a bad edit is refused" (seed: u32) {
+  var rng = random.new(seed)
+  _ = check_season(edit rng)
+}
+
+test "the random seasons get far enough to fill in plenty of places" {
+  var rng = random.new(1), filled = List<Text>()
+  for _ in 0..30 { filled += check_season(edit rng).teams.keys() }
+  expect filled.count(place => place.starts_with("2nd in")) >= 10
+  expect filled.count(place => place.starts_with("loser of")) >= 20
+}
