@@ -3,19 +3,23 @@ import ./draw { Draw, Slot }
 import ./entry { Entry }
 import ./layout { Game, Kind, Tier, delayed, lay_out }
 import ./names { Names }
+import ./rules { are_games_of, games_delay, games_join, games_reorder }
 import ./schedule { Clash, Schedule, arrange }
 import ./source { Message }
 import ./stages { Refusal, Stages }
 import ./syntax { StageLine }
 import ./timetable { Need, Timetable }
 
-pub data Tournament {
-  title: Text?,
-  names: Names,
-  schedule: Schedule,
-  places: List<Tier>,
-  notes: List<Message>,
+pub type Tournament {
+  pub readonly title: Text?,
+  pub readonly names: Names,
+  pub readonly schedule: Schedule,
+  pub readonly places: List<Tier>,
+  pub readonly notes: List<Message>,
 }
+  // Rule 3. Each side of a game is a listed team, or a place in a contest that's really played.
+  claim @schedule.draw.team_count == @names.teams.size
+  claim are_games_of(@schedule.draw, 0, @schedule.games)
 
 type Origin { stage: Text, line: Int }
 
@@ -29,6 +33,10 @@ type Compiler {
   notes: List<Message> = [],
 }
 
+spec fn Compiler.is_sound(self) -> Bool {
+  @draw.team_count == @names.teams.size and are_games_of(@draw, 0, @games)
+}
+
 pub fn compile(file: Str) -> Tournament {
   format = syntax.parse(file)
   teams = format.teams
@@ -40,10 +48,13 @@ pub fn compile(file: Str) -> Tournament {
   }
 
   for stage in format.stages {
+    invariant compiler.is_sound()
+
     compiler.add_line(stage) catch e { fail Message { line: stage.line, text: e.text } }
   }
 
   arranged = arrange(compiler.draw, compiler.games) catch e { fail compiler.explain(e) }
+  proof games_reorder(compiler.draw, compiler.games, arranged.games)
   var ignored_needs = List<Need>()
   places = compiler.select(format.places, format.places_line, edit ignored_needs) catch e {
     fail Message { line: format.places_line, text: e.text }
@@ -60,9 +71,14 @@ pub fn compile(file: Str) -> Tournament {
 }
 
 fn Compiler.add_line(edit self, stage: StageLine) {
+  proved require @is_sound()
+  claim if succeeds { @is_sound() }
+
   var needs = stage.after.map(name => @stages.all_of(name))
   entrants = @select(stage.entries, stage.line, edit needs).flat_map(tier => tier)
   for at, share in deal(entrants, stage.names.size) {
+    invariant @is_sound()
+
     name = stage.names[at]
     @add_stage(name, stage.kind, share, needs)
     @origins.grow_to(@draw.contests.size, Origin { stage: name, line: stage.line })
@@ -104,6 +120,9 @@ fn deal(entrants: [Slot], hand_count: Size) -> List<List<Slot>> {
 }
 
 fn Compiler.add_stage(edit self, name: Str, kind: Kind, entrants: [Slot], needs: [Need]) {
+  proved require @is_sound()
+  claim if succeeds { @is_sound() }
+
   if kind == :game and entrants.size > 2 {
     fail Refusal {
       text: "{name} is one game, but has {entrants.size} teams. Make it a playoff or a knockout",
@@ -124,7 +143,10 @@ fn Compiler.add_stage(edit self, name: Str, kind: Kind, entrants: [Slot], needs:
     }
   }
 
-  @games += delayed(laid_out.games, start)
+  games = delayed(laid_out.games, start)
+  proof games_delay(@draw, (old @draw).contests.size, laid_out.games, start, games)
+  proof games_join(old @draw, @draw, 0, @games, games)
+  @games += games
 }
 
 fn sides(games: [Game]) -> Set<Slot> {

@@ -23,7 +23,13 @@ pub type Contest {
   may_include: Set<Slot>,  // the earlier slots whose team could be one of the entrants
 }
 
-pub type Draw { pub readonly contests: List<Contest>, pub readonly slots: List<Slot> }
+pub type Draw {
+  pub readonly team_count: Size,
+  pub readonly contests: List<Contest>,
+  pub readonly slots: List<Slot>,
+}
+  // There's a slot for each team, and one for each entrant of a contest to finish in.
+  claim every slot: Slot { @slots.has(slot) == is_slot(@team_count, @contests, slot) }
   claim every slot in @slots { source(slot) < @contests.size }
   claim every id, contest in @contests {
     every entrant in contest.entrants { @slots.has(entrant) and source(entrant) < id }
@@ -36,8 +42,22 @@ pub type Draw { pub readonly contests: List<Contest>, pub readonly slots: List<S
     }
   }
 
+spec fn is_slot(team_count: Int, contests: [Contest], slot: Slot) -> Bool {
+  match slot {
+    :team(seed) => seed < team_count
+    :place(id, rank) => id < contests.size and rank < contests[id].entrants.size
+  }
+}
+
+// Whether this draw is `earlier`, with perhaps some more contests.
+pub spec fn Draw.extends(self, earlier: Draw) -> Bool {
+  @team_count == earlier.team_count
+    and @contests.size >= earlier.contests.size
+    and every id, contest in earlier.contests { @contests[id].entrants == contest.entrants }
+}
+
 pub fn Draw.new(teams: Size) -> Draw {
-  Draw { contests: [], slots: List.filled_by(teams, seed => Slot.team(seed)) }
+  Draw { team_count: teams, contests: [], slots: List.filled_by(teams, seed => Slot.team(seed)) }
 }
 
 fn overlap(contests: [Contest], a: Slot, b: Slot) -> Bool {
@@ -57,12 +77,19 @@ pub fn Draw.add_contest(edit self, entrants: [Slot]) -> Size {
   require entrants.all(entrant => @slots.has(entrant))
   claim result == (old @contests).size and @contests.size == result + 1
   claim @contests[result].entrants == entrants
-  claim every id in 0..result { @contests[id].entrants == (old @contests)[id].entrants }
+  claim @extends(old self)
 
   id = @contests.size
   may_include = Set.of(@slots.filter(slot => entrants.any(entrant => @may_be_same(entrant, slot))))
   @contests.push(Contest { entrants, may_include })
-  @slots += List.filled_by(entrants.size, rank => Slot.place(id, rank))
+  places = List.filled_by(entrants.size, rank => Slot.place(id, rank))
+  prove every slot: Slot {
+    if slot is :place(contest, rank) and contest == id and rank < entrants.size {
+      places[rank] == slot
+    }
+  }
+
+  @slots += places
   id
 }
 

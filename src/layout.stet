@@ -1,6 +1,7 @@
 // Turns one stage's entrants, best seed first, into its games and its finishing order.
 import ./draw { Draw, Slot, loser_of, winner_of }
 import ./round_robin
+import ./rules { are_games_of, games_delay, games_join, is_delay }
 import ./words { ordinal }
 
 pub table Kind       | keyword: Str {
@@ -28,6 +29,8 @@ pub data Layout {
 }
 
 pub fn lay_out(edit draw: Draw, kind: Kind, name: Str, entrants: [Slot]) -> Layout {
+  claim draw.extends(old draw) and are_games_of(draw, (old draw).contests.size, result.games)
+
   if entrants.size < 2 { return Layout { finish: entrants.map(slot => alone(slot)) } }
 
   match kind {
@@ -42,6 +45,9 @@ pub fn lay_out(edit draw: Draw, kind: Kind, name: Str, entrants: [Slot]) -> Layo
 pub fn alone(slot: Slot) -> Tier { [slot] }
 
 fn group(edit draw: Draw, name: Str, entrants: [Slot], legs: Size) -> Layout {
+  proved require entrants.size >= 2
+  claim draw.extends(old draw) and are_games_of(draw, (old draw).contests.size, result.games)
+
   // allow(slow-guard): adding a contest visits every slot anyway
   contest = draw.add_contest(entrants)
   leg_length = round_robin.round_count(entrants.size)
@@ -72,6 +78,11 @@ fn group(edit draw: Draw, name: Str, entrants: [Slot], legs: Size) -> Layout {
 fn cut_to(edit draw: Draw, entrants: [Slot], survivors: Size) -> Cut {
   require survivors <= entrants.size <= 2 * survivors
 
+  claim draw.extends(old draw)
+  claim every id in (old draw).contests.size..draw.contests.size {
+    draw.contests[id].entrants.size == 2
+  }
+
   // There's one game, and one loser, for each team that has to go out. A bye adds neither.
   claim draw.contests.size - (old draw).contests.size == entrants.size - survivors
   claim result.losers.size == entrants.size - survivors and result.winners.size == survivors
@@ -90,7 +101,7 @@ fn cut_to(edit draw: Draw, entrants: [Slot], survivors: Size) -> Cut {
   byes = survivors - game_count
   first = draw.contests.size
   for at in 0..game_count {
-    invariant draw.contests.size == first + at
+    invariant draw.contests.size == first + at and draw.extends(old draw)
     invariant every id in first..first + at {
       draw.contests[id].entrants
         == [entrants[byes + id - first], entrants[entrants.size - 1 - (id - first)]]
@@ -106,7 +117,26 @@ fn cut_to(edit draw: Draw, entrants: [Slot], survivors: Size) -> Cut {
   }
 }
 
-// Adds a knockout round. If it has several games, their labels are numbered.
+// A game for each contest from `first` on. If there are several, their labels are numbered.
+fn knockout_games(draw: Draw, first: Size, round: Int, label: Str) -> List<Game> {
+  proved require first <= draw.contests.size
+  proved require every id in first..draw.contests.size { draw.contests[id].entrants.size == 2 }
+  claim are_games_of(draw, first, result)
+
+  count = draw.contests.size - first
+  games = List.filled_by(count, at => Game {
+    round,
+    label: if count == 1 { "{label}" } else { "{label} {at + 1}" },
+    contest: first + at,
+    home: draw.contests[first + at].entrants[0],
+    away: draw.contests[first + at].entrants[1],
+    needs_winner: true,
+  })
+
+  prove every id in first..draw.contests.size { games[id - first].contest == id }
+  games
+}
+
 fn Layout.add_round(
   edit self,
   edit draw: Draw,
@@ -114,26 +144,23 @@ fn Layout.add_round(
   entrants: [Slot],
   survivors: Size,
 ) -> Cut {
+  spec size = (old self).games.size
+  claim draw.extends(old draw)
+    and @games.size >= size
+    and @games == (old self).games + @games[size..]
+  claim are_games_of(draw, (old draw).contests.size, @games[size..])
+
   first = draw.contests.size
   cut = cut_to(edit draw, entrants, survivors)
-  for contest in first..draw.contests.size {
-    sides = draw.contests[contest].entrants
-    @games.push(Game {
-      round: @round_count,
-      label: if cut.losers.size == 1 { "{label}" } else { "{label} {contest - first + 1}" },
-      contest,
-      home: sides[0],
-      away: sides[1],
-      needs_winner: true,
-    })
-  }
-
+  @games += knockout_games(draw, first, @round_count, label)
   @round_count += 1
   @cuts.push(cut)
   cut
 }
 
 fn playoff(edit draw: Draw, name: Str, entrants: [Slot]) -> Layout {
+  claim draw.extends(old draw) and are_games_of(draw, (old draw).contests.size, result.games)
+
   var layout = Layout {}
   label = if entrants.size == 2 { "{name}" } else { "{name} game" }
   cut = layout.add_round(edit draw, label, entrants, entrants.size.ceil_div(2))
@@ -149,13 +176,25 @@ fn bracket(
   losers_play_on: Bool,
   top_place: Int = 1,
 ) -> Layout {
+  spec first = (old draw).contests.size
+  claim draw.extends(old draw) and are_games_of(draw, first, result.games)
+
   var layout = Layout {}, left = copy entrants
   while left.size > 1 {
+    invariant draw.extends(old draw) and are_games_of(draw, first, layout.games)
+
+    spec before = draw
+    spec earlier = layout.games
     title = round_title(layout.round_count, left.size, top_place)
     cut = layout.add_round(edit draw, "{name} {title}", left, power_of_two_below(left.size))
+    proof games_join(before, draw, first, earlier, layout.games[earlier.size..])
     if losers_play_on {
+      spec upper = draw
       lower = bracket(edit draw, name, cut.losers, true, top_place + cut.winners.size)
-      layout.games += delayed(lower.games, layout.round_count)
+      lower_games = delayed(lower.games, layout.round_count)
+      proof games_delay(draw, upper.contests.size, lower.games, layout.round_count, lower_games)
+      proof games_join(upper, draw, first, layout.games, lower_games)
+      layout.games += lower_games
       layout.finish = lower.finish + layout.finish
     } else {
       layout.finish.insert(0, cut.losers)
@@ -169,6 +208,8 @@ fn bracket(
 }
 
 pub fn delayed(games: [Game], rounds: Int) -> List<Game> {
+  claim is_delay(games, rounds, result)
+
   games.map(game => Game { ..game, round: game.round + rounds })
 }
 
