@@ -3,7 +3,10 @@ import ./draw { Draw, Slot }
 import ./entry { Entry }
 import ./layout { Game, Kind, Tier, delayed, lay_out }
 import ./names { Names }
-import ./rules { are_games_of, games_delay, games_join, games_reorder }
+import ./rules {
+  are_games_of, games_delay, games_join, games_reorder, are_distinct, pairs_join, pairs_meet,
+  pairs_reorder,
+}
 import ./schedule { Clash, Schedule, arrange }
 import ./source { Message }
 import ./stages { Refusal, Stages }
@@ -13,15 +16,20 @@ import ./timetable { Need, Timetable }
 pub type Tournament {
   pub readonly title: Text?,
   pub readonly names: Names,
+  pub readonly origins: List<Origin>,  // for each stage
   pub readonly schedule: Schedule,
   pub readonly places: List<Tier>,
   pub readonly notes: List<Message>,
 }
+  // Rule 1.
+  claim pairs_meet(@origins, @schedule.games)
+
   // Rule 3. Each side of a game is a listed team, or a place in a contest that's really played.
   claim @schedule.draw.team_count == @names.teams.size
   claim are_games_of(@schedule.draw, 0, @schedule.games)
 
-type Origin { stage: Text, line: Int }
+// What the format asked of a stage.
+pub data Origin { name: Text, line: Int, kind: Kind, entrants: List<Slot> }
 
 type Compiler {
   draw: Draw,
@@ -29,12 +37,15 @@ type Compiler {
   stages: Stages,
   timetable: Timetable,  // numbers the stages in the same order as `stages`
   games: List<Game> = [],
-  origins: List<Origin> = [],  // for each contest
+  origins: List<Origin> = [],  // for each stage
   notes: List<Message> = [],
 }
 
 spec fn Compiler.is_sound(self) -> Bool {
-  @draw.team_count == @names.teams.size and are_games_of(@draw, 0, @games)
+  @draw.team_count == @names.teams.size
+    and are_games_of(@draw, 0, @games)
+    and (every game in @games { game.stage < @origins.size })
+    and pairs_meet(@origins, @games)
 }
 
 pub fn compile(file: Str) -> Tournament {
@@ -55,6 +66,7 @@ pub fn compile(file: Str) -> Tournament {
 
   arranged = arrange(compiler.draw, compiler.games) catch e { fail compiler.explain(e) }
   proof games_reorder(compiler.draw, compiler.games, arranged.games)
+  proof pairs_reorder(compiler.origins, compiler.games, arranged.games)
   var ignored_needs = List<Need>()
   places = compiler.select(format.places, format.places_line, edit ignored_needs) catch e {
     fail Message { line: format.places_line, text: e.text }
@@ -64,6 +76,7 @@ pub fn compile(file: Str) -> Tournament {
   Tournament {
     title: format.title,
     names: compiler.names,
+    origins: compiler.origins,
     schedule: arranged,
     places,
     notes: compiler.notes,
@@ -80,8 +93,7 @@ fn Compiler.add_line(edit self, stage: StageLine) {
     invariant @is_sound()
 
     name = stage.names[at]
-    @add_stage(name, stage.kind, share, needs)
-    @origins.grow_to(@draw.contests.size, Origin { stage: name, line: stage.line })
+    @add_stage(Origin { name, line: stage.line, kind: stage.kind, entrants: share }, needs)
     if share.size < 2 {
       why = if share is [only] { "{@names.placeholder(only)} has a bye" } else { "nobody is in it" }
       @notes.push(Message { line: stage.line, text: "{name} isn't played: {why}" })
@@ -91,6 +103,8 @@ fn Compiler.add_line(edit self, stage: StageLine) {
 
 // Returns the slots that the entries stand for, and adds what they have to wait for to `needs`.
 fn Compiler.select(edit self, entries: [Entry], line: Int, edit needs: List<Need>) -> List<Tier> {
+  claim if succeeds { are_distinct(result.flat_map(tier => tier)) }
+
   var tiers = List<Tier>()
   for item in entries {
     selection = @stages.select(item)
@@ -110,8 +124,24 @@ fn Compiler.select(edit self, entries: [Entry], line: Int, edit needs: List<Need
 
 // Deals the seeds out and back, as in A B B A A B, so that the hands are about equally strong.
 fn deal(entrants: [Slot], hand_count: Size) -> List<List<Slot>> {
+  claim every hand in result {
+    every slot in hand { entrants.has(slot) }
+  }
+
+  claim if are_distinct(entrants) {
+    every hand in result { are_distinct(hand) }
+  }
+
   var hands = List.filled(hand_count, List<Slot>())
   for at, entrant in entrants {
+    invariant every hand in hands {
+      every slot in hand { entrants[..at].has(slot) }
+    }
+
+    invariant if are_distinct(entrants) {
+      every hand in hands { are_distinct(hand) }
+    }
+
     step = at % (2 * hand_count)
     hands[min(step, 2 * hand_count - 1 - step)].push(entrant)
   }
@@ -119,10 +149,11 @@ fn deal(entrants: [Slot], hand_count: Size) -> List<List<Slot>> {
   hands
 }
 
-fn Compiler.add_stage(edit self, name: Str, kind: Kind, entrants: [Slot], needs: [Need]) {
-  proved require @is_sound()
+fn Compiler.add_stage(edit self, origin: Origin, needs: [Need]) {
+  proved require @is_sound(), are_distinct(origin.entrants)
   claim if succeeds { @is_sound() }
 
+  Origin { name, kind, entrants, .. } = origin
   if kind == :game and entrants.size > 2 {
     fail Refusal {
       text: "{name} is one game, but has {entrants.size} teams. Make it a playoff or a knockout",
@@ -143,10 +174,12 @@ fn Compiler.add_stage(edit self, name: Str, kind: Kind, entrants: [Slot], needs:
     }
   }
 
-  games = delayed(laid_out.games, start)
-  proof games_delay(@draw, (old @draw).contests.size, laid_out.games, start, games)
+  games = delayed(laid_out.games, start, stage: @origins.size)
+  proof games_delay(@draw, (old @draw).contests.size, laid_out.games, start, @origins.size, games)
   proof games_join(old @draw, @draw, 0, @games, games)
+  proof pairs_join(@origins, @games, origin, laid_out.games, start, games)
   @games += games
+  @origins.push(origin)
 }
 
 fn sides(games: [Game]) -> Set<Slot> {
@@ -156,9 +189,9 @@ fn sides(games: [Game]) -> Set<Slot> {
 }
 
 fn Compiler.explain(self, clash: Clash) -> Message {
-  Origin { stage, line } = @origins[clash.game.contest]
-  other_stage = @origins[clash.other_game.contest].stage
-  one = "{@names.placeholder(clash.one)} ({stage})"
+  Origin { name, line, .. } = @origins[clash.game.stage]
+  other_stage = @origins[clash.other_game.stage].name
+  one = "{@names.placeholder(clash.one)} ({name})"
   other = "{@names.placeholder(clash.other)} ({other_stage})"
   Message {
     line,

@@ -4,6 +4,7 @@
 // are its winner and its loser, or a whole round robin. A slot stands for one team: either a team
 // by its seed, or whoever takes a rank in a contest. There is no slot for a bye. Everything counts
 // from 0.
+import ./rules { are_distinct }
 
 pub type Slot = team(Size) | place(contest: Size, rank: Size)
 
@@ -95,6 +96,8 @@ pub fn Draw.add_contest(edit self, entrants: [Slot]) -> Size {
 
 // Finds two slots of a list that could be the same team.
 pub fn Draw.find_repeat(self, slots: [Slot]) -> (Slot, Slot)? {
+  claim if result is none { are_distinct(slots) }
+
   for at, slot in slots {
     for earlier in slots[..at] {
       if @may_be_same(earlier, slot) { return (earlier, slot) }

@@ -1,7 +1,9 @@
 // Turns one stage's entrants, best seed first, into its games and its finishing order.
 import ./draw { Draw, Slot, loser_of, winner_of }
 import ./round_robin
-import ./rules { are_games_of, games_delay, games_join, is_delay }
+import ./rules {
+  are_games_of, games_delay, games_join, is_delay, all_meet, are_distinct, is_between,
+}
 import ./words { ordinal }
 
 pub table Kind       | keyword: Str {
@@ -13,7 +15,15 @@ pub table Kind       | keyword: Str {
   game               | "game"
 }
 
-pub data Game { round: Int, label: Text, contest: Size, home: Slot, away: Slot, needs_winner: Bool }
+pub data Game {
+  round: Int,
+  label: Text,
+  contest: Size,
+  home: Slot,
+  away: Slot,
+  needs_winner: Bool,
+  stage: Size = 0,  // set when its stage is added to the tournament
+}
 
 // Teams that finish level, such as the losers of two semifinals.
 pub type Tier = List<Slot>
@@ -31,6 +41,11 @@ pub data Layout {
 pub fn lay_out(edit draw: Draw, kind: Kind, name: Str, entrants: [Slot]) -> Layout {
   claim draw.extends(old draw) and are_games_of(draw, (old draw).contests.size, result.games)
 
+  claim if kind is :round_robin and are_distinct(entrants) { all_meet(entrants, result.games, 1) }
+  claim if kind is :double_round_robin and are_distinct(entrants) {
+    all_meet(entrants, result.games, 2)
+  }
+
   if entrants.size < 2 { return Layout { finish: entrants.map(slot => alone(slot)) } }
 
   match kind {
@@ -45,13 +60,15 @@ pub fn lay_out(edit draw: Draw, kind: Kind, name: Str, entrants: [Slot]) -> Layo
 pub fn alone(slot: Slot) -> Tier { [slot] }
 
 fn group(edit draw: Draw, name: Str, entrants: [Slot], legs: Size) -> Layout {
-  proved require entrants.size >= 2
+  proved require entrants.size >= 2, 1 <= legs <= 2
+  claim if are_distinct(entrants) { all_meet(entrants, result.games, legs) }
   claim draw.extends(old draw) and are_games_of(draw, (old draw).contests.size, result.games)
 
   // allow(slow-guard): adding a contest visits every slot anyway
   contest = draw.add_contest(entrants)
   leg_length = round_robin.round_count(entrants.size)
-  var games = round_robin.pairings(entrants.size).map(pairing => Game {
+  pairings = round_robin.pairings(entrants.size)
+  var games = pairings.map(pairing => Game {
     round: pairing.round,
     label: name,
     contest,
@@ -59,6 +76,15 @@ fn group(edit draw: Draw, name: Str, entrants: [Slot], legs: Size) -> Layout {
     away: entrants[pairing.away],
     needs_winner: false,
   })
+
+  prove if are_distinct(entrants) { all_meet(entrants, games, 1) } by {
+    prove every a in 0..entrants.size {
+      every b in 0..a {
+        games.count(game => is_between(game, entrants[a], entrants[b]))
+          == pairings.count(pairing => round_robin.is_between(pairing, a, b))
+      }
+    }
+  }
 
   if legs == 2 {
     games += games.map(game => Game {
@@ -192,7 +218,7 @@ fn bracket(
       spec upper = draw
       lower = bracket(edit draw, name, cut.losers, true, top_place + cut.winners.size)
       lower_games = delayed(lower.games, layout.round_count)
-      proof games_delay(draw, upper.contests.size, lower.games, layout.round_count, lower_games)
+      proof games_delay(draw, upper.contests.size, lower.games, layout.round_count, 0, lower_games)
       proof games_join(upper, draw, first, layout.games, lower_games)
       layout.games += lower_games
       layout.finish = lower.finish + layout.finish
@@ -207,10 +233,10 @@ fn bracket(
   layout
 }
 
-pub fn delayed(games: [Game], rounds: Int) -> List<Game> {
-  claim is_delay(games, rounds, result)
+pub fn delayed(games: [Game], rounds: Int, stage: Size = 0) -> List<Game> {
+  claim is_delay(games, rounds, stage, result)
 
-  games.map(game => Game { ..game, round: game.round + rounds })
+  games.map(game => Game { ..game, round: game.round + rounds, stage })
 }
 
 fn power_of_two_below(limit: Size) -> Size {

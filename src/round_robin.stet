@@ -31,7 +31,7 @@ fn pairing_of(teams: Size, low: Size, high: Size) -> Pairing {
   }
 }
 
-spec fn is_between(game: Pairing, a: Int, b: Int) -> Bool {
+pub spec fn is_between(game: Pairing, a: Int, b: Int) -> Bool {
   (game.home == a and game.away == b) or (game.home == b and game.away == a)
 }
 

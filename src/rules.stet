@@ -1,5 +1,6 @@
 // The terms in which a Tournament states the rules of NOTES.md about its games. None of this runs.
-import ./draw { Draw }
+import ./compiler { Origin }
+import ./draw { Draw, Slot }
 import ./layout { Game }
 
 // The game is between entrants of its contest. A knockout game's contest has no others, so its
@@ -39,14 +40,89 @@ pub proof fn games_reorder(draw: Draw, games: [Game], reordered: [Game]) {
   claim are_games_of(draw, 0, reordered)
 }
 
-// `moved` has the same games, `rounds` later.
-pub spec fn is_delay(games: [Game], rounds: Int, moved: [Game]) -> Bool {
+// `moved` has the same games, `rounds` later, as part of `stage`.
+pub spec fn is_delay(games: [Game], rounds: Int, stage: Int, moved: [Game]) -> Bool {
   moved.size == games.size and every at, game in games {
-    moved[at].round == game.round + rounds and moved[at] == Game { ..game, round: moved[at].round }
+    moved[at].round == game.round + rounds
+      and moved[at].stage == stage
+      and moved[at] == Game { ..game, round: moved[at].round, stage: moved[at].stage }
   }
 }
 
-pub proof fn games_delay(draw: Draw, first: Int, games: [Game], rounds: Int, moved: [Game]) {
-  require are_games_of(draw, first, games), is_delay(games, rounds, moved)
+pub proof fn games_delay(
+  draw: Draw,
+  first: Int,
+  games: [Game],
+  rounds: Int,
+  stage: Size,
+  moved: [Game],
+) {
+  require are_games_of(draw, first, games), is_delay(games, rounds, stage, moved)
   claim are_games_of(draw, first, moved)
+}
+
+pub spec fn are_distinct(slots: [Slot]) -> Bool {
+  every at in 0..slots.size {
+    every earlier in 0..at { slots[earlier] != slots[at] }
+  }
+}
+
+pub spec fn is_between(game: Game, a: Slot, b: Slot) -> Bool {
+  (game.home == a and game.away == b) or (game.home == b and game.away == a)
+}
+
+pub spec fn all_meet(entrants: [Slot], games: [Game], times: Int) -> Bool {
+  every a in 0..entrants.size {
+    every b in 0..a {
+      games.count(game => is_between(game, entrants[a], entrants[b])) == times
+    }
+  }
+}
+
+pub spec fn meetings(games: [Game], stage: Int, a: Slot, b: Slot) -> Int {
+  games.count(game => game.stage == stage and is_between(game, a, b))
+}
+
+// Every pair meets once in a round robin, and twice in a double one.
+pub spec fn pairs_meet(stages: [Origin], games: [Game]) -> Bool {
+  every id, stage in stages {
+    every a in 0..stage.entrants.size {
+      every b in 0..a {
+        match stage.kind {
+          :round_robin => meetings(games, id, stage.entrants[a], stage.entrants[b]) == 1
+          :double_round_robin => meetings(games, id, stage.entrants[a], stage.entrants[b]) == 2
+          else => true
+        }
+      }
+    }
+  }
+}
+
+pub proof fn pairs_join(
+  stages: [Origin],
+  games: [Game],
+  stage: Origin,
+  laid_out: [Game],
+  start: Int,
+  more: [Game],
+) {
+  require pairs_meet(stages, games), is_delay(laid_out, start, stages.size, more)
+  require every game in games { game.stage < stages.size }
+  require if stage.kind is :round_robin { all_meet(stage.entrants, laid_out, 1) }
+  require if stage.kind is :double_round_robin { all_meet(stage.entrants, laid_out, 2) }
+  claim pairs_meet(stages + [stage], games + more)
+
+  prove every a: Slot {
+    every b: Slot {
+      meetings(games + more, stages.size, a, b) == laid_out.count(game => is_between(game, a, b))
+        and every id in 0..stages.size {
+          meetings(games + more, id, a, b) == meetings(games, id, a, b)
+        }
+    }
+  }
+}
+
+pub proof fn pairs_reorder(stages: [Origin], games: [Game], reordered: [Game]) {
+  require pairs_meet(stages, games), is_permutation(reordered, games)
+  claim pairs_meet(stages, reordered)
 }
