@@ -4,8 +4,8 @@ import ./entry { Entry }
 import ./layout { Game, Kind, Tier, delayed, lay_out }
 import ./names { Names }
 import ./rules {
-  are_games_of, games_delay, games_join, games_reorder, are_distinct, pairs_join, pairs_meet,
-  pairs_reorder,
+  are_booked, bookings_are_enough, no_slot_is_shared, are_games_of, games_delay, games_join,
+  games_reorder, are_distinct, pairs_join, pairs_meet, pairs_reorder,
 }
 import ./schedule { Clash, Schedule, arrange }
 import ./source { Message }
@@ -28,6 +28,9 @@ pub type Tournament {
   claim @schedule.draw.team_count == @names.teams.size
   claim are_games_of(@schedule.draw, 0, @schedule.games)
 
+  // Rule 4.
+  claim no_slot_is_shared(@origins, @schedule.games)
+
 // What the format asked of a stage.
 pub data Origin { name: Text, line: Int, kind: Kind, entrants: List<Slot> }
 
@@ -44,7 +47,7 @@ type Compiler {
 spec fn Compiler.is_sound(self) -> Bool {
   @draw.team_count == @names.teams.size
     and are_games_of(@draw, 0, @games)
-    and (every game in @games { game.stage < @origins.size })
+    and are_booked(@timetable.bookings, @origins, @games)
     and pairs_meet(@origins, @games)
 }
 
@@ -67,6 +70,7 @@ pub fn compile(file: Str) -> Tournament {
   arranged = arrange(compiler.draw, compiler.games) catch e { fail compiler.explain(e) }
   proof games_reorder(compiler.draw, compiler.games, arranged.games)
   proof pairs_reorder(compiler.origins, compiler.games, arranged.games)
+  proof bookings_are_enough(compiler.timetable, compiler.origins, arranged.games)
   var ignored_needs = List<Need>()
   places = compiler.select(format.places, format.places_line, edit ignored_needs) catch e {
     fail Message { line: format.places_line, text: e.text }
@@ -183,6 +187,8 @@ fn Compiler.add_stage(edit self, origin: Origin, needs: [Need]) {
 }
 
 fn sides(games: [Game]) -> Set<Slot> {
+  claim every game in games { result.has(game.home) and result.has(game.away) }
+
   var slots = Set<Slot>()
   for game in games { slots.extend([game.home, game.away]) }
   slots

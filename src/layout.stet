@@ -2,7 +2,7 @@
 import ./draw { Draw, Slot, loser_of, winner_of }
 import ./round_robin
 import ./rules {
-  are_games_of, games_delay, games_join, is_delay, all_meet, are_distinct, is_between,
+  are_within, are_games_of, games_delay, games_join, is_delay, all_meet, are_distinct, is_between,
 }
 import ./words { ordinal }
 
@@ -41,6 +41,7 @@ pub data Layout {
 pub fn lay_out(edit draw: Draw, kind: Kind, name: Str, entrants: [Slot]) -> Layout {
   claim draw.extends(old draw) and are_games_of(draw, (old draw).contests.size, result.games)
 
+  claim are_within(result.games, result.round_count)
   claim if kind is :round_robin and are_distinct(entrants) { all_meet(entrants, result.games, 1) }
   claim if kind is :double_round_robin and are_distinct(entrants) {
     all_meet(entrants, result.games, 2)
@@ -61,6 +62,7 @@ pub fn alone(slot: Slot) -> Tier { [slot] }
 
 fn group(edit draw: Draw, name: Str, entrants: [Slot], legs: Size) -> Layout {
   proved require entrants.size >= 2, 1 <= legs <= 2
+  claim are_within(result.games, result.round_count)
   claim if are_distinct(entrants) { all_meet(entrants, result.games, legs) }
   claim draw.extends(old draw) and are_games_of(draw, (old draw).contests.size, result.games)
 
@@ -147,7 +149,7 @@ fn cut_to(edit draw: Draw, entrants: [Slot], survivors: Size) -> Cut {
 fn knockout_games(draw: Draw, first: Size, round: Int, label: Str) -> List<Game> {
   proved require first <= draw.contests.size
   proved require every id in first..draw.contests.size { draw.contests[id].entrants.size == 2 }
-  claim are_games_of(draw, first, result)
+  claim are_games_of(draw, first, result) and every game in result { game.round == round }
 
   count = draw.contests.size - first
   games = List.filled_by(count, at => Game {
@@ -175,6 +177,9 @@ fn Layout.add_round(
     and @games.size >= size
     and @games == (old self).games + @games[size..]
   claim are_games_of(draw, (old draw).contests.size, @games[size..])
+  claim @round_count == old @round_count + 1
+  claim every game in @games[size..] { game.round == old @round_count }
+  claim result.winners.size == survivors and result.losers.size == entrants.size - survivors
 
   first = draw.contests.size
   cut = cut_to(edit draw, entrants, survivors)
@@ -186,6 +191,7 @@ fn Layout.add_round(
 
 fn playoff(edit draw: Draw, name: Str, entrants: [Slot]) -> Layout {
   claim draw.extends(old draw) and are_games_of(draw, (old draw).contests.size, result.games)
+  claim are_within(result.games, result.round_count)
 
   var layout = Layout {}
   label = if entrants.size == 2 { "{name}" } else { "{name} game" }
@@ -204,10 +210,13 @@ fn bracket(
 ) -> Layout {
   spec first = (old draw).contests.size
   claim draw.extends(old draw) and are_games_of(draw, first, result.games)
+  claim result.round_count == depth(entrants.size) and are_within(result.games, result.round_count)
 
   var layout = Layout {}, left = copy entrants
   while left.size > 1 {
     invariant draw.extends(old draw) and are_games_of(draw, first, layout.games)
+    invariant layout.round_count + depth(left.size) == depth(entrants.size)
+    invariant are_within(layout.games, depth(entrants.size))
 
     spec before = draw
     spec earlier = layout.games
@@ -216,6 +225,9 @@ fn bracket(
     proof games_join(before, draw, first, earlier, layout.games[earlier.size..])
     if losers_play_on {
       spec upper = draw
+
+      // The losers are no more than the winners, so they finish no later.
+      proof depth_grows(cut.losers.size, cut.winners.size)
       lower = bracket(edit draw, name, cut.losers, true, top_place + cut.winners.size)
       lower_games = delayed(lower.games, layout.round_count)
       proof games_delay(draw, upper.contests.size, lower.games, layout.round_count, 0, lower_games)
@@ -239,9 +251,35 @@ pub fn delayed(games: [Game], rounds: Int, stage: Size = 0) -> List<Game> {
   games.map(game => Game { ..game, round: game.round + rounds, stage })
 }
 
+// The number of rounds that a bracket needs.
+spec fn depth(teams: Int) -> Int {
+  claim result >= 0
+  decreases teams
+
+  if teams <= 1 { 0 } else { 1 + depth((teams + 1) / 2) }
+}
+
+proof fn depth_grows(fewer: Int, more: Int) {
+  require fewer <= more
+  claim depth(fewer) <= depth(more)
+  decreases more
+
+  if fewer > 1 { depth_grows((fewer + 1) / 2, (more + 1) / 2) }
+}
+
 fn power_of_two_below(limit: Size) -> Size {
+  claim if limit > 1 {
+    result < limit <= 2 * result and depth(limit) == depth(result) + 1
+  }
+
   var power = 1
-  while power * 2 < limit { power *= 2 }
+  while power * 2 < limit {
+    invariant power >= 1 and (power == 1 or power < limit)
+    invariant every teams in power + 1..=2 * power { depth(teams) == depth(power) + 1 }
+
+    power *= 2
+  }
+
   power
 }
 

@@ -2,6 +2,7 @@
 import ./compiler { Origin }
 import ./draw { Draw, Slot }
 import ./layout { Game }
+import ./timetable { Booking, Timetable }
 
 // The game is between entrants of its contest. A knockout game's contest has no others, so its
 // winner and its loser are two teams that played it.
@@ -59,6 +60,53 @@ pub proof fn games_delay(
 ) {
   require are_games_of(draw, first, games), is_delay(games, rounds, stage, moved)
   claim are_games_of(draw, first, moved)
+}
+
+pub spec fn are_within(games: [Game], round_count: Int) -> Bool {
+  every game in games { 0 <= game.round < round_count }
+}
+
+pub spec fn feeds(slot: Slot, stage: Size, stages: [Origin], games: [Game]) -> Bool {
+  (stage < stages.size and stages[stage].entrants.has(slot)) or any game in games {
+    game.stage == stage and (game.home == slot or game.away == slot)
+  }
+}
+
+// If a slot feeds two stages, all of the first one's games come before any of the second's.
+pub spec fn no_slot_is_shared(stages: [Origin], games: [Game]) -> Bool {
+  every early in games {
+    every late in games {
+      every slot: Slot {
+        if early.stage < late.stage
+            and feeds(slot, early.stage, stages, games)
+            and feeds(slot, late.stage, stages, games) {
+          early.round < late.round
+        }
+      }
+    }
+  }
+}
+
+// Each stage's booking lists all that feeds it, and covers all of its rounds.
+pub spec fn are_booked(bookings: [Booking], stages: [Origin], games: [Game]) -> Bool {
+  bookings.size == stages.size
+    and (every id, stage in stages {
+      every slot in stage.entrants { bookings[id].fed_by.has(slot) }
+    })
+    and every game in games {
+      game.stage < bookings.size and is_booked(bookings[game.stage], game)
+    }
+}
+
+pub spec fn is_booked(booking: Booking, game: Game) -> Bool {
+  booking.start <= game.round < booking.end
+    and booking.fed_by.has(game.home)
+    and booking.fed_by.has(game.away)
+}
+
+pub proof fn bookings_are_enough(timetable: Timetable, stages: [Origin], games: [Game]) {
+  require are_booked(timetable.bookings, stages, games)
+  claim no_slot_is_shared(stages, games)
 }
 
 pub spec fn are_distinct(slots: [Slot]) -> Bool {
