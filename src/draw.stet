@@ -12,7 +12,7 @@ pub fn winner_of(contest: Size) -> Slot { :place(contest, 0) }
 pub fn loser_of(contest: Size) -> Slot { :place(contest, 1) }
 
 // The contest that fills a slot. The teams themselves come before every contest.
-fn source(slot: Slot) -> Int {
+pub fn source(slot: Slot) -> Int {
   match slot {
     :team(_) => -1
     :place(contest, _) => contest

@@ -1,8 +1,9 @@
 // Turns one stage's entrants, best seed first, into its games and its finishing order.
-import ./draw { Draw, Slot, loser_of, winner_of }
+import ./draw { source, Draw, Slot, loser_of, winner_of }
 import ./round_robin
 import ./rules {
-  are_within, are_games_of, games_delay, games_join, is_delay, all_meet, are_distinct, is_between,
+  is_played, are_in_order, are_ready, is_ready, order_join, stays_ready, are_within, are_games_of,
+  games_delay, games_join, is_delay, all_meet, are_distinct, is_between,
 }
 import ./words { ordinal }
 
@@ -38,10 +39,45 @@ pub data Layout {
   finish: List<Tier> = [],
 }
 
+// Whether a later stage can take the slot from this one, after this many of its rounds.
+pub spec fn Layout.hands_on(self, slot: Slot, rounds: Int) -> Bool {
+  (rounds == @round_count and any tier in @finish { tier.has(slot) })
+    or (0 < rounds <= @cuts.size
+      and (@cuts[rounds - 1].winners.has(slot) or @cuts[rounds - 1].losers.has(slot)))
+    or any game in @games {
+      game.needs_winner and game.contest == source(slot) and rounds == game.round + 1
+    }
+}
+
+spec fn Layout.cuts_are_ready(self, entrants: [Slot]) -> Bool {
+  every round, cut in @cuts {
+    are_ready(entrants, @games, cut.winners, round + 1)
+      and are_ready(entrants, @games, cut.losers, round + 1)
+  }
+}
+
+spec fn Layout.finish_is_ready(self, entrants: [Slot], round: Int) -> Bool {
+  every tier in @finish { are_ready(entrants, @games, tier, round) }
+}
+
+// No game, cut or place comes before the games that decide it.
+spec fn Layout.is_timely(self, entrants: [Slot]) -> Bool {
+  are_in_order(entrants, @games)
+    and @cuts_are_ready(entrants)
+    and @finish_is_ready(entrants, @round_count)
+}
+
 pub fn lay_out(edit draw: Draw, kind: Kind, name: Str, entrants: [Slot]) -> Layout {
   claim draw.extends(old draw) and are_games_of(draw, (old draw).contests.size, result.games)
 
   claim are_within(result.games, result.round_count)
+  claim are_in_order(entrants, result.games)
+  claim every slot: Slot {
+    every rounds: Size {
+      if result.hands_on(slot, rounds) { is_ready(entrants, result.games, slot, rounds) }
+    }
+  }
+
   claim if kind is :round_robin and are_distinct(entrants) { all_meet(entrants, result.games, 1) }
   claim if kind is :double_round_robin and are_distinct(entrants) {
     all_meet(entrants, result.games, 2)
@@ -62,6 +98,7 @@ pub fn alone(slot: Slot) -> Tier { [slot] }
 
 fn group(edit draw: Draw, name: Str, entrants: [Slot], legs: Size) -> Layout {
   proved require entrants.size >= 2, 1 <= legs <= 2
+  claim result.is_timely(entrants)
   claim are_within(result.games, result.round_count)
   claim if are_distinct(entrants) { all_meet(entrants, result.games, legs) }
   claim draw.extends(old draw) and are_games_of(draw, (old draw).contests.size, result.games)
@@ -122,6 +159,15 @@ fn cut_to(edit draw: Draw, entrants: [Slot], survivors: Size) -> Cut {
       and draw.contests[id].entrants == [entrants[survivors - 1 - at], entrants[survivors + at]]
   }
 
+  // The others who go through are those games' winners.
+  claim every seed in 2 * survivors - entrants.size..survivors {
+    result.winners[seed] is :place(id, 0) and id == draw.contests.size - survivors + seed
+  }
+
+  claim every id in (old draw).contests.size..draw.contests.size {
+    every side in draw.contests[id].entrants { entrants.has(side) }
+  }
+
   // A team with a bye goes through as itself.
   claim every seed in 0..2 * survivors - entrants.size { result.winners[seed] == entrants[seed] }
 
@@ -178,6 +224,13 @@ fn Layout.add_round(
     and @games == (old self).games + @games[size..]
   claim are_games_of(draw, (old draw).contests.size, @games[size..])
   claim @round_count == old @round_count + 1
+    and @cuts == old @cuts + [result]
+    and @finish == old @finish
+  claim every game in @games[size..] { entrants.has(game.home) and entrants.has(game.away) }
+  claim every slot in result.winners + result.losers {
+    entrants.has(slot) or is_played(@games[size..], source(slot))
+  }
+
   claim every game in @games[size..] { game.round == old @round_count }
   claim result.winners.size == survivors and result.losers.size == entrants.size - survivors
 
@@ -192,6 +245,7 @@ fn Layout.add_round(
 fn playoff(edit draw: Draw, name: Str, entrants: [Slot]) -> Layout {
   claim draw.extends(old draw) and are_games_of(draw, (old draw).contests.size, result.games)
   claim are_within(result.games, result.round_count)
+  claim result.is_timely(entrants)
 
   var layout = Layout {}
   label = if entrants.size == 2 { "{name}" } else { "{name} game" }
@@ -210,6 +264,7 @@ fn bracket(
 ) -> Layout {
   spec first = (old draw).contests.size
   claim draw.extends(old draw) and are_games_of(draw, first, result.games)
+  claim result.is_timely(entrants)
   claim result.round_count == depth(entrants.size) and are_within(result.games, result.round_count)
 
   var layout = Layout {}, left = copy entrants
@@ -217,12 +272,22 @@ fn bracket(
     invariant draw.extends(old draw) and are_games_of(draw, first, layout.games)
     invariant layout.round_count + depth(left.size) == depth(entrants.size)
     invariant are_within(layout.games, depth(entrants.size))
+    invariant layout.cuts.size == layout.round_count
+    invariant are_in_order(entrants, layout.games) and layout.cuts_are_ready(entrants)
+    invariant layout.finish_is_ready(entrants, depth(entrants.size))
+    invariant are_ready(entrants, layout.games, left, layout.round_count)
 
     spec before = draw
     spec earlier = layout.games
     title = round_title(layout.round_count, left.size, top_place)
     cut = layout.add_round(edit draw, "{name} {title}", left, power_of_two_below(left.size))
     proof games_join(before, draw, first, earlier, layout.games[earlier.size..])
+    proof stays_ready(entrants, earlier, layout.games[earlier.size..])
+    prove are_ready(entrants, layout.games, cut.winners, layout.round_count)
+    prove are_ready(entrants, layout.games, cut.losers, layout.round_count)
+    prove are_in_order(entrants, layout.games)
+    prove layout.cuts_are_ready(entrants)
+    prove layout.finish_is_ready(entrants, depth(entrants.size))
     if losers_play_on {
       spec upper = draw
 
@@ -232,6 +297,15 @@ fn bracket(
       lower_games = delayed(lower.games, layout.round_count)
       proof games_delay(draw, upper.contests.size, lower.games, layout.round_count, 0, lower_games)
       proof games_join(upper, draw, first, layout.games, lower_games)
+      proof order_join(
+        entrants,
+        layout.games,
+        cut.losers,
+        lower.games,
+        layout.round_count,
+        0,
+        lower_games,
+      )
       layout.games += lower_games
       layout.finish = lower.finish + layout.finish
     } else {

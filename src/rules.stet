@@ -1,6 +1,6 @@
 // The terms in which a Tournament states the rules of NOTES.md about its games. None of this runs.
 import ./compiler { Origin }
-import ./draw { Draw, Slot }
+import ./draw { source, Draw, Slot }
 import ./layout { Game }
 import ./timetable { Booking, Timetable }
 
@@ -173,4 +173,78 @@ pub proof fn pairs_join(
 pub proof fn pairs_reorder(stages: [Origin], games: [Game], reordered: [Game]) {
   require pairs_meet(stages, games), is_permutation(reordered, games)
   claim pairs_meet(stages, reordered)
+}
+
+// Whether the slot's team is known when `round` starts. It's one of those that were `given`, or it
+// comes from a contest whose games are all in earlier rounds.
+pub spec fn is_ready(given: [Slot], games: [Game], slot: Slot, round: Int) -> Bool {
+  slot is :team(_)
+    or given.has(slot)
+    or (is_played(games, source(slot)) and every game in games {
+      if game.contest == source(slot) { game.round < round }
+    })
+}
+
+pub spec fn are_ready(given: [Slot], games: [Game], slots: [Slot], round: Int) -> Bool {
+  every slot in slots { is_ready(given, games, slot, round) }
+}
+
+pub spec fn are_in_order(given: [Slot], games: [Game]) -> Bool {
+  every game in games {
+    is_ready(given, games, game.home, game.round) and is_ready(given, games, game.away, game.round)
+  }
+}
+
+// Adding games for new contests makes nothing later.
+pub proof fn stays_ready(given: [Slot], games: [Game], more: [Game]) {
+  require every game in games {
+    every other in more { game.contest < other.contest }
+  }
+
+  claim every slot: Slot {
+    every round: Int {
+      if is_ready(given, games, slot, round) { is_ready(given, games + more, slot, round) }
+    }
+  }
+}
+
+// `inner` are some games among `entrants`, and `moved` are the same games once those are ready.
+pub proof fn order_join(
+  given: [Slot],
+  games: [Game],
+  entrants: [Slot],
+  inner: [Game],
+  start: Int,
+  stage: Size,
+  moved: [Game],
+) {
+  require are_in_order(given, games),
+    are_in_order(entrants, inner),
+    is_delay(inner, start, stage, moved)
+  require are_ready(given, games, entrants, start)
+  require every game in inner {
+    game.round >= 0 and every other in games { other.contest < game.contest }
+  }
+
+  claim are_in_order(given, games + moved)
+  claim every slot: Slot {
+    every round: Int {
+      if is_ready(given, games, slot, round) { is_ready(given, games + moved, slot, round) }
+    }
+  }
+
+  claim every slot: Slot {
+    every round: Int {
+      if round >= 0 and is_ready(entrants, inner, slot, round) {
+        is_ready(given, games + moved, slot, start + round)
+      }
+    }
+  }
+
+  stays_ready(given, games, moved)
+}
+
+pub proof fn order_reorder(games: [Game], reordered: [Game]) {
+  require are_in_order([], games), is_permutation(reordered, games)
+  claim are_in_order([], reordered)
 }
