@@ -4,8 +4,9 @@ import ./entry { Entry }
 import ./layout { Game, Kind, Tier, delayed, lay_out }
 import ./names { Names }
 import ./rules {
-  are_booked, bookings_are_enough, no_slot_is_shared, are_games_of, games_delay, games_join,
-  games_reorder, are_distinct, pairs_join, pairs_meet, pairs_reorder,
+  are_in_order, are_ready, is_ready, order_join, order_reorder, are_booked, bookings_are_enough,
+  no_slot_is_shared, are_games_of, games_delay, games_join, games_reorder, are_distinct, pairs_join,
+  pairs_meet, pairs_reorder,
 }
 import ./schedule { Clash, Schedule, arrange }
 import ./source { Message }
@@ -31,6 +32,9 @@ pub type Tournament {
   // Rule 4.
   claim no_slot_is_shared(@origins, @schedule.games)
 
+  // Rule 5.
+  claim are_in_order([], @schedule.games)
+
 // What the format asked of a stage.
 pub data Origin { name: Text, line: Int, kind: Kind, entrants: List<Slot> }
 
@@ -49,6 +53,27 @@ spec fn Compiler.is_sound(self) -> Bool {
     and are_games_of(@draw, 0, @games)
     and are_booked(@timetable.bookings, @origins, @games)
     and pairs_meet(@origins, @games)
+    and are_in_order([], @games)
+    and @stages.count() == @origins.size
+    and @needs_are_enough()
+}
+
+// Whatever a stage hands on is ready once the rounds that are asked for have been played.
+spec fn Compiler.needs_are_enough(self) -> Bool {
+  every slot: Slot {
+    every need: Need {
+      if @stages.hands_on(slot, need) {
+        need.stage < @timetable.bookings.size
+          and is_ready([], @games, slot, @timetable.bookings[need.stage].start + need.rounds)
+      }
+    }
+  }
+}
+
+spec fn Compiler.waits_for(self, slots: [Slot], needs: [Need]) -> Bool {
+  every slot in slots {
+    slot is :team(_) or any need in needs { @stages.hands_on(slot, need) }
+  }
 }
 
 pub fn compile(file: Str) -> Tournament {
@@ -71,6 +96,7 @@ pub fn compile(file: Str) -> Tournament {
   proof games_reorder(compiler.draw, compiler.games, arranged.games)
   proof pairs_reorder(compiler.origins, compiler.games, arranged.games)
   proof bookings_are_enough(compiler.timetable, compiler.origins, arranged.games)
+  proof order_reorder(compiler.games, arranged.games)
   var ignored_needs = List<Need>()
   places = compiler.select(format.places, format.places_line, edit ignored_needs) catch e {
     fail Message { line: format.places_line, text: e.text }
@@ -94,7 +120,7 @@ fn Compiler.add_line(edit self, stage: StageLine) {
   var needs = stage.after.map(name => @stages.all_of(name))
   entrants = @select(stage.entries, stage.line, edit needs).flat_map(tier => tier)
   for at, share in deal(entrants, stage.names.size) {
-    invariant @is_sound()
+    invariant @is_sound() and @waits_for(entrants, needs)
 
     name = stage.names[at]
     @add_stage(Origin { name, line: stage.line, kind: stage.kind, entrants: share }, needs)
@@ -108,9 +134,14 @@ fn Compiler.add_line(edit self, stage: StageLine) {
 // Returns the slots that the entries stand for, and adds what they have to wait for to `needs`.
 fn Compiler.select(edit self, entries: [Entry], line: Int, edit needs: List<Need>) -> List<Tier> {
   claim if succeeds { are_distinct(result.flat_map(tier => tier)) }
+  claim if succeeds {
+    every tier in result { @waits_for(tier, needs) }
+  }
 
   var tiers = List<Tier>()
   for item in entries {
+    invariant every tier in tiers { @waits_for(tier, needs) }
+
     selection = @stages.select(item)
     tiers += selection.tiers
     if selection.need is some(need) { needs.push(need) }
@@ -154,7 +185,13 @@ fn deal(entrants: [Slot], hand_count: Size) -> List<List<Slot>> {
 }
 
 fn Compiler.add_stage(edit self, origin: Origin, needs: [Need]) {
-  proved require @is_sound(), are_distinct(origin.entrants)
+  proved require @is_sound(), are_distinct(origin.entrants), @waits_for(origin.entrants, needs)
+  claim every slot: Slot {
+    every need: Need {
+      if (old @stages).hands_on(slot, need) { @stages.hands_on(slot, need) }
+    }
+  }
+
   claim if succeeds { @is_sound() }
 
   Origin { name, kind, entrants, .. } = origin
@@ -182,6 +219,8 @@ fn Compiler.add_stage(edit self, origin: Origin, needs: [Need]) {
   proof games_delay(@draw, (old @draw).contests.size, laid_out.games, start, @origins.size, games)
   proof games_join(old @draw, @draw, 0, @games, games)
   proof pairs_join(@origins, @games, origin, laid_out.games, start, games)
+  prove are_ready([], @games, entrants, start)
+  proof order_join([], @games, entrants, laid_out.games, start, @origins.size, games)
   @games += games
   @origins.push(origin)
 }

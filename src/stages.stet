@@ -23,6 +23,31 @@ pub type Stages {
   stages: List<Stage> = [],
   named: Map<Text, Named> = Map(),
 }
+  claim every _, meaning in @named { is_defined(@stages, meaning) }
+
+spec fn is_defined(stages: [Stage], meaning: Named) -> Bool {
+  match meaning {
+    :stage(stage) => stage < stages.size
+    :game(stage, game) =>
+      stage < stages.size and game.needs_winner and stages[stage].layout.games.has(game)
+  }
+}
+
+pub spec fn Stages.count(self) -> Int { @stages.size }
+
+// Whether a stage that waits for `need` can take the slot.
+pub spec fn Stages.hands_on(self, slot: Slot, need: Need) -> Bool {
+  need.stage < @stages.size and @stages[need.stage].layout.hands_on(slot, need.rounds)
+}
+
+// A selection's need covers each of its slots.
+pub spec fn Stages.covers(self, selection: Selection) -> Bool {
+  every tier in selection.tiers {
+    every slot in tier {
+      slot is :team(_) or (selection.need is some(need) and @hands_on(slot, need))
+    }
+  }
+}
 
 pub fn Stages.new(teams: [Text]) -> Stages {
   var seeds = Map<Text, Size>()
@@ -33,16 +58,19 @@ pub fn Stages.new(teams: [Text]) -> Stages {
 pub fn Stages.name(self, stage: Size) -> Str { @stages[stage].name }
 
 pub fn Stages.add(edit self, name: Str, layout: Layout) {
+  claim @stages == old @stages + [Stage { name, layout }]
+
   stage = @stages.size
+  @stages.push(Stage { name, layout })
   @define(name, :stage(stage))
   for game in layout.games {
-    if game.label != name { @define(game.label, :game(stage, game)) }
+    if game.needs_winner and game.label != name { @define(game.label, :game(stage, game)) }
   }
-
-  @stages.push(Stage { name, layout })
 }
 
 fn Stages.define(edit self, name: Str, meaning: Named) {
+  proved require is_defined(@stages, meaning)
+
   if @named.has(key(name)) {
     fail Refusal { text: "there's already a stage or a game called \"{name}\"" }
   }
@@ -64,6 +92,8 @@ pub fn Stages.all_of(self, name: Str) -> Need {
 }
 
 pub fn Stages.select(self, entry: Entry) -> Selection {
+  claim if succeeds { @covers(result) }
+
   match entry {
     :team(name) => @team(name)
     :seeds(span) =>
@@ -85,6 +115,10 @@ fn Stages.team(self, name: Str) -> Selection {
 
 // The part of a finishing order that a span covers. Places past its end are byes.
 fn within(finish: [Tier], span: Span, name: Str) -> Selection {
+  claim if succeeds {
+    every tier in result.tiers { finish.has(tier) }
+  }
+
   teams = finish.sum(tier => tier.size)
   last = span.last else teams
   var tiers = List<Tier>(), bottom = 0
@@ -111,6 +145,8 @@ fn within(finish: [Tier], span: Span, name: Str) -> Selection {
 }
 
 fn Stages.result(self, side: Side, name: Str, is_singular: Bool) -> Selection {
+  claim if succeeds { @covers(result) }
+
   if @named.get(key(name)) is some(:game(stage, game)) {
     slot = if side == :winners { winner_of(game.contest) } else { loser_of(game.contest) }
     return Selection { tiers: [alone(slot)], need: Need { stage, rounds: game.round + 1 } }
@@ -131,6 +167,8 @@ fn Stages.result(self, side: Side, name: Str, is_singular: Bool) -> Selection {
 }
 
 fn Stages.round(self, side: Side, round: RoundName, stage: Size) -> Selection {
+  claim if succeeds { @covers(result) }
+
   Stage { name, layout } = @stages[stage]
   if layout.games.any(game => not game.needs_winner) {
     fail Refusal {
