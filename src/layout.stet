@@ -125,6 +125,13 @@ fn group(edit draw: Draw, name: Str, entrants: [Slot], legs: Size) -> Layout {
     }
   }
 
+  prove every a in 0..entrants.size {
+    every b in 0..a {
+      (any pairing in pairings { round_robin.is_between(pairing, a, b) })
+        and any game in games { is_between(game, entrants[a], entrants[b]) }
+    }
+  }
+
   if legs == 2 {
     games += games.map(game => Game {
       ..game,

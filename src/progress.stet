@@ -1,11 +1,17 @@
 // Applies results to the fixtures, and fills each slot that they settle.
+import ./rules { are_distinct }
+import ./outcome {
+  one_game_fewer, none_left, entrants_differ, games_left, groups_are_counted, is_finished,
+  is_in_group, is_possible, is_same_team, knockout_game_is_alone, nobody_is_double_booked,
+  outcomes_keep_teams_apart,
+}
 import ./compiler { Tournament }
-import ./draw { Slot, loser_of, winner_of }
+import ./draw { Slot, is_outcome }
 import ./layout { Game }
 import ./names { Names }
 import ./results { Results, ScoreLine, TieLine }
 import ./source { Message, key }
-import ./standings { Played, Row, Score }
+import ./standings { count_above, row_count, are_top_tiers, Played, Row, Score }
 
 // Both scores have the fixture's home team first.
 pub data GameResult { goals: Score, penalties: Score? }
@@ -14,7 +20,7 @@ pub data Group { games_left: Size = 0, played: List<Played> = [], tiers: List<Li
 
 pub type Progress {
   names: Names,
-  holders: Map<Slot, Size> = Map(),                     // the seed of the team in each settled slot
+  pub readonly holders: Map<Slot, Size> = Map(),        // the seed of the team in each settled slot
   pub readonly results: Map<Size, GameResult> = Map(),  // by the game's number
   pub readonly groups: Map<Size, Group> = Map(),        // by contest
 }
@@ -26,6 +32,11 @@ pub fn Progress.name(self, slot: Slot) -> Text {
 
 // Goes through the games in playing order, so the order of the file's lines doesn't matter.
 pub fn apply(tournament: Tournament, reported: Results) -> Progress {
+  claim if succeeds { is_possible(tournament, result) }
+
+  // Rule 2.
+  claim if succeeds { nobody_is_double_booked(tournament, result.holders) }
+
   games = tournament.schedule.games
   for number, score in reported.scores {
     if number > games.size {
@@ -35,21 +46,11 @@ pub fn apply(tournament: Tournament, reported: Results) -> Progress {
 
   var progress = Progress.before_kickoff(tournament), unused_ties = copy reported.ties
   for at, game in games {
-    score = reported.scores.get(at + 1) else continue
-    result = progress.checked_result(game, at + 1, score)
-    progress.results[at + 1] = result
-    if game.needs_winner {
-      progress.settle_game(game, result)
-      continue
-    }
+    invariant is_possible(tournament, progress) and groups_are_counted(tournament, progress)
+    invariant every number, _ in progress.results { number <= at }
 
-    edit group = progress.groups[game.contest]
-    group.played.push(Played { home: game.home, away: game.away, goals: result.goals })
-    group.games_left -= 1
-    if group.games_left == 0 {
-      group.tiers = standings.rank(entrants(tournament, game.contest), group.played)
-      progress.settle_group(game.contest, edit unused_ties)
-    }
+    score = reported.scores.get(at + 1) else continue
+    progress.record(tournament, at, progress.checked_result(game, at + 1, score), edit unused_ties)
   }
 
   if unused_ties.first() is some(tie) {
@@ -65,7 +66,44 @@ pub fn apply(tournament: Tournament, reported: Results) -> Progress {
     }
   }
 
+  proof outcomes_keep_teams_apart(tournament, progress.holders)
   progress
+}
+
+// Adds the result of the game at `at`, and fills the places that it settles.
+fn Progress.record(
+  edit self,
+  tournament: Tournament,
+  at: Size,
+  scores: GameResult,
+  edit ties: List<TieLine>,
+) {
+  proved require at < tournament.schedule.games.size, not @results.has(at + 1)
+  proved require is_possible(tournament, self), groups_are_counted(tournament, self)
+  claim is_possible(tournament, self) and groups_are_counted(tournament, self)
+  claim every number: Size {
+    @results.get(number) == if number == at + 1 { scores } else { (old @results).get(number) }
+  }
+
+  game = tournament.schedule.games[at]
+  prove every slot, _ in @holders { draw.source(slot) != game.contest }
+  proof knockout_game_is_alone(tournament, at)
+  @results[at + 1] = scores
+  proof one_game_fewer(tournament, old @results, at, @results)
+  if game.needs_winner {
+    proof entrants_differ(tournament, @holders, game.contest)
+    @fill(tournament, game.contest, 0, finishing_order(game, scores))
+    return
+  }
+
+  edit group = @groups[game.contest]
+  group.played.push(Played { home: game.home, away: game.away, goals: scores.goals })
+  group.games_left -= 1
+  if group.games_left == 0 {
+    proof none_left(tournament, @results, at)
+    tiers = @settle_group(tournament, game.contest, edit ties)
+    @groups[game.contest].tiers = tiers
+  }
 }
 
 fn entrants(tournament: Tournament, contest: Size) -> [Slot] {
@@ -73,9 +111,23 @@ fn entrants(tournament: Tournament, contest: Size) -> [Slot] {
 }
 
 pub fn Progress.before_kickoff(tournament: Tournament) -> Progress {
+  claim is_possible(tournament, result) and groups_are_counted(tournament, result)
+  claim result.results.is_empty()
+
   var progress = Progress { names: tournament.names }
-  for seed in 0..tournament.names.teams.size { progress.holders[:team(seed)] = seed }
-  for game in tournament.schedule.games {
+  for seed in 0..tournament.names.teams.size {
+    invariant every slot, team in progress.holders { team < seed and slot == :team(team) }
+
+    progress.holders[:team(seed)] = seed
+  }
+
+  games = tournament.schedule.games
+  for at, game in games {
+    invariant every contest: Size {
+      (progress.groups.get(contest)?.games_left else 0)
+        == range_list(0, at).count(each => is_in_group(games[each], contest))
+    }
+
     if not game.needs_winner {
       progress.groups.get_or_insert(game.contest, Group {}).games_left += 1
     }
@@ -140,42 +192,122 @@ fn objection(game: Game, result: GameResult) -> Text? {
   }
 }
 
-fn Progress.settle_game(edit self, game: Game, result: GameResult) {
-  decider = result.penalties else result.goals
-  (winner, loser) = if decider.home > decider.away {
-    (game.home, game.away)
-  } else {
-    (game.away, game.home)
-  }
-
-  @holders[winner_of(game.contest)] = @holders[winner]
-  @holders[loser_of(game.contest)] = @holders[loser]
+// A knockout game's winner, and then its loser.
+fn finishing_order(game: Game, scores: GameResult) -> List<Slot> {
+  decider = scores.penalties else scores.goals
+  if decider.home > decider.away { [game.home, game.away] } else { [game.away, game.home] }
 }
 
-// Fills the places of a finished group. Those of level teams stay open, unless one of `ties` puts
-// them in order, which uses it up.
-fn Progress.settle_group(edit self, contest: Size, edit ties: List<TieLine>) {
-  var tiers = List<List<Row>>()
-  for tier in @groups[contest].tiers {
-    tiers += @break_tie(@names.contests[contest].text, tier, edit ties)
+// Gives a contest's places, from `first` down, to some of its entrants. Nothing else fills a place.
+fn Progress.fill(edit self, tournament: Tournament, contest: Size, first: Size, order: [Slot]) {
+  spec flow = tournament.schedule.draw
+  proved require is_outcome(flow, @holders), contest < flow.contests.size
+  proved require first + order.size <= flow.contests[contest].entrants.size, are_distinct(order)
+  proved require every entrant in order { flow.contests[contest].entrants.has(entrant) }
+  proved require every slot, _ in @holders {
+    if slot is :place(id, rank) and id == contest {
+      rank < first and every entrant in order { not is_same_team(@holders, slot, entrant) }
+    }
   }
 
-  var rank = 0
-  for tier in tiers {
-    if tier is [only] { @holders[:place(contest, rank)] = @holders[only.entrant] }
-    rank += tier.size
-  }
+  claim is_outcome(flow, @holders) and is_filled(old @holders, contest, first, order, @holders)
 
-  @groups[contest].tiers = tiers
+  proof entrants_differ(tournament, @holders, contest)
+  for at, entrant in order {
+    invariant is_filled(old @holders, contest, first, order[..at], @holders)
+
+    @holders[:place(contest, first + at)] = @holders[entrant]
+  }
 }
 
-fn Progress.break_tie(self, group: Str, level: [Row], edit ties: List<TieLine>) -> List<List<Row>> {
-  if level.size == 1 { return [level] }
+spec fn is_filled(
+  before: Map<Slot, Size>,
+  contest: Size,
+  first: Size,
+  order: [Slot],
+  after: Map<Slot, Size>,
+) -> Bool {
+  (every entrant in order { before.has(entrant) }) and every slot: Slot {
+    if slot is :place(id, rank) and id == contest and first <= rank < first + order.size {
+      after.get(slot) == before.get(order[rank - first])
+    } else {
+      after.get(slot) == before.get(slot)
+    }
+  }
+}
 
-  rows = Map.of(level, row => (key(@name(row.entrant)), row))
-  at = ties.find_where(
-    tie => key(tie.group) == key(group)
-      and tie.order.map(name => key(name)).sorted() == rows.keys().sorted()
-  ) else return [level]
-  ties.remove(at).order.map(name => List.filled(1, rows[key(name)]))
+// Fills the places of a finished group, and returns its table. The places of level teams stay open,
+// unless one of `ties` puts them in order, which uses it up.
+fn Progress.settle_group(
+  edit self,
+  tournament: Tournament,
+  contest: Size,
+  edit ties: List<TieLine>,
+) -> List<List<Row>> {
+  spec flow = tournament.schedule.draw
+  proved require is_outcome(flow, @holders), contest < flow.contests.size
+  proved require @groups.has(contest), every slot, _ in @holders { draw.source(slot) != contest }
+  claim is_outcome(flow, @holders)
+  claim every slot: Slot {
+    draw.source(slot) == contest or @holders.get(slot) == (old @holders).get(slot)
+  }
+
+  teams = entrants(tournament, contest)
+  spec played = @groups[contest].played
+  ranked = standings.rank(teams, @groups[contest].played)
+  var tiers = List<List<Row>>(), above = 0
+  for at, level in ranked {
+    invariant is_outcome(flow, @holders) and above == row_count(ranked[..at])
+    invariant every slot: Slot {
+      draw.source(slot) == contest or @holders.get(slot) == (old @holders).get(slot)
+    }
+
+    invariant every slot, _ in @holders {
+      if slot is :place(id, rank) and id == contest {
+        rank < above and any entrant in teams {
+          is_same_team(@holders, slot, entrant) and count_above(entrant, teams, played) <= rank
+        }
+      }
+    }
+
+    if @put_in_order(@names.contests[contest].text, level, edit ties) is some(rows) {
+      proof entrants_differ(tournament, @holders, contest)
+      prove are_distinct(level.map(row => row.entrant))
+      prove above + level.size <= teams.size
+      order = rows.map(row => row.entrant)
+      prove every entrant in order {
+        teams.has(entrant) and count_above(entrant, teams, played) == above
+      }
+
+      @fill(tournament, contest, above, order)
+      prove every rank in above..above + order.size {
+        is_same_team(@holders, :place(contest, rank), order[rank - above])
+      }
+
+      tiers += rows.map(row => List.filled(1, row))
+    } else {
+      tiers.push(level)
+    }
+
+    above += level.size
+  }
+
+  tiers
+}
+
+fn Progress.put_in_order(self, group: Str, level: [Row], edit ties: List<TieLine>) -> List<Row>? {
+  claim if result is some(rows) { is_permutation(rows, level) }
+
+  if level.size == 1 { return level }
+  for at, tie in copy ties {
+    if key(tie.group) != key(group) { continue }
+    order = tie.order.map(name => key(name))
+    rows = level.sorted_by(row => order.find(key(@name(row.entrant))) else order.size)
+    if rows.map(row => key(@name(row.entrant))) == order {
+      _ = ties.remove(at)
+      return rows
+    }
+  }
+
+  none
 }

@@ -1,3 +1,5 @@
+import ./draw { winner_of }
+
 // Games 1 to 3 are Bears v Cats, Cats v Ants and Ants v Bears, and game 4 is the final.
 const format = "teams: Ants, Bears, Cats\nA = round robin: all teams\nFinal = game: 1st to 2nd in A"
 const clear_group = "1: Bears 0-1 Cats\n2: Cats 2-0 Ants\n3: Ants 0-1 Bears\n"

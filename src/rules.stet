@@ -18,7 +18,9 @@ pub spec fn fits(draw: Draw, game: Game) -> Bool {
 // a game, as a bye would, and a knockout game has its contest to itself.
 pub spec fn are_games_of(draw: Draw, first: Int, games: [Game]) -> Bool {
   (every game in games { first <= game.contest and fits(draw, game) })
-    and (every id in first..draw.contests.size { is_played(games, id) })
+    and (every id in first..draw.contests.size {
+      is_played(games, id) and is_complete(draw, games, id)
+    })
     and every game in games {
       every other in games {
         if game.needs_winner and other.contest == game.contest { other == game }
@@ -28,6 +30,18 @@ pub spec fn are_games_of(draw: Draw, first: Int, games: [Game]) -> Bool {
 
 pub spec fn is_played(games: [Game], contest: Int) -> Bool {
   any game in games { game.contest == contest }
+}
+
+// Every two of the contest's entrants have a game in it.
+pub spec fn is_complete(draw: Draw, games: [Game], contest: Int) -> Bool {
+  entrants = draw.contests.get(contest)?.entrants else []
+  every a in 0..entrants.size {
+    every b in 0..a {
+      any game in games {
+        game.contest == contest and is_between(game, entrants[a], entrants[b])
+      }
+    }
+  }
 }
 
 pub proof fn games_join(before: Draw, after: Draw, first: Int, games: [Game], more: [Game]) {
