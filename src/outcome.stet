@@ -1,9 +1,12 @@
 // The terms in which `progress.apply` states the rules of NOTES.md about results. None of this
 // runs.
+import ./standings { Played, Row, Score, is_tally }
+import ./results { Results, ScoreLine }
 import ./compiler { Tournament }
 import ./draw { Slot, is_outcome, same_team_is_foreseen, source }
 import ./layout { Game }
 import ./progress { GameResult, Progress }
+import ./source as words { key }
 import ./rules { are_distinct }
 
 // Every game of the contest has a result.
@@ -38,6 +41,76 @@ pub spec fn nobody_is_double_booked(tournament: Tournament, holders: Map<Slot, S
 
 pub spec fn is_same_team(holders: Map<Slot, Size>, a: Slot, b: Slot) -> Bool {
   holders.has(a) and holders.get(a) == holders.get(b)
+}
+
+// Rule 7. Each result is the one that the file gives, for the two teams that are in its game.
+pub spec fn are_credited(tournament: Tournament, reported: Results, progress: Progress) -> Bool {
+  games = tournament.schedule.games
+  every number, scores in progress.results {
+    0 < number <= games.size
+      and reported.scores.get(number) is some(line)
+      and is_credited(tournament, progress.holders, games[number - 1], line, scores)
+  }
+}
+
+pub spec fn is_credited(
+  tournament: Tournament,
+  holders: Map<Slot, Size>,
+  game: Game,
+  line: ScoreLine,
+  scores: GameResult,
+) -> Bool {
+  teams = tournament.names.teams
+  holders.get(game.home) is some(home)
+    and holders.get(game.away) is some(away)
+    and home < teams.size
+    and away < teams.size
+    and says(line, teams[home], teams[away], scores)
+}
+
+// The line names both teams, and gives each of them its own goals and penalties.
+pub spec fn says(line: ScoreLine, home: Str, away: Str, scores: GameResult) -> Bool {
+  any reading in line.readings {
+    (key(reading.left) == key(home)
+        and key(reading.right) == key(away)
+        and scores.goals == reading.goals
+        and scores.penalties == line.penalties)
+      or (key(reading.left) == key(away)
+        and key(reading.right) == key(home)
+        and scores.goals == swapped(reading.goals)
+        and scores.penalties == line.penalties.map(kicks => swapped(kicks)))
+  }
+}
+
+spec fn swapped(score: Score) -> Score { Score { home: score.away, away: score.home } }
+
+// The results so far of a group's games.
+pub spec fn played_in(
+  tournament: Tournament,
+  results: Map<Size, GameResult>,
+  contest: Size,
+) -> [Played] {
+  games = tournament.schedule.games
+  results.entry_list()
+    .flat_map(entry => if games.get(entry.key - 1) is some(game) and is_in_group(game, contest) {
+      [Played { home: game.home, away: game.away, goals: entry.value.goals }]
+    } else {
+      []
+    })
+}
+
+// Rule 7, of the tables. A row adds up its own team's results in its own group.
+pub spec fn are_tallied(tournament: Tournament, progress: Progress) -> Bool {
+  every contest, group in progress.groups {
+    group.played == played_in(tournament, progress.results, contest)
+      and (group.games_left > 0 or are_tallies(group.tiers, group.played))
+  }
+}
+
+pub spec fn are_tallies(tiers: [List<Row>], played: [Played]) -> Bool {
+  every tier in tiers {
+    every row in tier { is_tally(row, played) }
+  }
 }
 
 pub proof fn outcomes_keep_teams_apart(tournament: Tournament, holders: Map<Slot, Size>) {
@@ -139,4 +212,26 @@ pub proof fn none_left(tournament: Tournament, results: Map<Size, GameResult>, a
   claim is_finished(tournament, results, games[at].contest)
 
   prove every each in 0..games.size { range_list(0, games.size)[each] == each }
+}
+
+pub proof fn one_more_played(
+  tournament: Tournament,
+  before: Map<Size, GameResult>,
+  at: Size,
+  scores: GameResult,
+  after: Map<Size, GameResult>,
+) {
+  require at < tournament.schedule.games.size
+  require after.entry_list() == before.entry_list() + [MapEntry { key: at + 1, value: scores }]
+
+  spec game = tournament.schedule.games[at]
+  claim every contest: Size {
+    played_in(tournament, after, contest)
+      == played_in(tournament, before, contest)
+        + if is_in_group(game, contest) {
+          [Played { home: game.home, away: game.away, goals: scores.goals }]
+        } else {
+          []
+        }
+  }
 }

@@ -1,6 +1,7 @@
 // Applies results to the fixtures, and fills each slot that they settle.
 import ./rules { are_distinct }
 import ./outcome {
+  one_more_played, are_credited, is_credited, says, played_in, are_tallied, are_tallies,
   one_game_fewer, none_left, entrants_differ, games_left, groups_are_counted, is_finished,
   is_in_group, is_possible, is_same_team, knockout_game_is_alone, nobody_is_double_booked,
   outcomes_keep_teams_apart,
@@ -37,6 +38,19 @@ pub fn apply(tournament: Tournament, reported: Results) -> Progress {
   // Rule 2.
   claim if succeeds { nobody_is_double_booked(tournament, result.holders) }
 
+  // Rule 7, and that no result is left out.
+  claim if succeeds {
+    are_credited(tournament, reported, result) and are_tallied(tournament, result)
+  }
+
+  claim if succeeds {
+    every _, group in result.groups { are_tallies(group.tiers, group.played) }
+  }
+
+  claim if succeeds {
+    every number, _ in reported.scores { number == 0 or result.results.has(number) }
+  }
+
   games = tournament.schedule.games
   for number, score in reported.scores {
     if number > games.size {
@@ -44,10 +58,17 @@ pub fn apply(tournament: Tournament, reported: Results) -> Progress {
     }
   }
 
+  prove every number, _ in reported.scores { number <= games.size }
   var progress = Progress.before_kickoff(tournament), unused_ties = copy reported.ties
   for at, game in games {
     invariant is_possible(tournament, progress) and groups_are_counted(tournament, progress)
     invariant every number, _ in progress.results { number <= at }
+    invariant every number, _ in reported.scores {
+      number == 0 or number > at or progress.results.has(number)
+    }
+
+    invariant progress.names.teams == tournament.names.teams
+    invariant are_credited(tournament, reported, progress) and are_tallied(tournament, progress)
 
     score = reported.scores.get(at + 1) else continue
     progress.record(tournament, at, progress.checked_result(game, at + 1, score), edit unused_ties)
@@ -60,14 +81,28 @@ pub fn apply(tournament: Tournament, reported: Results) -> Progress {
     }
   }
 
-  for contest, edit group in progress.groups {
+  rank_unfinished(tournament, edit progress.groups)
+  proof outcomes_keep_teams_apart(tournament, progress.holders)
+  progress
+}
+
+fn rank_unfinished(tournament: Tournament, edit groups: Map<Size, Group>) {
+  claim every contest: Size { groups.has(contest) == (old groups).has(contest) }
+  claim every contest, group in groups {
+    (old groups).get(contest) is some(before)
+      and group == Group { ..before, tiers: group.tiers }
+      and if group.games_left > 0 {
+        are_tallies(group.tiers, group.played)
+      } else {
+        group == before
+      }
+  }
+
+  for contest, edit group in groups {
     if group.games_left > 0 {
       group.tiers = standings.rank(entrants(tournament, contest), group.played)
     }
   }
-
-  proof outcomes_keep_teams_apart(tournament, progress.holders)
-  progress
 }
 
 // Adds the result of the game at `at`, and fills the places that it settles.
@@ -80,7 +115,10 @@ fn Progress.record(
 ) {
   proved require at < tournament.schedule.games.size, not @results.has(at + 1)
   proved require is_possible(tournament, self), groups_are_counted(tournament, self)
+  proved require are_tallied(tournament, self)
   claim is_possible(tournament, self) and groups_are_counted(tournament, self)
+  claim are_tallied(tournament, self)
+  claim every slot, team in old @holders { @holders.get(slot) == team }
   claim every number: Size {
     @results.get(number) == if number == at + 1 { scores } else { (old @results).get(number) }
   }
@@ -89,6 +127,9 @@ fn Progress.record(
   prove every slot, _ in @holders { draw.source(slot) != game.contest }
   proof knockout_game_is_alone(tournament, at)
   @results[at + 1] = scores
+  prove @results.entry_list()
+    == (old @results).entry_list() + [MapEntry { key: at + 1, value: scores }]
+  proof one_more_played(tournament, old @results, at, scores, @results)
   proof one_game_fewer(tournament, old @results, at, @results)
   if game.needs_winner {
     proof entrants_differ(tournament, @holders, game.contest)
@@ -112,7 +153,8 @@ fn entrants(tournament: Tournament, contest: Size) -> [Slot] {
 
 pub fn Progress.before_kickoff(tournament: Tournament) -> Progress {
   claim is_possible(tournament, result) and groups_are_counted(tournament, result)
-  claim result.results.is_empty()
+  claim result.results.is_empty() and result.names.teams == tournament.names.teams
+  claim are_tallied(tournament, result)
 
   var progress = Progress { names: tournament.names }
   for seed in 0..tournament.names.teams.size {
@@ -139,6 +181,14 @@ pub fn Progress.before_kickoff(tournament: Tournament) -> Progress {
 // A result has to name the game's own teams. Otherwise correcting an earlier score, or editing the
 // format, could hand it to teams that never played it.
 fn Progress.checked_result(self, game: Game, number: Size, score: ScoreLine) -> GameResult {
+  claim if succeeds {
+    @holders.get(game.home) is some(home_seed)
+      and @holders.get(game.away) is some(away_seed)
+      and home_seed < @names.teams.size
+      and away_seed < @names.teams.size
+      and says(score, @names.teams[home_seed], @names.teams[away_seed], result)
+  }
+
   line = score.line
   for side in [game.home, game.away] {
     if not @holders.has(side) {
@@ -147,13 +197,13 @@ fn Progress.checked_result(self, game: Game, number: Size, score: ScoreLine) -> 
   }
 
   (home, away) = (@name(game.home), @name(game.away))
-  result = home_first(score, home, away) else fail Message {
+  scores = home_first(score, home, away) else fail Message {
     line,
     text: "game {number} is {home} v {away}, but this line names other teams",
   }
 
-  if objection(game, result) is some(why) { fail Message { line, text: "game {number} {why}" } }
-  result
+  if objection(game, scores) is some(why) { fail Message { line, text: "game {number} {why}" } }
+  scores
 }
 
 fn Progress.why_unsettled(self, slot: Slot) -> Text {
@@ -165,6 +215,8 @@ fn Progress.why_unsettled(self, slot: Slot) -> Text {
 }
 
 fn home_first(score: ScoreLine, home: Str, away: Str) -> GameResult? {
+  claim if result is some(scores) { says(score, home, away, scores) }
+
   for reading in score.readings {
     named = (key(reading.left), key(reading.right))
     if named == (key(home), key(away)) {
@@ -247,7 +299,7 @@ fn Progress.settle_group(
   spec flow = tournament.schedule.draw
   proved require is_outcome(flow, @holders), contest < flow.contests.size
   proved require @groups.has(contest), every slot, _ in @holders { draw.source(slot) != contest }
-  claim is_outcome(flow, @holders)
+  claim is_outcome(flow, @holders) and are_tallies(result, @groups[contest].played)
   claim every slot: Slot {
     draw.source(slot) == contest or @holders.get(slot) == (old @holders).get(slot)
   }
@@ -258,6 +310,7 @@ fn Progress.settle_group(
   var tiers = List<List<Row>>(), above = 0
   for at, level in ranked {
     invariant is_outcome(flow, @holders) and above == row_count(ranked[..at])
+    invariant are_tallies(tiers, played)
     invariant every slot: Slot {
       draw.source(slot) == contest or @holders.get(slot) == (old @holders).get(slot)
     }
