@@ -1,9 +1,9 @@
 // The terms in which `progress.apply` states the rules of NOTES.md about results. None of this
 // runs.
-import ./standings { Played, Row, Score, is_tally }
-import ./results { Results, ScoreLine }
+import ./standings { is_tier, count_above, level_with, Played, Row, Score, is_tally }
+import ./results { TieLine, Results, ScoreLine }
 import ./compiler { Tournament }
-import ./draw { Slot, is_outcome, same_team_is_foreseen, source }
+import ./draw { winner_of, loser_of, Slot, is_outcome, same_team_is_foreseen, source }
 import ./layout { Game }
 import ./progress { GameResult, Progress }
 import ./source as words { key }
@@ -111,6 +111,124 @@ pub spec fn are_tallies(tiers: [List<Row>], played: [Played]) -> Bool {
   every tier in tiers {
     every row in tier { is_tally(row, played) }
   }
+}
+
+// Rule 6. With `is_possible`, each place that's filled is filled by the team that earned it.
+pub spec fn are_earned(tournament: Tournament, ties: [TieLine], progress: Progress) -> Bool {
+  every at in 0..tournament.schedule.games.size { is_settled(tournament, ties, progress, at) }
+}
+
+pub spec fn is_settled(
+  tournament: Tournament,
+  ties: [TieLine],
+  progress: Progress,
+  at: Size,
+) -> Bool {
+  opaque
+
+  game = tournament.schedule.games.get(at) else return false
+  if game.needs_winner {
+    scores = progress.results.get(at + 1) else return true
+    return is_game_settled(progress.holders, game, scores)
+  }
+
+  played = played_in(tournament, progress.results, game.contest)
+  is_group_settled(tournament, ties, progress.holders, game.contest, played)
+}
+
+spec fn is_home_win(scores: GameResult) -> Bool {
+  scores.goals.home > scores.goals.away
+    or (scores.goals.home == scores.goals.away
+      and scores.penalties is some(kicks)
+      and kicks.home > kicks.away)
+}
+
+spec fn is_away_win(scores: GameResult) -> Bool {
+  scores.goals.home < scores.goals.away
+    or (scores.goals.home == scores.goals.away
+      and scores.penalties is some(kicks)
+      and kicks.home < kicks.away)
+}
+
+pub spec fn has_winner(scores: GameResult) -> Bool {
+  (is_home_win(scores) or is_away_win(scores))
+    and (scores.penalties is none or scores.goals.home == scores.goals.away)
+}
+
+pub spec fn is_game_settled(holders: Map<Slot, Size>, game: Game, scores: GameResult) -> Bool {
+  (winner, loser) = if is_home_win(scores) {
+    (game.home, game.away)
+  } else {
+    (game.away, game.home)
+  }
+
+  has_winner(scores)
+    and is_same_team(holders, winner_of(game.contest), winner)
+    and is_same_team(holders, loser_of(game.contest), loser)
+}
+
+pub spec fn is_group_settled(
+  tournament: Tournament,
+  ties: [TieLine],
+  holders: Map<Slot, Size>,
+  contest: Size,
+  played: [Played],
+) -> Bool {
+  entrants = tournament.schedule.draw.contests.get(contest)?.entrants else []
+  every slot, seed in holders {
+    if slot is :place(id, rank) and id == contest {
+      any entrant in entrants {
+        holders.get(entrant) == seed
+          and takes_place(
+            tournament,
+            ties,
+            contest,
+            seed,
+            rank - count_above(entrant, entrants, played),
+            level_with(entrant, entrants, played).size,
+          )
+      }
+    }
+  }
+}
+
+// Whether a team comes `position` places below the top of those that it's level with. It does if
+// it's on its own there, or if a tie line for the group has it at that position among them.
+pub spec fn takes_place(
+  tournament: Tournament,
+  ties: [TieLine],
+  contest: Size,
+  seed: Size,
+  position: Int,
+  level: Int,
+) -> Bool {
+  0 <= position < level
+    and (level == 1 or any tie in ties {
+      tournament.names.contests.get(contest) is some(group)
+        and tournament.names.teams.get(seed) is some(team)
+        and key(tie.group) == key(group.text)
+        and tie.order.size == level
+        and key(tie.order[position]) == key(team)
+    })
+}
+
+pub proof fn others_stay_credited(
+  tournament: Tournament,
+  reported: Results,
+  before: Progress,
+  at: Size,
+  after: Progress,
+) {
+  require are_credited(tournament, reported, before), at < tournament.schedule.games.size
+  require every slot, team in before.holders { after.holders.get(slot) == team }
+  require every number: Size {
+    number == at + 1 or after.results.get(number) == before.results.get(number)
+  }
+
+  require reported.scores.get(at + 1) is some(line)
+    and after.results.get(at + 1) is some(scores)
+    and is_credited(tournament, before.holders, tournament.schedule.games[at], line, scores)
+  claim are_credited(tournament, reported, after)
 }
 
 pub proof fn outcomes_keep_teams_apart(tournament: Tournament, holders: Map<Slot, Size>) {
@@ -234,4 +352,172 @@ pub proof fn one_more_played(
           []
         }
   }
+}
+
+pub spec fn is_filled(
+  before: Map<Slot, Size>,
+  contest: Size,
+  first: Size,
+  order: [Slot],
+  after: Map<Slot, Size>,
+) -> Bool {
+  (every entrant in order { before.has(entrant) }) and every slot: Slot {
+    if slot is :place(id, rank) and id == contest and first <= rank < first + order.size {
+      after.get(slot) == before.get(order[rank - first])
+    } else {
+      after.get(slot) == before.get(slot)
+    }
+  }
+}
+
+pub spec fn is_same_elsewhere(
+  before: Map<Slot, Size>,
+  contest: Size,
+  after: Map<Slot, Size>,
+) -> Bool {
+  every slot: Slot {
+    source(slot) == contest or after.get(slot) == before.get(slot)
+  }
+}
+
+pub spec fn are_open_from(holders: Map<Slot, Size>, contest: Size, first: Int) -> Bool {
+  every slot, _ in holders {
+    if slot is :place(id, rank) and id == contest { rank < first }
+  }
+}
+
+// Some level teams are in the order in which they take their places.
+pub spec fn is_in_order(
+  tournament: Tournament,
+  ties: [TieLine],
+  holders: Map<Slot, Size>,
+  contest: Size,
+  order: [Slot],
+) -> Bool {
+  every position, entrant in order {
+    if holders.get(entrant) is some(seed) {
+      takes_place(tournament, ties, contest, seed, position, order.size)
+    }
+  }
+}
+
+pub proof fn tier_has_no_places(
+  tournament: Tournament,
+  ties: [TieLine],
+  holders: Map<Slot, Size>,
+  contest: Size,
+  played: [Played],
+  above: Size,
+  level: [Row],
+  rows: [Row],
+) {
+  require is_outcome(tournament.schedule.draw, holders),
+    contest < tournament.schedule.draw.contests.size
+
+  spec entrants = tournament.schedule.draw.contests[contest].entrants
+  spec order = rows.map(row => row.entrant)
+
+  require is_tier(level, above, entrants, played), is_permutation(rows, level)
+  require is_group_settled(tournament, ties, holders, contest, played),
+    are_open_from(holders, contest, above)
+
+  claim are_distinct(order) and are_next(order, above, entrants, played)
+  claim every slot, _ in holders {
+    if source(slot) == contest {
+      every entrant in order { not is_same_team(holders, slot, entrant) }
+    }
+  }
+
+  entrants_differ(tournament, holders, contest)
+  prove are_distinct(level.map(row => row.entrant))
+  prove are_next(order, above, entrants, played)
+}
+
+pub spec fn are_next(order: [Slot], above: Int, entrants: [Slot], played: [Played]) -> Bool {
+  every entrant in order {
+    entrants.has(entrant)
+      and count_above(entrant, entrants, played) == above
+      and level_with(entrant, entrants, played).size == order.size
+  }
+}
+
+pub proof fn tier_is_settled(
+  tournament: Tournament,
+  ties: [TieLine],
+  before: Map<Slot, Size>,
+  contest: Size,
+  played: [Played],
+  above: Size,
+  order: [Slot],
+  after: Map<Slot, Size>,
+) {
+  require contest < tournament.schedule.draw.contests.size
+
+  spec entrants = tournament.schedule.draw.contests[contest].entrants
+
+  require is_group_settled(tournament, ties, before, contest, played),
+    are_next(order, above, entrants, played)
+  require is_in_order(tournament, ties, before, contest, order),
+    is_filled(before, contest, above, order, after)
+
+  claim is_group_settled(tournament, ties, after, contest, played)
+
+  prove every entrant in entrants { after.get(entrant) == before.get(entrant) }
+}
+
+// One more result changes nothing that the other contests had settled.
+pub proof fn others_stay_earned(
+  tournament: Tournament,
+  ties: [TieLine],
+  before: Progress,
+  at: Size,
+  after: Progress,
+) {
+  require at < tournament.schedule.games.size
+
+  spec game = tournament.schedule.games[at]
+
+  require are_earned(tournament, ties, before)
+  require every slot, team in before.holders { after.holders.get(slot) == team }
+  require is_same_elsewhere(before.holders, game.contest, after.holders)
+  require every number: Size {
+    number == at + 1 or after.results.get(number) == before.results.get(number)
+  }
+
+  require every contest: Size {
+    contest == game.contest
+      or played_in(tournament, after.results, contest)
+        == played_in(tournament, before.results, contest)
+  }
+
+  require is_settled(tournament, ties, after, at)
+
+  claim are_earned(tournament, ties, after)
+
+  knockout_game_is_alone(tournament, at)
+  prove every other_at in 0..tournament.schedule.games.size {
+    is_settled(tournament, ties, after, other_at)
+  } by {
+    other = tournament.schedule.games[other_at]
+    prove is_settled(tournament, ties, before, other_at)
+    if not other.needs_winner and other.contest != game.contest {
+      played = played_in(tournament, before.results, other.contest)
+      prove played == played_in(tournament, after.results, other.contest)
+      group_stays_settled(tournament, ties, before.holders, other.contest, played, after.holders)
+    }
+  }
+}
+
+proof fn group_stays_settled(
+  tournament: Tournament,
+  ties: [TieLine],
+  before: Map<Slot, Size>,
+  contest: Size,
+  played: [Played],
+  after: Map<Slot, Size>,
+) {
+  require is_group_settled(tournament, ties, before, contest, played)
+  require every slot, team in before { after.get(slot) == team }
+  require every slot, team in after { source(slot) != contest or before.get(slot) == team }
+  claim is_group_settled(tournament, ties, after, contest, played)
 }

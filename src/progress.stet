@@ -1,10 +1,12 @@
 // Applies results to the fixtures, and fills each slot that they settle.
 import ./rules { are_distinct }
 import ./outcome {
-  one_more_played, are_credited, is_credited, says, played_in, are_tallied, are_tallies,
-  one_game_fewer, none_left, entrants_differ, games_left, groups_are_counted, is_finished,
-  is_in_group, is_possible, is_same_team, knockout_game_is_alone, nobody_is_double_booked,
-  outcomes_keep_teams_apart,
+  others_stay_credited, others_stay_earned, is_filled, is_same_elsewhere, are_open_from,
+  is_in_order, tier_has_no_places, tier_is_settled, are_earned, has_winner, is_game_settled,
+  is_group_settled, takes_place, one_more_played, are_credited, is_credited, says, played_in,
+  are_tallied, are_tallies, one_game_fewer, none_left, entrants_differ, games_left,
+  groups_are_counted, is_finished, is_in_group, is_possible, is_same_team, knockout_game_is_alone,
+  nobody_is_double_booked, outcomes_keep_teams_apart,
 }
 import ./compiler { Tournament }
 import ./draw { Slot, is_outcome }
@@ -12,7 +14,7 @@ import ./layout { Game }
 import ./names { Names }
 import ./results { Results, ScoreLine, TieLine }
 import ./source { Message, key }
-import ./standings { count_above, row_count, are_top_tiers, Played, Row, Score }
+import ./standings { level_with, count_above, row_count, are_top_tiers, Played, Row, Score }
 
 // Both scores have the fixture's home team first.
 pub data GameResult { goals: Score, penalties: Score? }
@@ -24,6 +26,7 @@ pub type Progress {
   pub readonly holders: Map<Slot, Size> = Map(),        // the seed of the team in each settled slot
   pub readonly results: Map<Size, GameResult> = Map(),  // by the game's number
   pub readonly groups: Map<Size, Group> = Map(),        // by contest
+  used_ties: Set<Size> = Set(),                         // by position in the results' list
 }
 
 // The team in a slot, or its placeholder if that isn't settled.
@@ -37,6 +40,9 @@ pub fn apply(tournament: Tournament, reported: Results) -> Progress {
 
   // Rule 2.
   claim if succeeds { nobody_is_double_booked(tournament, result.holders) }
+
+  // Rule 6.
+  claim if succeeds { are_earned(tournament, reported.ties, result) }
 
   // Rule 7, and that no result is left out.
   claim if succeeds {
@@ -59,7 +65,7 @@ pub fn apply(tournament: Tournament, reported: Results) -> Progress {
   }
 
   prove every number, _ in reported.scores { number <= games.size }
-  var progress = Progress.before_kickoff(tournament), unused_ties = copy reported.ties
+  var progress = Progress.before_kickoff(tournament)
   for at, game in games {
     invariant is_possible(tournament, progress) and groups_are_counted(tournament, progress)
     invariant every number, _ in progress.results { number <= at }
@@ -67,14 +73,19 @@ pub fn apply(tournament: Tournament, reported: Results) -> Progress {
       number == 0 or number > at or progress.results.has(number)
     }
 
-    invariant progress.names.teams == tournament.names.teams
+    invariant identical(progress.names, tournament.names)
+    invariant are_earned(tournament, reported.ties, progress)
     invariant are_credited(tournament, reported, progress) and are_tallied(tournament, progress)
 
     score = reported.scores.get(at + 1) else continue
-    progress.record(tournament, at, progress.checked_result(game, at + 1, score), edit unused_ties)
+    scores = progress.checked_result(game, at + 1, score)
+    spec before = progress
+    progress.record(tournament, at, scores, reported.ties)
+    proof others_stay_credited(tournament, reported, before, at, progress)
   }
 
-  if unused_ties.first() is some(tie) {
+  for at, tie in reported.ties {
+    if progress.used_ties.has(at) { continue }
     fail Message {
       line: tie.line,
       text: "no finished group called \"{tie.group}\" has a tie between just these teams",
@@ -111,11 +122,13 @@ fn Progress.record(
   tournament: Tournament,
   at: Size,
   scores: GameResult,
-  edit ties: List<TieLine>,
+  ties: [TieLine],
 ) {
   proved require at < tournament.schedule.games.size, not @results.has(at + 1)
   proved require is_possible(tournament, self), groups_are_counted(tournament, self)
-  proved require are_tallied(tournament, self)
+  proved require are_tallied(tournament, self), are_earned(tournament, ties, self)
+  proved require not tournament.schedule.games[at].needs_winner or has_winner(scores)
+  claim are_earned(tournament, ties, self)
   claim is_possible(tournament, self) and groups_are_counted(tournament, self)
   claim are_tallied(tournament, self)
   claim every slot, team in old @holders { @holders.get(slot) == team }
@@ -134,17 +147,20 @@ fn Progress.record(
   if game.needs_winner {
     proof entrants_differ(tournament, @holders, game.contest)
     @fill(tournament, game.contest, 0, finishing_order(game, scores))
-    return
+    prove is_game_settled(@holders, game, scores)
+  } else {
+    edit group = @groups[game.contest]
+    group.played.push(Played { home: game.home, away: game.away, goals: scores.goals })
+    group.games_left -= 1
+    if group.games_left == 0 {
+      proof none_left(tournament, @results, at)
+      prove @groups[game.contest].played == played_in(tournament, @results, game.contest)
+      tiers = @settle_group(tournament, game.contest, ties)
+      @groups[game.contest].tiers = tiers
+    }
   }
 
-  edit group = @groups[game.contest]
-  group.played.push(Played { home: game.home, away: game.away, goals: scores.goals })
-  group.games_left -= 1
-  if group.games_left == 0 {
-    proof none_left(tournament, @results, at)
-    tiers = @settle_group(tournament, game.contest, edit ties)
-    @groups[game.contest].tiers = tiers
-  }
+  proof others_stay_earned(tournament, ties, old self, at, self)
 }
 
 fn entrants(tournament: Tournament, contest: Size) -> [Slot] {
@@ -153,8 +169,8 @@ fn entrants(tournament: Tournament, contest: Size) -> [Slot] {
 
 pub fn Progress.before_kickoff(tournament: Tournament) -> Progress {
   claim is_possible(tournament, result) and groups_are_counted(tournament, result)
-  claim result.results.is_empty() and result.names.teams == tournament.names.teams
-  claim are_tallied(tournament, result)
+  claim result.results.is_empty() and identical(result.names, tournament.names)
+  claim are_tallied(tournament, result) and every slot, _ in result.holders { slot is :team(_) }
 
   var progress = Progress { names: tournament.names }
   for seed in 0..tournament.names.teams.size {
@@ -181,6 +197,7 @@ pub fn Progress.before_kickoff(tournament: Tournament) -> Progress {
 // A result has to name the game's own teams. Otherwise correcting an earlier score, or editing the
 // format, could hand it to teams that never played it.
 fn Progress.checked_result(self, game: Game, number: Size, score: ScoreLine) -> GameResult {
+  claim if succeeds and game.needs_winner { has_winner(result) }
   claim if succeeds {
     @holders.get(game.home) is some(home_seed)
       and @holders.get(game.away) is some(away_seed)
@@ -272,71 +289,37 @@ fn Progress.fill(edit self, tournament: Tournament, contest: Size, first: Size, 
   }
 }
 
-spec fn is_filled(
-  before: Map<Slot, Size>,
-  contest: Size,
-  first: Size,
-  order: [Slot],
-  after: Map<Slot, Size>,
-) -> Bool {
-  (every entrant in order { before.has(entrant) }) and every slot: Slot {
-    if slot is :place(id, rank) and id == contest and first <= rank < first + order.size {
-      after.get(slot) == before.get(order[rank - first])
-    } else {
-      after.get(slot) == before.get(slot)
-    }
-  }
-}
-
-// Fills the places of a finished group, and returns its table. The places of level teams stay open,
-// unless one of `ties` puts them in order, which uses it up.
+// Fills the places of a finished group, and returns its table.
 fn Progress.settle_group(
   edit self,
   tournament: Tournament,
   contest: Size,
-  edit ties: List<TieLine>,
+  ties: [TieLine],
 ) -> List<List<Row>> {
   spec flow = tournament.schedule.draw
   proved require is_outcome(flow, @holders), contest < flow.contests.size
   proved require @groups.has(contest), every slot, _ in @holders { draw.source(slot) != contest }
-  claim is_outcome(flow, @holders) and are_tallies(result, @groups[contest].played)
-  claim every slot: Slot {
-    draw.source(slot) == contest or @holders.get(slot) == (old @holders).get(slot)
-  }
+  spec played = (old @groups)[contest].played
+  claim is_outcome(flow, @holders) and is_same_elsewhere(old @holders, contest, @holders)
+  claim is_group_settled(tournament, ties, @holders, contest, played)
+    and are_tallies(result, played)
 
-  teams = entrants(tournament, contest)
-  spec played = @groups[contest].played
-  ranked = standings.rank(teams, @groups[contest].played)
+  ranked = standings.rank(entrants(tournament, contest), @groups[contest].played)
   var tiers = List<List<Row>>(), above = 0
   for at, level in ranked {
-    invariant is_outcome(flow, @holders) and above == row_count(ranked[..at])
-    invariant are_tallies(tiers, played)
-    invariant every slot: Slot {
-      draw.source(slot) == contest or @holders.get(slot) == (old @holders).get(slot)
-    }
+    invariant is_outcome(flow, @holders) and is_same_elsewhere(old @holders, contest, @holders)
+    invariant is_group_settled(tournament, ties, @holders, contest, played)
+      and are_tallies(tiers, played)
+    invariant above == row_count(ranked[..at]) and are_open_from(@holders, contest, above)
 
-    invariant every slot, _ in @holders {
-      if slot is :place(id, rank) and id == contest {
-        rank < above and any entrant in teams {
-          is_same_team(@holders, slot, entrant) and count_above(entrant, teams, played) <= rank
-        }
-      }
-    }
-
-    if @put_in_order(@names.contests[contest].text, level, edit ties) is some(rows) {
-      proof entrants_differ(tournament, @holders, contest)
-      prove are_distinct(level.map(row => row.entrant))
-      prove above + level.size <= teams.size
+    if @put_in_order(tournament, contest, level, ties) is some(rows) {
       order = rows.map(row => row.entrant)
-      prove every entrant in order {
-        teams.has(entrant) and count_above(entrant, teams, played) == above
-      }
-
+      spec before = @holders
+      prove above + level.size <= flow.contests[contest].entrants.size
+      proof entrants_differ(tournament, before, contest)
+      proof tier_has_no_places(tournament, ties, before, contest, played, above, level, rows)
       @fill(tournament, contest, above, order)
-      prove every rank in above..above + order.size {
-        is_same_team(@holders, :place(contest, rank), order[rank - above])
-      }
-
+      proof tier_is_settled(tournament, ties, before, contest, played, above, order, @holders)
       tiers += rows.map(row => List.filled(1, row))
     } else {
       tiers.push(level)
@@ -348,16 +331,28 @@ fn Progress.settle_group(
   tiers
 }
 
-fn Progress.put_in_order(self, group: Str, level: [Row], edit ties: List<TieLine>) -> List<Row>? {
-  claim if result is some(rows) { is_permutation(rows, level) }
+// Level teams have no order, unless one of `ties` gives it.
+fn Progress.put_in_order(
+  edit self,
+  tournament: Tournament,
+  contest: Size,
+  level: [Row],
+  ties: [TieLine],
+) -> List<Row>? {
+  claim if result is some(rows) {
+    is_permutation(rows, level)
+      and is_in_order(tournament, ties, @holders, contest, rows.map(row => row.entrant))
+  }
 
   if level.size == 1 { return level }
-  for at, tie in copy ties {
-    if key(tie.group) != key(group) { continue }
+  names = tournament.names
+  for at, tie in ties {
+    if key(tie.group) != key(names.contests[contest].text) { continue }
     order = tie.order.map(name => key(name))
-    rows = level.sorted_by(row => order.find(key(@name(row.entrant))) else order.size)
-    if rows.map(row => key(@name(row.entrant))) == order {
-      _ = ties.remove(at)
+    rows =
+      level.sorted_by(row => order.find(key(names.teams[@holders[row.entrant]])) else order.size)
+    if rows.map(row => key(names.teams[@holders[row.entrant]])) == order {
+      @used_ties.add(at)
       return rows
     }
   }
