@@ -25,5 +25,5 @@
 - In a round robin the top two seeds meet last, and each team's home and away games differ by at most one.
 - A bracket is seeded only by the order of its entrants, and doesn't try to avoid rematches.
 - `loser of X` and `winner of X` are refused if X has several.
-- A team's name can't have a comma or a colon, or read as a placeholder. No two teams can share a name, and nor can two stages or games.
+- A team's name can't have a comma, a colon or a `#` that stands alone, or read as a placeholder. No two teams can share a name, and nor can two stages or games.
 - A group's table is printed once it has a result.

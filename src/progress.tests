@@ -62,3 +62,20 @@ test "results that don't fit the fixtures" {
   expect settled(clear_group + "4: Cats 2-1 Bears, 3-4 on penalties").contains("can't go to")
   expect settled("1: Bears 1-1 Cats, 4-3 on penalties").contains("can't go to penalties")
 }
+
+const awkward_names: List<Text> = [
+  "Lions", "Lions 11-12", "11-12 Lions", "1-0", "Lions #2", "#1", "Étoile", "Etoile", "tie in A",
+  "v",
+]
+
+test "a score goes to the team that it's written beside, whatever the two are called" {
+  (first, second) = (each(awkward_names), each(awkward_names))
+  if first == second { return }
+  tournament = compiler.compile("teams: {first}, {second}\nFinal = game: all teams")
+  line = each("1: {first} 0-2 {second}", "1: {second} 2-0 {first}")
+  expect apply(tournament, results.parse(line)).name(winner_of(0)) == second
+  for other in awkward_names {
+    if other == second { continue }
+    expect apply(tournament, results.parse("1: {first} 0-2 {other}")) fails Message { line: 1, .. }
+  }
+}

@@ -86,6 +86,10 @@ fn team_names(line: Line, text: Str) -> List<Text> {
       )
     }
 
+    if name.words().has("#") {
+      fail line.mistake("\"{name}\" can't be a team's name, since its # would start a comment")
+    }
+
     if entry.parse(name) is not :team(_) {
       fail line.mistake("\"{name}\" can't be a team's name, since it reads as a placeholder")
     }
