@@ -4,9 +4,8 @@ import ./entry { Entry }
 import ./layout { Game, Kind, Tier, delayed, lay_out }
 import ./names { Names }
 import ./rules {
-  are_in_order, are_ready, is_ready, order_join, order_reorder, are_booked, bookings_are_enough,
-  no_slot_is_shared, are_games_of, games_delay, games_join, games_reorder, are_distinct, pairs_join,
-  pairs_meet, pairs_reorder,
+  are_booked, are_distinct, are_games_of, are_in_order, are_ready, is_ready, no_slot_is_shared,
+  pairs_meet,
 }
 import ./schedule { Clash, Schedule, arrange }
 import ./source { Message }
@@ -93,10 +92,10 @@ pub fn compile(file: Str) -> Tournament {
   }
 
   arranged = arrange(compiler.draw, compiler.games) catch e { fail compiler.explain(e) }
-  proof games_reorder(compiler.draw, compiler.games, arranged.games)
-  proof pairs_reorder(compiler.origins, compiler.games, arranged.games)
-  proof bookings_are_enough(compiler.timetable, compiler.origins, arranged.games)
-  proof order_reorder(compiler.games, arranged.games)
+  proof rules.games_reorder(compiler.draw, compiler.games, arranged.games)
+  proof rules.pairs_reorder(compiler.origins, compiler.games, arranged.games)
+  proof rules.bookings_are_enough(compiler.timetable, compiler.origins, arranged.games)
+  proof rules.order_reorder(compiler.games, arranged.games)
   var ignored_needs = List<Need>()
   places = compiler.select(format.places, format.places_line, edit ignored_needs) catch e {
     fail Message { line: format.places_line, text: e.text }
@@ -216,11 +215,18 @@ fn Compiler.add_stage(edit self, origin: Origin, needs: [Need]) {
   }
 
   games = delayed(laid_out.games, start, stage: @origins.size)
-  proof games_delay(@draw, (old @draw).contests.size, laid_out.games, start, @origins.size, games)
-  proof games_join(old @draw, @draw, 0, @games, games)
-  proof pairs_join(@origins, @games, origin, laid_out.games, start, games)
+  proof rules.games_delay(
+    @draw,
+    (old @draw).contests.size,
+    laid_out.games,
+    start,
+    @origins.size,
+    games,
+  )
+  proof rules.games_join(old @draw, @draw, 0, @games, games)
+  proof rules.pairs_join(@origins, @games, origin, laid_out.games, start, games)
   prove are_ready([], @games, entrants, start)
-  proof order_join([], @games, entrants, laid_out.games, start, @origins.size, games)
+  proof rules.order_join([], @games, entrants, laid_out.games, start, @origins.size, games)
   @games += games
   @origins.push(origin)
 }

@@ -1,9 +1,9 @@
 // Turns one stage's entrants, best seed first, into its games and its finishing order.
-import ./draw { source, Draw, Slot, loser_of, winner_of }
+import ./draw { Draw, Slot, loser_of, source, winner_of }
 import ./round_robin
 import ./rules {
-  is_played, are_in_order, are_ready, is_ready, order_join, stays_ready, are_within, are_games_of,
-  games_delay, games_join, is_delay, all_meet, are_distinct, is_between,
+  all_meet, are_distinct, are_games_of, are_in_order, are_ready, are_within, is_between, is_delay,
+  is_played, is_ready,
 }
 import ./words { ordinal }
 
@@ -288,8 +288,8 @@ fn bracket(
     spec earlier = layout.games
     title = round_title(layout.round_count, left.size, top_place)
     cut = layout.add_round(edit draw, "{name} {title}", left, power_of_two_below(left.size))
-    proof games_join(before, draw, first, earlier, layout.games[earlier.size..])
-    proof stays_ready(entrants, earlier, layout.games[earlier.size..])
+    proof rules.games_join(before, draw, first, earlier, layout.games[earlier.size..])
+    proof rules.stays_ready(entrants, earlier, layout.games[earlier.size..])
     prove are_ready(entrants, layout.games, cut.winners, layout.round_count)
     prove are_ready(entrants, layout.games, cut.losers, layout.round_count)
     prove are_in_order(entrants, layout.games)
@@ -302,9 +302,16 @@ fn bracket(
       proof depth_grows(cut.losers.size, cut.winners.size)
       lower = bracket(edit draw, name, cut.losers, true, top_place + cut.winners.size)
       lower_games = delayed(lower.games, layout.round_count)
-      proof games_delay(draw, upper.contests.size, lower.games, layout.round_count, 0, lower_games)
-      proof games_join(upper, draw, first, layout.games, lower_games)
-      proof order_join(
+      proof rules.games_delay(
+        draw,
+        upper.contests.size,
+        lower.games,
+        layout.round_count,
+        0,
+        lower_games,
+      )
+      proof rules.games_join(upper, draw, first, layout.games, lower_games)
+      proof rules.order_join(
         entrants,
         layout.games,
         cut.losers,

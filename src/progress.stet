@@ -1,20 +1,17 @@
 // Applies results to the fixtures, and fills each slot that they settle.
-import ./rules { are_distinct }
-import ./outcome {
-  others_stay_credited, others_stay_earned, is_filled, is_same_elsewhere, are_open_from,
-  is_in_order, tier_has_no_places, tier_is_settled, are_earned, has_winner, is_game_settled,
-  is_group_settled, takes_place, one_more_played, are_credited, is_credited, says, played_in,
-  are_tallied, are_tallies, one_game_fewer, none_left, entrants_differ, games_left,
-  groups_are_counted, is_finished, is_in_group, is_possible, is_same_team, knockout_game_is_alone,
-  nobody_is_double_booked, outcomes_keep_teams_apart,
-}
 import ./compiler { Tournament }
 import ./draw { Slot, is_outcome }
 import ./layout { Game }
 import ./names { Names }
+import ./outcome {
+  are_credited, are_earned, are_open_from, are_tallied, are_tallies, games_left, groups_are_counted,
+  has_winner, is_filled, is_game_settled, is_group_settled, is_in_group, is_in_order, is_possible,
+  is_same_elsewhere, is_same_team, nobody_is_double_booked, played_in, says,
+}
 import ./results { Results, ScoreLine, TieLine }
+import ./rules { are_distinct }
 import ./source { Message, key }
-import ./standings { level_with, count_above, row_count, are_top_tiers, Played, Row, Score }
+import ./standings { Played, Row, Score, row_count }
 
 // Both scores have the fixture's home team first.
 pub data GameResult { goals: Score, penalties: Score? }
@@ -81,7 +78,7 @@ pub fn apply(tournament: Tournament, reported: Results) -> Progress {
     scores = progress.checked_result(game, at + 1, score)
     spec before = progress
     progress.record(tournament, at, scores, reported.ties)
-    proof others_stay_credited(tournament, reported, before, at, progress)
+    proof outcome.others_stay_credited(tournament, reported, before, at, progress)
   }
 
   for at, tie in reported.ties {
@@ -93,7 +90,7 @@ pub fn apply(tournament: Tournament, reported: Results) -> Progress {
   }
 
   rank_unfinished(tournament, edit progress.groups)
-  proof outcomes_keep_teams_apart(tournament, progress.holders)
+  proof outcome.outcomes_keep_teams_apart(tournament, progress.holders)
   progress
 }
 
@@ -138,14 +135,14 @@ fn Progress.record(
 
   game = tournament.schedule.games[at]
   prove every slot, _ in @holders { draw.source(slot) != game.contest }
-  proof knockout_game_is_alone(tournament, at)
+  proof outcome.knockout_game_is_alone(tournament, at)
   @results[at + 1] = scores
   prove @results.entry_list()
     == (old @results).entry_list() + [MapEntry { key: at + 1, value: scores }]
-  proof one_more_played(tournament, old @results, at, scores, @results)
-  proof one_game_fewer(tournament, old @results, at, @results)
+  proof outcome.one_more_played(tournament, old @results, at, scores, @results)
+  proof outcome.one_game_fewer(tournament, old @results, at, @results)
   if game.needs_winner {
-    proof entrants_differ(tournament, @holders, game.contest)
+    proof outcome.entrants_differ(tournament, @holders, game.contest)
     @fill(tournament, game.contest, 0, finishing_order(game, scores))
     prove is_game_settled(@holders, game, scores)
   } else {
@@ -153,14 +150,14 @@ fn Progress.record(
     group.played.push(Played { home: game.home, away: game.away, goals: scores.goals })
     group.games_left -= 1
     if group.games_left == 0 {
-      proof none_left(tournament, @results, at)
+      proof outcome.none_left(tournament, @results, at)
       prove @groups[game.contest].played == played_in(tournament, @results, game.contest)
       tiers = @settle_group(tournament, game.contest, ties)
       @groups[game.contest].tiers = tiers
     }
   }
 
-  proof others_stay_earned(tournament, ties, old self, at, self)
+  proof outcome.others_stay_earned(tournament, ties, old self, at, self)
 }
 
 fn entrants(tournament: Tournament, contest: Size) -> [Slot] {
@@ -281,7 +278,7 @@ fn Progress.fill(edit self, tournament: Tournament, contest: Size, first: Size, 
 
   claim is_outcome(flow, @holders) and is_filled(old @holders, contest, first, order, @holders)
 
-  proof entrants_differ(tournament, @holders, contest)
+  proof outcome.entrants_differ(tournament, @holders, contest)
   for at, entrant in order {
     invariant is_filled(old @holders, contest, first, order[..at], @holders)
 
@@ -316,10 +313,14 @@ fn Progress.settle_group(
       order = rows.map(row => row.entrant)
       spec before = @holders
       prove above + level.size <= flow.contests[contest].entrants.size
-      proof entrants_differ(tournament, before, contest)
-      proof tier_has_no_places(tournament, ties, before, contest, played, above, level, rows)
+      proof outcome.entrants_differ(tournament, before, contest)
+      proof outcome.tier_has_no_places(
+        tournament, ties, before, contest, played, above, level, rows,
+      )
       @fill(tournament, contest, above, order)
-      proof tier_is_settled(tournament, ties, before, contest, played, above, order, @holders)
+      proof outcome.tier_is_settled(
+        tournament, ties, before, contest, played, above, order, @holders,
+      )
       tiers += rows.map(row => List.filled(1, row))
     } else {
       tiers.push(level)

@@ -1,17 +1,32 @@
 // The terms in which a Tournament states the rules of NOTES.md about its games. None of this runs.
 import ./compiler { Origin }
-import ./draw { source, Draw, Slot }
+import ./draw { Draw, Slot, source }
 import ./layout { Game }
 import ./timetable { Booking, Timetable }
 
-// The game is between entrants of its contest. A knockout game's contest has no others, so its
-// winner and its loser are two teams that played it.
-pub spec fn fits(draw: Draw, game: Game) -> Bool {
-  if game.contest >= draw.contests.size { return false }
-  entrants = draw.contests[game.contest].entrants
-  entrants.has(game.home)
-    and entrants.has(game.away)
-    and (not game.needs_winner or entrants == [game.home, game.away])
+part lemmas/rules
+
+// Every pair meets once in a round robin, and twice in a double one.
+pub spec fn pairs_meet(stages: [Origin], games: [Game]) -> Bool {
+  every id, stage in stages {
+    every a in 0..stage.entrants.size {
+      every b in 0..a {
+        match stage.kind {
+          :round_robin => meetings(games, id, stage.entrants[a], stage.entrants[b]) == 1
+          :double_round_robin => meetings(games, id, stage.entrants[a], stage.entrants[b]) == 2
+          else => true
+        }
+      }
+    }
+  }
+}
+
+pub spec fn meetings(games: [Game], stage: Int, a: Slot, b: Slot) -> Int {
+  games.count(game => game.stage == stage and is_between(game, a, b))
+}
+
+pub spec fn is_between(game: Game, a: Slot, b: Slot) -> Bool {
+  (game.home == a and game.away == b) or (game.home == b and game.away == a)
 }
 
 // These are the games of the draw's contests from `first` on. None of those contests goes without
@@ -26,6 +41,16 @@ pub spec fn are_games_of(draw: Draw, first: Int, games: [Game]) -> Bool {
         if game.needs_winner and other.contest == game.contest { other == game }
       }
     }
+}
+
+// The game is between entrants of its contest. A knockout game's contest has no others, so its
+// winner and its loser are two teams that played it.
+pub spec fn fits(draw: Draw, game: Game) -> Bool {
+  if game.contest >= draw.contests.size { return false }
+  entrants = draw.contests[game.contest].entrants
+  entrants.has(game.home)
+    and entrants.has(game.away)
+    and (not game.needs_winner or entrants == [game.home, game.away])
 }
 
 pub spec fn is_played(games: [Game], contest: Int) -> Bool {
@@ -44,48 +69,6 @@ pub spec fn is_complete(draw: Draw, games: [Game], contest: Int) -> Bool {
   }
 }
 
-pub proof fn games_join(before: Draw, after: Draw, first: Int, games: [Game], more: [Game]) {
-  require after.extends(before), first <= before.contests.size
-  require are_games_of(before, first, games), are_games_of(after, before.contests.size, more)
-  claim are_games_of(after, first, games + more)
-}
-
-pub proof fn games_reorder(draw: Draw, games: [Game], reordered: [Game]) {
-  require are_games_of(draw, 0, games), is_permutation(reordered, games)
-  claim are_games_of(draw, 0, reordered)
-}
-
-// `moved` has the same games, `rounds` later, as part of `stage`.
-pub spec fn is_delay(games: [Game], rounds: Int, stage: Int, moved: [Game]) -> Bool {
-  moved.size == games.size and every at, game in games {
-    moved[at].round == game.round + rounds
-      and moved[at].stage == stage
-      and moved[at] == Game { ..game, round: moved[at].round, stage: moved[at].stage }
-  }
-}
-
-pub proof fn games_delay(
-  draw: Draw,
-  first: Int,
-  games: [Game],
-  rounds: Int,
-  stage: Size,
-  moved: [Game],
-) {
-  require are_games_of(draw, first, games), is_delay(games, rounds, stage, moved)
-  claim are_games_of(draw, first, moved)
-}
-
-pub spec fn are_within(games: [Game], round_count: Int) -> Bool {
-  every game in games { 0 <= game.round < round_count }
-}
-
-pub spec fn feeds(slot: Slot, stage: Size, stages: [Origin], games: [Game]) -> Bool {
-  (stage < stages.size and stages[stage].entrants.has(slot)) or any game in games {
-    game.stage == stage and (game.home == slot or game.away == slot)
-  }
-}
-
 // If a slot feeds two stages, all of the first one's games come before any of the second's.
 pub spec fn no_slot_is_shared(stages: [Origin], games: [Game]) -> Bool {
   every early in games {
@@ -101,92 +84,17 @@ pub spec fn no_slot_is_shared(stages: [Origin], games: [Game]) -> Bool {
   }
 }
 
-// Each stage's booking lists all that feeds it, and covers all of its rounds.
-pub spec fn are_booked(bookings: [Booking], stages: [Origin], games: [Game]) -> Bool {
-  bookings.size == stages.size
-    and (every id, stage in stages {
-      every slot in stage.entrants { bookings[id].fed_by.has(slot) }
-    })
-    and every game in games {
-      game.stage < bookings.size and is_booked(bookings[game.stage], game)
-    }
-}
-
-pub spec fn is_booked(booking: Booking, game: Game) -> Bool {
-  booking.start <= game.round < booking.end
-    and booking.fed_by.has(game.home)
-    and booking.fed_by.has(game.away)
-}
-
-pub proof fn bookings_are_enough(timetable: Timetable, stages: [Origin], games: [Game]) {
-  require are_booked(timetable.bookings, stages, games)
-  claim no_slot_is_shared(stages, games)
-}
-
-pub spec fn are_distinct(slots: [Slot]) -> Bool {
-  every at in 0..slots.size {
-    every earlier in 0..at { slots[earlier] != slots[at] }
+pub spec fn feeds(slot: Slot, stage: Size, stages: [Origin], games: [Game]) -> Bool {
+  (stage < stages.size and stages[stage].entrants.has(slot)) or any game in games {
+    game.stage == stage and (game.home == slot or game.away == slot)
   }
 }
 
-pub spec fn is_between(game: Game, a: Slot, b: Slot) -> Bool {
-  (game.home == a and game.away == b) or (game.home == b and game.away == a)
-}
-
-pub spec fn all_meet(entrants: [Slot], games: [Game], times: Int) -> Bool {
-  every a in 0..entrants.size {
-    every b in 0..a {
-      games.count(game => is_between(game, entrants[a], entrants[b])) == times
-    }
+// No game is played before its teams are known. In a whole tournament, nothing is `given`.
+pub spec fn are_in_order(given: [Slot], games: [Game]) -> Bool {
+  every game in games {
+    is_ready(given, games, game.home, game.round) and is_ready(given, games, game.away, game.round)
   }
-}
-
-pub spec fn meetings(games: [Game], stage: Int, a: Slot, b: Slot) -> Int {
-  games.count(game => game.stage == stage and is_between(game, a, b))
-}
-
-// Every pair meets once in a round robin, and twice in a double one.
-pub spec fn pairs_meet(stages: [Origin], games: [Game]) -> Bool {
-  every id, stage in stages {
-    every a in 0..stage.entrants.size {
-      every b in 0..a {
-        match stage.kind {
-          :round_robin => meetings(games, id, stage.entrants[a], stage.entrants[b]) == 1
-          :double_round_robin => meetings(games, id, stage.entrants[a], stage.entrants[b]) == 2
-          else => true
-        }
-      }
-    }
-  }
-}
-
-pub proof fn pairs_join(
-  stages: [Origin],
-  games: [Game],
-  stage: Origin,
-  laid_out: [Game],
-  start: Int,
-  more: [Game],
-) {
-  require pairs_meet(stages, games), is_delay(laid_out, start, stages.size, more)
-  require every game in games { game.stage < stages.size }
-  require if stage.kind is :round_robin { all_meet(stage.entrants, laid_out, 1) }
-  require if stage.kind is :double_round_robin { all_meet(stage.entrants, laid_out, 2) }
-  claim pairs_meet(stages + [stage], games + more)
-
-  prove every a: Slot {
-    every b: Slot {
-      meetings(games + more, stages.size, a, b) == laid_out.count(game => is_between(game, a, b))
-        and every id in 0..stages.size {
-          meetings(games + more, id, a, b) == meetings(games, id, a, b)
-        }
-    }
-  }
-}
-
-pub proof fn pairs_reorder(stages: [Origin], games: [Game], reordered: [Game]) {
-  require pairs_meet(stages, games), is_permutation(reordered, games)
-  claim pairs_meet(stages, reordered)
 }
 
 // Whether the slot's team is known when `round` starts. It's one of those that were `given`, or it
@@ -197,68 +105,4 @@ pub spec fn is_ready(given: [Slot], games: [Game], slot: Slot, round: Int) -> Bo
     or (is_played(games, source(slot)) and every game in games {
       if game.contest == source(slot) { game.round < round }
     })
-}
-
-pub spec fn are_ready(given: [Slot], games: [Game], slots: [Slot], round: Int) -> Bool {
-  every slot in slots { is_ready(given, games, slot, round) }
-}
-
-pub spec fn are_in_order(given: [Slot], games: [Game]) -> Bool {
-  every game in games {
-    is_ready(given, games, game.home, game.round) and is_ready(given, games, game.away, game.round)
-  }
-}
-
-// Adding games for new contests makes nothing later.
-pub proof fn stays_ready(given: [Slot], games: [Game], more: [Game]) {
-  require every game in games {
-    every other in more { game.contest < other.contest }
-  }
-
-  claim every slot: Slot {
-    every round: Int {
-      if is_ready(given, games, slot, round) { is_ready(given, games + more, slot, round) }
-    }
-  }
-}
-
-// `inner` are some games among `entrants`, and `moved` are the same games once those are ready.
-pub proof fn order_join(
-  given: [Slot],
-  games: [Game],
-  entrants: [Slot],
-  inner: [Game],
-  start: Int,
-  stage: Size,
-  moved: [Game],
-) {
-  require are_in_order(given, games),
-    are_in_order(entrants, inner),
-    is_delay(inner, start, stage, moved)
-  require are_ready(given, games, entrants, start)
-  require every game in inner {
-    game.round >= 0 and every other in games { other.contest < game.contest }
-  }
-
-  claim are_in_order(given, games + moved)
-  claim every slot: Slot {
-    every round: Int {
-      if is_ready(given, games, slot, round) { is_ready(given, games + moved, slot, round) }
-    }
-  }
-
-  claim every slot: Slot {
-    every round: Int {
-      if round >= 0 and is_ready(entrants, inner, slot, round) {
-        is_ready(given, games + moved, slot, start + round)
-      }
-    }
-  }
-
-  stays_ready(given, games, moved)
-}
-
-pub proof fn order_reorder(games: [Game], reordered: [Game]) {
-  require are_in_order([], games), is_permutation(reordered, games)
-  claim are_in_order([], reordered)
 }

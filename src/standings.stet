@@ -1,6 +1,6 @@
 // A round robin's table.
-import ./rules { are_distinct }
 import ./draw { Slot }
+import ./rules { are_distinct }
 
 pub data Score { home: u32, away: u32 }
 
