@@ -49,6 +49,19 @@ pub spec fn Layout.hands_on(self, slot: Slot, rounds: Int) -> Bool {
     }
 }
 
+pub spec fn is_loser_in(games: [Game], round: Int, slot: Slot) -> Bool {
+  any game in games {
+    game.needs_winner and game.round == round and slot == loser_of(game.contest)
+  }
+}
+
+// Whoever goes out in a round lost one of that round's games.
+pub spec fn Layout.has_real_losers(self) -> Bool {
+  every round, cut in @cuts {
+    every slot in cut.losers { is_loser_in(@games, round, slot) }
+  }
+}
+
 spec fn Layout.cuts_are_ready(self, entrants: [Slot]) -> Bool {
   every round, cut in @cuts {
     are_ready(entrants, @games, cut.winners, round + 1)
@@ -71,6 +84,7 @@ pub fn lay_out(edit draw: Draw, kind: Kind, name: Str, entrants: [Slot]) -> Layo
   claim draw.extends(old draw) and are_games_of(draw, (old draw).contests.size, result.games)
 
   claim are_within(result.games, result.round_count)
+  claim result.has_real_losers()
   claim are_in_order(entrants, result.games)
   claim every slot: Slot {
     every rounds: Size {
@@ -239,6 +253,7 @@ fn Layout.add_round(
   }
 
   claim every game in @games[size..] { game.round == old @round_count }
+  claim every slot in result.losers { is_loser_in(@games, old @round_count, slot) }
   claim result.winners.size == survivors and result.losers.size == entrants.size - survivors
 
   first = draw.contests.size
@@ -271,7 +286,7 @@ fn bracket(
 ) -> Layout {
   spec first = (old draw).contests.size
   claim draw.extends(old draw) and are_games_of(draw, first, result.games)
-  claim result.is_timely(entrants)
+  claim result.is_timely(entrants) and result.has_real_losers()
   claim result.round_count == depth(entrants.size) and are_within(result.games, result.round_count)
 
   var layout = Layout {}, left = copy entrants
@@ -279,7 +294,7 @@ fn bracket(
     invariant draw.extends(old draw) and are_games_of(draw, first, layout.games)
     invariant layout.round_count + depth(left.size) == depth(entrants.size)
     invariant are_within(layout.games, depth(entrants.size))
-    invariant layout.cuts.size == layout.round_count
+    invariant layout.cuts.size == layout.round_count and layout.has_real_losers()
     invariant are_in_order(entrants, layout.games) and layout.cuts_are_ready(entrants)
     invariant layout.finish_is_ready(entrants, depth(entrants.size))
     invariant are_ready(entrants, layout.games, left, layout.round_count)

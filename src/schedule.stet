@@ -9,6 +9,7 @@ pub data Clash { game: Game, one: Slot, other_game: Game, other: Slot }
 // A game's number, as it's printed, is one more than its position in `games`.
 pub type Schedule { pub readonly draw: Draw, pub readonly games: List<Game> }
   claim is_safe(@draw, @games)
+  claim every at in 1..@games.size { @games[at - 1].round <= @games[at].round }
 
 spec fn are_apart(draw: Draw, a: Game, b: Game) -> Bool {
   not draw.may_be_same(a.home, b.home)

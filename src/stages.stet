@@ -1,7 +1,7 @@
 // The teams and stages that a format has named so far, and the slots that an entry picks from them.
 import ./draw { Slot, loser_of, winner_of }
 import ./entry { Entry, RoundName, Side, Span }
-import ./layout { Game, Layout, Tier, alone }
+import ./layout { Game, Layout, Tier, alone, is_loser_in }
 import ./source { key }
 import ./timetable { Need }
 import ./words { ordinal }
@@ -24,6 +24,7 @@ pub type Stages {
   named: Map<Text, Named> = Map(),
 }
   claim every _, meaning in @named { is_defined(@stages, meaning) }
+  claim every stage in @stages { stage.layout.has_real_losers() }
 
 spec fn is_defined(stages: [Stage], meaning: Named) -> Bool {
   match meaning {
@@ -58,6 +59,7 @@ pub fn Stages.new(teams: [Text]) -> Stages {
 pub fn Stages.name(self, stage: Size) -> Str { @stages[stage].name }
 
 pub fn Stages.add(edit self, name: Str, layout: Layout) {
+  proved require layout.has_real_losers()
   claim @stages == old @stages + [Stage { name, layout }]
 
   stage = @stages.size
@@ -93,6 +95,17 @@ pub fn Stages.all_of(self, name: Str) -> Need {
 
 pub fn Stages.select(self, entry: Entry) -> Selection {
   claim if succeeds { @covers(result) }
+
+  // Rule 3. A round's losers each lost a game in the round that's waited for, so none had a bye.
+  claim if succeeds and entry is :round(:losers, _, _) {
+    every tier in result.tiers {
+      every slot in tier {
+        result.need is some(need)
+          and need.stage < @stages.size
+          and is_loser_in(@stages[need.stage].layout.games, need.rounds - 1, slot)
+      }
+    }
+  }
 
   match entry {
     :team(name) => @team(name)
