@@ -86,6 +86,7 @@ pub fn compile(file: Str) -> Tournament {
   }
 
   for stage in format.stages {
+    // Each line keeps the rules, so the whole tournament does.
     invariant compiler.is_sound()
 
     compiler.add_line(stage) catch e { fail Message { line: stage.line, text: e.text } }
@@ -139,8 +140,6 @@ fn Compiler.select(edit self, entries: [Entry], line: Int, edit needs: List<Need
 
   var tiers = List<Tier>()
   for item in entries {
-    invariant every tier in tiers { @waits_for(tier, needs) }
-
     selection = @stages.select(item)
     tiers += selection.tiers
     if selection.need is some(need) { needs.push(need) }
@@ -170,10 +169,6 @@ fn deal(entrants: [Slot], hand_count: Size) -> List<List<Slot>> {
   for at, entrant in entrants {
     invariant every hand in hands {
       every slot in hand { entrants[..at].has(slot) }
-    }
-
-    invariant if are_distinct(entrants) {
-      every hand in hands { are_distinct(hand) }
     }
 
     step = at % (2 * hand_count)

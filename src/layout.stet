@@ -228,7 +228,6 @@ fn knockout_games(draw: Draw, first: Size, round: Int, label: Str) -> List<Game>
     needs_winner: true,
   })
 
-  prove every id in first..draw.contests.size { games[id - first].contest == id }
   games
 }
 
@@ -299,17 +298,12 @@ fn bracket(
     invariant layout.finish_is_ready(entrants, depth(entrants.size))
     invariant are_ready(entrants, layout.games, left, layout.round_count)
 
-    spec before = draw
     spec earlier = layout.games
     title = round_title(layout.round_count, left.size, top_place)
     cut = layout.add_round(edit draw, "{name} {title}", left, power_of_two_below(left.size))
-    proof rules.games_join(before, draw, first, earlier, layout.games[earlier.size..])
     proof rules.stays_ready(entrants, earlier, layout.games[earlier.size..])
-    prove are_ready(entrants, layout.games, cut.winners, layout.round_count)
     prove are_ready(entrants, layout.games, cut.losers, layout.round_count)
-    prove are_in_order(entrants, layout.games)
     prove layout.cuts_are_ready(entrants)
-    prove layout.finish_is_ready(entrants, depth(entrants.size))
     if losers_play_on {
       spec upper = draw
 
@@ -377,7 +371,6 @@ fn power_of_two_below(limit: Size) -> Size {
 
   var power = 1
   while power * 2 < limit {
-    invariant power >= 1 and (power == 1 or power < limit)
     invariant every teams in power + 1..=2 * power { depth(teams) == depth(power) + 1 }
 
     power *= 2

@@ -61,7 +61,6 @@ pub fn apply(tournament: Tournament, reported: Results) -> Progress {
     }
   }
 
-  prove every number, _ in reported.scores { number <= games.size }
   var progress = Progress.before_kickoff(tournament)
   for at, game in games {
     invariant is_possible(tournament, progress) and groups_are_counted(tournament, progress)
@@ -70,7 +69,6 @@ pub fn apply(tournament: Tournament, reported: Results) -> Progress {
       number == 0 or number > at or progress.results.has(number)
     }
 
-    invariant identical(progress.names, tournament.names)
     invariant are_earned(tournament, reported.ties, progress)
     invariant are_credited(tournament, reported, progress) and are_tallied(tournament, progress)
 
@@ -304,7 +302,6 @@ fn Progress.settle_group(
   ranked = standings.rank(entrants(tournament, contest), @groups[contest].played)
   var tiers = List<List<Row>>(), above = 0
   for at, level in ranked {
-    invariant is_outcome(flow, @holders) and is_same_elsewhere(old @holders, contest, @holders)
     invariant is_group_settled(tournament, ties, @holders, contest, played)
       and are_tallies(tiers, played)
     invariant above == row_count(ranked[..at]) and are_open_from(@holders, contest, above)
@@ -312,8 +309,6 @@ fn Progress.settle_group(
     if @put_in_order(tournament, contest, level, ties) is some(rows) {
       order = rows.map(row => row.entrant)
       spec before = @holders
-      prove above + level.size <= flow.contests[contest].entrants.size
-      proof outcome.entrants_differ(tournament, before, contest)
       proof outcome.tier_has_no_places(
         tournament, ties, before, contest, played, above, level, rows,
       )

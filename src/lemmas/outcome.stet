@@ -168,8 +168,6 @@ pub proof fn none_left(tournament: Tournament, results: Map<Size, GameResult>, a
   require games_left(tournament, results, games[at].contest) == 0
 
   claim is_finished(tournament, results, games[at].contest)
-
-  prove every each in 0..games.size { range_list(0, games.size)[each] == each }
 }
 
 pub proof fn one_more_played(
@@ -248,6 +246,20 @@ pub proof fn tier_is_settled(
   claim is_group_settled(tournament, ties, after, contest, played)
 
   prove every entrant in entrants { after.get(entrant) == before.get(entrant) }
+
+  // The new places are the ones that were earned.
+  prove every rank in above..above + order.size {
+    if before.get(order[rank - above]) is some(seed) {
+      takes_place(
+        tournament,
+        ties,
+        contest,
+        seed,
+        rank - count_above(order[rank - above], entrants, played),
+        level_with(order[rank - above], entrants, played).size,
+      )
+    }
+  }
 }
 
 // One more result changes nothing that the other contests had settled.
@@ -290,6 +302,10 @@ pub proof fn others_stay_earned(
       prove played == played_in(tournament, after.results, other.contest)
       group_stays_settled(tournament, ties, before.holders, other.contest, played, after.holders)
     }
+
+    // A game of the same contest is this one, or else it's in the same group.
+    if other.contest == game.contest { prove is_settled(tournament, ties, after, other_at) }
+    if other.needs_winner { prove is_settled(tournament, ties, after, other_at) }
   }
 }
 

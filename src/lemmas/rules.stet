@@ -151,8 +151,6 @@ pub proof fn order_join(
       }
     }
   }
-
-  stays_ready(given, games, moved)
 }
 
 pub proof fn order_reorder(games: [Game], reordered: [Game]) {
