@@ -2,7 +2,7 @@
 // some are wrong, corrected or taken back. After each edit, the page has to be the plain model's.
 import random
 import ./compiler { Tournament, compile }
-import ./format_model { Format }
+import ./format_model { Format, Line, Pick }
 import ./progress
 import ./random_formats { random_format }
 import ./report
@@ -104,4 +104,27 @@ test "the random seasons get far enough to fill in plenty of places" {
   for _ in 0..30 { filled += check_season(edit rng).teams.keys() }
   expect filled.count(place => place.starts_with("2nd in")) >= 10
   expect filled.count(place => place.starts_with("loser of")) >= 20
+}
+
+// Random scores seldom leave three teams level above a fourth.
+test "every way that a group of four can go by single goals, before and after its ties are settled" {
+  four = Format(4)
+  everyone = Pick { text: "all teams", entrants: four.teams }
+  format = four.with_line(Line { names: ["A"], kind: "round robin", after: [], picks: [everyone] })
+  places = format.stage("A").finish
+  tournament = compile("{format.text}places: all in A")
+  for way in 0..3.pow(6) {
+    var season = Season {}
+    for at, game in format.fixtures {
+      ending = way / 3.pow(at) % 3
+      goals: List<Int> = [Int(ending == 0), Int(ending == 1)]
+      season.reports.push(Report { number: at + 1, teams: [game.home, game.away], goals })
+    }
+
+    for _ in 0..2 {
+      known = work_out(format, season)
+      expect printed(tournament, season.lines()) == season_model.page(format, places, known)
+      season.ties = known.open_ties.map(tie => Tie { ..tie, order: tie.order.reversed() })
+    }
+  }
 }
