@@ -75,12 +75,28 @@ A drawn game outside a round robin needs its penalties. In a round robin, a win 
     tie in Group B: Otters, Bears
 
 ## What's proved, and what's tested
-Proved, for any number of teams:
-- A round robin's pairings have every pair exactly once, and nobody twice in a round. Turning them into named games, and the second half of a double round robin, are only tested.
-- A knockout round has one loser for each game between two of its entrants, and none for a bye. Handing those losers to a consolation stage is only tested.
+The claims are on `Tournament` in src/compiler.stet and on `apply` in src/progress.stet, in terms that src/rules.stet and src/outcome.stet define. They hold for any number of teams.
 
-Checked on every run, with a proof that the check is enough:
-- No team can play twice in a round, or play itself, however the games go. The proof assumes that a game's or a group's places go to different teams from among its own entrants. That the results are filled in that way is only tested.
-- If a place feeds two stages, the rounds set aside for one end before the other's begin. Listing the places that feed a stage, and keeping its games within those rounds, are only tested.
+Proved of the games of any format that's accepted:
+- Every pair of a round robin's entrants has exactly one game in it, or two in a double round robin.
+- No game has a bye in it. Each side is a listed team, or a place in a game or group that's really played. Each of the `round 1 losers of X`, and so on for other rounds, lost a game in that round.
+- Each game is in a later round than all of the games that decide who is in it, and the games are in order of their rounds.
 
-Everything else is only tested, including reading the two files, seeding, tables, playing each game after those that decide its teams, and printing. One test invents formats, plays them to the end with random scores, and checks the rules on the teams that meet.
+Proved of any results that are accepted:
+- A place is filled only when its game or its whole group has been played, and no team takes two places in it.
+- A knockout game's winner is the team with more goals, or else more penalties, and its loser is the other.
+- A group's place goes only to the team that the points and tie-breaks put there. One of several level teams has a place only if a `tie in` line for the group puts it there.
+- Each result goes to the two teams that its line names, with each one's own goals and penalties, and none is left out. Each row of a table adds up just its own team's results in that group.
+
+Checked on every run, with a proof that the check is enough. A format that fails the check is refused:
+- No team plays twice in a round, or plays itself, however the games go.
+- If a place feeds two stages, every game of one is in an earlier round than every game of the other.
+
+The proofs start once the two files have been read, and stop before the page is printed. They also don't say that anything is accepted. So these are only tested:
+- Reading the files, comparing names, and that no two teams share one.
+- Giving each stage the kind and the entrants that its line asks for, seeding, labels, and who is at home.
+- Starting each stage as early as it can, and that a stage which reuses a place waits for the other, and isn't just later by chance.
+- That good formats and results are accepted, and that a finished group's places do fill in.
+- Printing, including putting each place's team or placeholder on the page, and the messages.
+
+The tests include two slow, plain models. One says what a random format's fixtures should be, or why it should be refused. The other says what the whole page should be as random results arrive, change and are taken back. Another test plays random formats to the end, and checks the rules on the teams that meet.
