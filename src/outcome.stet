@@ -134,6 +134,10 @@ pub spec fn takes_place(
   position: Int,
   level: Int,
 ) -> Bool {
+  opaque
+
+  claim if result { 0 <= position < level }
+
   0 <= position < level
     and (level == 1 or any tie in ties {
       tournament.names.contests.get(contest) is some(group)
