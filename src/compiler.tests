@@ -56,6 +56,14 @@ test "a game that's a bye passes on its winner, and has no loser" {
   expect tournament.notes.last() == Message { line: 1, text: "there are no games for T3" }
 }
 
+test "in a playoff for eight that six teams enter, the top two have byes" {
+  expect outline(with_teams(6, "P = playoff: seeds 1 to 8\nPlate = knockout: losers of P")) == [
+    "1 P game 1: T3 v T6",
+    "1 P game 2: T4 v T5",
+    "2 Plate final: loser of P game 2 v loser of P game 1",
+  ]
+}
+
 test "a place can feed a second stage only after the first" {
   gold = two_groups + "Gold = game: 1st in A, 1st in B\n"
   expect mistake(6, gold + "Silver = game: winner of A, 2nd in B")
