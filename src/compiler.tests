@@ -64,6 +64,16 @@ test "in a playoff for eight that six teams enter, the top two have byes" {
   ]
 }
 
+test "a playoff that's short of teams loses their games, and keeps the others as they were" {
+  listed = each(2..14)
+  signed_up = each(1..listed)
+  line = "{each("P", "P, Q", "P, Q, R")} = playoff: seeds 1 to {listed}"
+  teams = List.filled_by(signed_up, seed => Slot.team(seed))
+  planned = with_teams(listed, line).schedule.games.map(game => (game.home, game.away))
+  expect with_teams(signed_up, line).schedule.games.map(game => (game.home, game.away))
+    == planned.filter(((home, away)) => teams.has(home) and teams.has(away))
+}
+
 test "a place can feed a second stage only after the first" {
   gold = two_groups + "Gold = game: 1st in A, 1st in B\n"
   expect mistake(6, gold + "Silver = game: winner of A, 2nd in B")

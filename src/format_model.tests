@@ -14,6 +14,7 @@ pub data Stage {
   entrants: List<Text>,
   start: Int,
   waits_for: Set<Text>,
+  byes: Int = 0,
   length: Int = 0,
   is_group: Bool = false,
   rounds: List<Round> = [],
@@ -23,7 +24,13 @@ pub data Stage {
 pub data Wait { stage: Text, rounds: Int }
 
 // An entry's text, and what it should mean. `mistake` is part of the message that refuses it.
-pub data Pick { text: Text, entrants: List<Text> = [], wait: Wait? = none, mistake: Text? = none }
+pub data Pick {
+  text: Text,
+  entrants: List<Text> = [],
+  byes: Int = 0,  // the entrants that it names, but that don't exist
+  wait: Wait? = none,
+  mistake: Text? = none,
+}
 
 pub data Line { names: List<Text>, kind: Text, after: List<Text>, picks: List<Pick> }
 
@@ -88,8 +95,9 @@ pub fn Format.with_line(self, line: Line) -> Format {
   there_and_back = line.names + line.names.reversed()
   for name in line.names {
     var stage = Stage { name, entrants: [], start, waits_for }
-    for at, entrant in entrants {
-      if there_and_back[at % there_and_back.size] == name { stage.entrants.push(entrant) }
+    for at in 0..entrants.size + line.picks.sum(pick => pick.byes) {
+      if there_and_back[at % there_and_back.size] != name { continue }
+      if at < entrants.size { stage.entrants.push(entrants[at]) } else { stage.byes += 1 }
     }
 
     longer.add_stage(stage, line.kind)
@@ -140,9 +148,12 @@ fn Format.add_stage(edit self, take stage: Stage, kind: Str) {
     @add_group(edit stage, if kind == "round robin" { 1 } else { 2 })
   } else if kind == "playoff" or kind == "game" {
     label = if entrants.size == 2 { copy stage.name } else { "{stage.name} game" }
-    round = @add_round(edit stage, label, 0, entrants, entrants.size.round_up(2))
-    stage.rounds = [round]
-    stage.finish = [round.winners, round.losers]
+    round = @add_round(edit stage, label, 0, entrants, (entrants.size + stage.byes).round_up(2))
+    stage.finish = [round.winners]
+    if not round.losers.is_empty() {
+      stage.rounds = [round]
+      stage.finish.push(round.losers)
+    }
   } else {
     stage.finish = @add_bracket(edit stage, kind == "placement", entrants, 0, 1)
   }
@@ -189,7 +200,7 @@ fn Format.add_round(
   lines: Int,
 ) -> Round {
   var result = Round { winners: [], losers: [] }
-  for at, home in seeds[..lines / 2] {
+  for at, home in seeds.first_items(lines / 2) {
     away = seeds.get(lines - 1 - at) else {
       result.winners.push(home)
       continue

@@ -13,7 +13,8 @@ fn side_name(wants_winners: Bool) -> Str {
 fn whole(stage: Stage) -> Wait { Wait { stage: stage.name, rounds: stage.length } }
 
 fn seeds(format: Format, first: Size, last: Size) -> Pick {
-  Pick { text: "seeds {first} to {last}", entrants: between(format.teams, first, last) }
+  entrants = between(format.teams, first, last)
+  Pick { text: "seeds {first} to {last}", entrants, byes: last - first + 1 - entrants.size }
 }
 
 fn between(order: [Text], first: Size, last: Size) -> List<Text> {
@@ -35,6 +36,7 @@ fn places(stage: Stage, first: Size, last: Size?) -> Pick {
   Pick {
     text: "{span} in {stage.name}",
     entrants,
+    byes: if last is some(place) { place - first + 1 - entrants.size } else { 0 },
     wait: whole(stage),
     mistake: if is_split { "{stage.name} doesn't put" } else { none },
   }
@@ -47,6 +49,7 @@ fn finishers(stage: Stage, wants_winners: Bool, is_singular: Bool) -> Pick {
   Pick {
     text: "{side_name(wants_winners)}{if is_singular { "" } else { "s" }} of {stage.name}",
     entrants,
+    byes: Int(is_singular and entrants.is_empty()),
     wait: whole(stage),
     mistake: if is_singular and entrants.size > 1 { "For all of them" } else { none },
   }
