@@ -17,13 +17,14 @@
 ## Other rules
 - Games are numbered by round, and then in the order of the format's stages, so editing a format can renumber them. A result whose teams aren't its game's is refused.
 - The first mistake in either file stops the program, and no fixtures are printed. Notes don't stop it.
-- A team with no games, or a stage with fewer than two teams, gets a note.
+- A team or a stage with no games gets a note.
 - A result is refused if its game already has one, or if its teams aren't settled yet. There's no forfeit, so enter the score that the league awards.
 - A `tie in` line has to list exactly the teams that are level in a finished group.
 - A format is refused if two entrants of one line could turn out to be the same team, as Lions and the winner of Lions' group could.
 - A round has any number of games. Fields and kickoff times aren't assigned.
 - In a round robin the top two seeds meet last, and each team's home and away games differ by at most one.
 - A bracket is seeded only by the order of its entrants, and doesn't try to avoid rematches.
+- Only an entry that names a number of entrants can add byes, as `4th in X`, `seeds 1 to 8` and `loser of X` do. `losers of X` and `3rd to last in X` are just whoever there is.
 - `loser of X` and `winner of X` are refused if X has several.
 - A team's name can't have a comma, a colon or a `#` that stands alone, or read as a placeholder. No two teams can share a name, and nor can two stages or games.
 - A group's table is printed once it has a result.

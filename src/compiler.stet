@@ -35,7 +35,10 @@ pub type Tournament {
   claim are_in_order([], @schedule.games)
 
 // What the format asked of a stage.
-pub data Origin { name: Text, line: Int, kind: Kind, entrants: List<Slot> }
+pub data Origin { name: Text, line: Int, kind: Kind, entrants: List<Slot>, byes: Size }
+
+// What a line's entries stand for. `listed` counts the entrants, including those that don't exist.
+data Lineup { tiers: List<Tier>, listed: Size }
 
 type Compiler {
   draw: Draw,
@@ -108,7 +111,7 @@ pub fn compile(file: Str) -> Tournament {
     names: compiler.names,
     origins: compiler.origins,
     schedule: arranged,
-    places,
+    places: places.tiers,
     notes: compiler.notes,
   }
 }
@@ -118,30 +121,42 @@ fn Compiler.add_line(edit self, stage: StageLine) {
   claim if succeeds { @is_sound() }
 
   var needs = stage.after.map(name => @stages.all_of(name))
-  entrants = @select(stage.entries, stage.line, edit needs).flat_map(tier => tier)
+  lineup = @select(stage.entries, stage.line, edit needs)
+  entrants = lineup.tiers.flat_map(tier => tier)
   for at, share in deal(entrants, stage.names.size) {
     invariant @is_sound() and @waits_for(entrants, needs)
 
     name = stage.names[at]
-    @add_stage(Origin { name, line: stage.line, kind: stage.kind, entrants: share }, needs)
-    if share.size < 2 {
-      why = if share is [only] { "{@names.placeholder(only)} has a bye" } else { "nobody is in it" }
+
+    // The byes are dealt last, as the worst seeds.
+    byes = hand_size(lineup.listed, stage.names.size, at) - share.size
+    earlier_games = @games.size
+    @add_stage(Origin { name, line: stage.line, kind: stage.kind, entrants: share, byes }, needs)
+    if @games.size == earlier_games {
+      why = match share {
+        [] => "nobody is in it"
+        [only] => "{@names.placeholder(only)} has a bye"
+        else => "all of its teams have byes"
+      }
+
       @notes.push(Message { line: stage.line, text: "{name} isn't played: {why}" })
     }
   }
 }
 
 // Returns the slots that the entries stand for, and adds what they have to wait for to `needs`.
-fn Compiler.select(edit self, entries: [Entry], line: Int, edit needs: List<Need>) -> List<Tier> {
-  claim if succeeds { are_distinct(result.flat_map(tier => tier)) }
+fn Compiler.select(edit self, entries: [Entry], line: Int, edit needs: List<Need>) -> Lineup {
+  claim if succeeds { are_distinct(result.tiers.flat_map(tier => tier)) }
   claim if succeeds {
-    every tier in result { @waits_for(tier, needs) }
+    every tier in result.tiers { @waits_for(tier, needs) }
   }
 
-  var tiers = List<Tier>()
+  var tiers = List<Tier>(), listed: Size = 0
   for item in entries {
     selection = @stages.select(item)
     tiers += selection.tiers
+    listed = Size.of(listed + selection.tiers.sum(tier => tier.size) + selection.byes)
+      else fail Refusal { text: "this line has too many entrants to count" }
     if selection.need is some(need) { needs.push(need) }
     if selection.note is some(text) { @notes.push(Message { line, text }) }
   }
@@ -152,7 +167,7 @@ fn Compiler.select(edit self, entries: [Entry], line: Int, edit needs: List<Need
     fail Refusal { text: "{first} and {@names.placeholder(other)} could be the same team" }
   }
 
-  tiers
+  Lineup { tiers, listed }
 }
 
 // Deals the seeds out and back, as in A B B A A B, so that the hands are about equally strong.
@@ -178,6 +193,12 @@ fn deal(entrants: [Slot], hand_count: Size) -> List<List<Slot>> {
   hands
 }
 
+// How many of `count` entrants `deal` would put in one hand.
+fn hand_size(count: Size, hand_count: Size, hand: Size) -> Int {
+  lap = 2 * hand_count
+  2 * (count / lap) + Int(count % lap > hand) + Int(count % lap > lap - 1 - hand)
+}
+
 fn Compiler.add_stage(edit self, origin: Origin, needs: [Need]) {
   proved require @is_sound(), are_distinct(origin.entrants), @waits_for(origin.entrants, needs)
   claim every slot: Slot {
@@ -188,14 +209,14 @@ fn Compiler.add_stage(edit self, origin: Origin, needs: [Need]) {
 
   claim if succeeds { @is_sound() }
 
-  Origin { name, kind, entrants, .. } = origin
+  Origin { name, kind, entrants, byes, .. } = origin
   if kind == :game and entrants.size > 2 {
     fail Refusal {
       text: "{name} is one game, but has {entrants.size} teams. Make it a playoff or a knockout",
     }
   }
 
-  laid_out = lay_out(edit @draw, kind, name, entrants)
+  laid_out = lay_out(edit @draw, kind, name, entrants, byes)
   @stages.add(name, laid_out)
   @names.learn(laid_out.games)
 

@@ -74,6 +74,25 @@ test "a playoff that's short of teams loses their games, and keeps the others as
     == planned.filter(((home, away)) => teams.has(home) and teams.has(away))
 }
 
+test "a playoff of nothing but byes passes everyone on, and says so" {
+  tournament = with_teams(
+    6,
+    two_groups + "P = playoff: 3rd in A, 3rd in B, 4th in A, 4th in B\nFifth = game: winners of P",
+  )
+  expect outline(tournament, from_round: 4) == ["4 Fifth: 3rd in A v 3rd in B"]
+  expect tournament.notes.last()?.text == "P isn't played: all of its teams have byes"
+}
+
+test "an entry that runs to the last team has no byes" {
+  expect outline(with_teams(2, "P = playoff: all teams, seeds 3 to last")) == ["1 P: T1 v T2"]
+}
+
+test "a vast number of byes is quick, and can't overflow" {
+  vast = "seeds 3 to {1 << 55}"
+  expect outline(with_teams(2, "P = playoff: all teams, {vast}")).is_empty()
+  expect mistake(2, "P = playoff: {vast}, {vast}, {vast}").ends_with("too many entrants to count")
+}
+
 test "a place can feed a second stage only after the first" {
   gold = two_groups + "Gold = game: 1st in A, 1st in B\n"
   expect mistake(6, gold + "Silver = game: winner of A, 2nd in B")

@@ -148,7 +148,8 @@ fn Format.add_stage(edit self, take stage: Stage, kind: Str) {
     @add_group(edit stage, if kind == "round robin" { 1 } else { 2 })
   } else if kind == "playoff" or kind == "game" {
     label = if entrants.size == 2 { copy stage.name } else { "{stage.name} game" }
-    round = @add_round(edit stage, label, 0, entrants, (entrants.size + stage.byes).round_up(2))
+    lines = if kind == "game" { 2 } else { (entrants.size + stage.byes).round_up(2) }
+    round = @add_round(edit stage, label, 0, entrants, lines)
     stage.finish = [round.winners]
     if not round.losers.is_empty() {
       stage.rounds = [round]

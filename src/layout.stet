@@ -80,7 +80,9 @@ spec fn Layout.is_timely(self, entrants: [Slot]) -> Bool {
     and @finish_is_ready(entrants, @round_count)
 }
 
-pub fn lay_out(edit draw: Draw, kind: Kind, name: Str, entrants: [Slot]) -> Layout {
+// `byes` counts the entrants that were listed but don't exist. Only a playoff needs to know, since
+// a bracket or a group works out its byes from its size.
+pub fn lay_out(edit draw: Draw, kind: Kind, name: Str, entrants: [Slot], byes: Size = 0) -> Layout {
   claim draw.extends(old draw) and are_games_of(draw, (old draw).contests.size, result.games)
 
   claim are_within(result.games, result.round_count)
@@ -104,7 +106,8 @@ pub fn lay_out(edit draw: Draw, kind: Kind, name: Str, entrants: [Slot]) -> Layo
     :double_round_robin => group(edit draw, name, entrants, legs: 2)
     :knockout => bracket(edit draw, name, entrants, losers_play_on: false)
     :placement => bracket(edit draw, name, entrants, losers_play_on: true)
-    :playoff | :game => playoff(edit draw, name, entrants)
+    :playoff => playoff(edit draw, name, entrants, survivors: (entrants.size + byes).ceil_div(2))
+    :game => playoff(edit draw, name, entrants, survivors: entrants.size.ceil_div(2))
   }
 }
 
@@ -263,14 +266,16 @@ fn Layout.add_round(
   cut
 }
 
-fn playoff(edit draw: Draw, name: Str, entrants: [Slot]) -> Layout {
+fn playoff(edit draw: Draw, name: Str, entrants: [Slot], survivors: Size) -> Layout {
   claim draw.extends(old draw) and are_games_of(draw, (old draw).contests.size, result.games)
   claim are_within(result.games, result.round_count)
   claim result.is_timely(entrants)
 
+  if entrants.size <= survivors { return Layout { finish: [entrants] } }
+
   var layout = Layout {}
   label = if entrants.size == 2 { "{name}" } else { "{name} game" }
-  cut = layout.add_round(edit draw, label, entrants, entrants.size.ceil_div(2))
+  cut = layout.add_round(edit draw, label, entrants, survivors)
   layout.finish = [cut.winners, cut.losers]
   layout
 }

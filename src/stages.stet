@@ -11,6 +11,7 @@ pub data Refusal { text: Text }
 
 pub data Selection {
   tiers: List<Tier>,
+  byes: Size = 0,  // how many of the entrants that it names don't exist
   need: Need? = none,
   note: Text? = none,  // says why, if the entry asked for a place that nobody can fill
 }
@@ -153,6 +154,7 @@ fn within(finish: [Tier], span: Span, name: Str) -> Selection {
   if furthest <= teams { return Selection { tiers } }
   Selection {
     tiers,
+    byes: max(last - max(span.first - 1, teams), 0),
     note: "{name} has {teams.with_noun("team", "teams")}, so nobody is {ordinal(furthest)}",
   }
 }
@@ -176,7 +178,8 @@ fn Stages.result(self, side: Side, name: Str, is_singular: Bool) -> Selection {
     }
   }
 
-  Selection { tiers, need, note: if count == 0 { "{name} has no {side.name}" } else { none } }
+  if count > 0 { return Selection { tiers, need } }
+  Selection { tiers, byes: Int(is_singular), need, note: "{name} has no {side.name}" }
 }
 
 fn Stages.round(self, side: Side, round: RoundName, stage: Size) -> Selection {
