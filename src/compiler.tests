@@ -56,6 +56,11 @@ test "a game that's a bye passes on its winner, and has no loser" {
   expect tournament.notes.last() == Message { line: 1, text: "there are no games for T3" }
 }
 
+test "a team that's alone in its stage is a round 1 winner" {
+  halves = "E, W = playoff: all teams\nFinal = game: round 1 winners of E, round 1 winners of W"
+  expect outline(with_teams(3, halves)) == ["1 W: T2 v T3", "2 Final: T1 v winner of W"]
+}
+
 test "in a playoff for eight that six teams enter, the top two have byes" {
   expect outline(with_teams(6, "P = playoff: seeds 1 to 8\nPlate = knockout: losers of P")) == [
     "1 P game 1: T3 v T6",
