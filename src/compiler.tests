@@ -61,6 +61,17 @@ test "a team that's alone in its stage is a round 1 winner" {
   expect outline(with_teams(3, halves)) == ["1 W: T2 v T3", "2 Final: T1 v winner of W"]
 }
 
+test "every team gets through round 1, unless it loses a game in it" {
+  listed = each(1..10)
+  signed_up = each(1..=listed)
+  tournament = with_teams(
+    signed_up,
+    "X = {each("knockout", "placement", "playoff")}: seeds 1 to {listed}\nplaces: round 1 winners of X",
+  )
+  openers = tournament.schedule.games.count(game => game.round == 0)
+  expect tournament.places.sum(tier => tier.size) == signed_up - openers
+}
+
 test "in a playoff for eight that six teams enter, the top two have byes" {
   expect outline(with_teams(6, "P = playoff: seeds 1 to 8\nPlate = knockout: losers of P")) == [
     "1 P game 1: T3 v T6",

@@ -61,6 +61,10 @@ fn of_round(stage: Stage, wants_winners: Bool, title: Str, number: Int) -> Pick 
     return Pick { text, mistake: "{stage.name} is a round robin" }
   }
 
+  if wants_winners and title == "round 1" and stage.length == 0 {
+    return Pick { text, entrants: stage.entrants, wait: whole(stage) }
+  }
+
   round = stage.rounds.get(number - 1) else return Pick { text }
   Pick {
     text,
