@@ -58,7 +58,7 @@ Entrants are separated by commas, and can come from any stage on an earlier line
 | `round 1 losers of X`, `quarterfinal losers of X`, `semifinal losers of X` | One round of a bracket, counted from the bracket's own start. `winners` works too. |
 | `loser of Cup final`, `winner of Cup semifinal 2` | One game, by its printed name. |
 
-**Byes.** A bye isn't a game, and has no loser. An entrant that doesn't exist, such as 4th in a group of three, is a bye too, and a note on standard error says so. With six teams, `playoff: seeds 1 to 8` gives byes to the top two, while `playoff: all teams` has none. A stage with one team has no games, and that team wins it.
+**Byes.** A bye isn't a game, and has no loser. Its team is one of the round's winners. An entrant that doesn't exist, such as 4th in a group of three, is a bye too, and a note on standard error says so. With six teams, `playoff: seeds 1 to 8` gives byes to the top two, while `playoff: all teams` has none. A stage with one team has no games, and that team wins it.
 
 **Timing.** A stage starts as soon as the stages that it takes from have ended. If it takes just one round or game, it waits just for that round, so a consolation bracket runs beside the main one. To use a team or a place in a second stage, make that stage wait for the first, as in `Cup = knockout after League: all teams`.
 

@@ -192,6 +192,11 @@ fn Stages.round(self, side: Side, round: RoundName, stage: Size) -> Selection {
     }
   }
 
+  // In a stage that isn't played, everyone has a bye.
+  if layout.games.is_empty() and side == :winners and round == :numbered(1) {
+    return Selection { tiers: layout.finish, need: Need { stage, rounds: layout.round_count } }
+  }
+
   (number, title) = match round {
     :numbered(given) => (Int(given), "round {given}")
     :semifinal => (layout.cuts.size - 1, "semifinal")
