@@ -120,6 +120,11 @@ test "a place can feed a second stage only after the first" {
   ) == ["4 Gold: 1st in A v 1st in B", "5 Silver: 1st in A v 2nd in B"]
 }
 
+test "advice to wait for a stage keeps the stages that the line already waits for" {
+  expect mistake(6, two_groups + "Cup = knockout after A: all teams")
+    .ends_with("write \"knockout after A, B:\"")
+}
+
 test "teams that are still in a bracket can't be taken out of it" {
   expect mistake(8, cup + "Side = playoff: round 1 winners of Cup")
     .starts_with("3: winner of Cup quarterfinal 1 can't feed both Cup and Side")
