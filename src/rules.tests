@@ -135,6 +135,26 @@ fn mistake(format: Str) -> Text {
   "none"
 }
 
+test "a coach who follows the advice to wait gets past every clash" (seed: u32) {
+  var rng = random.new(seed)
+  format = random_format(edit rng)
+  for _ in 0..4 {
+    line = random_line(edit rng, format)
+    entries = line.picks.map(pick => pick.text).join(", ")
+    var message = mistake(format.text + line.text())
+
+    // At worst, the line has to wait for every stage.
+    for _ in format.stages {
+      (_, some(advice)) = message.cut_text("If you mean it to, write ") else break
+      message =
+        mistake("{format.text}{line.names.join(", ")} = {advice.trim_chars("\"")} {entries}")
+    }
+
+    expect not message.contains("can't feed both") and not message.contains("both play in round")
+    expect not message.contains("no stage") and not message.contains("isn't a kind")
+  }
+}
+
 test "the random lines make each kind of mistake" {
   var rng = random.new(1), phrases = List<Text>()
   for _ in 0..20 {
