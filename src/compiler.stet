@@ -35,7 +35,18 @@ pub type Tournament {
   claim are_in_order([], @schedule.games)
 
 // What the format asked of a stage.
-pub data Origin { name: Text, line: Int, kind: Kind, entrants: List<Slot>, byes: Size }
+pub data Origin {
+  name: Text,
+  line: Int,
+  kind: Kind,
+  after: List<Text>,
+  entrants: List<Slot>,
+  byes: Size,
+}
+
+fn Origin.advice_to_wait(self, other: Text) -> Text {
+  "If you mean it to, write \"{@kind.keyword} after {(@after + [other]).join(", ")}:\""
+}
 
 // What a line's entries stand for. `listed` counts the entrants, including those that don't exist.
 data Lineup { tiers: List<Tier>, listed: Size }
@@ -120,8 +131,9 @@ fn Compiler.add_line(edit self, stage: StageLine) {
   proved require @is_sound()
   claim if succeeds { @is_sound() }
 
-  var needs = stage.after.map(name => @stages.all_of(name))
-  lineup = @select(stage.entries, stage.line, edit needs)
+  StageLine { line, kind, after, entries, .. } = stage
+  var needs = after.map(name => @stages.all_of(name))
+  lineup = @select(entries, line, edit needs)
   entrants = lineup.tiers.flat_map(tier => tier)
   for at, share in deal(entrants, stage.names.size) {
     invariant @is_sound() and @waits_for(entrants, needs)
@@ -131,7 +143,7 @@ fn Compiler.add_line(edit self, stage: StageLine) {
     // The byes are dealt last, as the worst seeds.
     byes = hand_size(lineup.listed, stage.names.size, at) - share.size
     earlier_games = @games.size
-    @add_stage(Origin { name, line: stage.line, kind: stage.kind, entrants: share, byes }, needs)
+    @add_stage(Origin { name, line, kind, after, entrants: share, byes }, needs)
     if @games.size == earlier_games {
       why = match share {
         [] => "nobody is in it"
@@ -139,7 +151,7 @@ fn Compiler.add_line(edit self, stage: StageLine) {
         else => "all of its teams have byes"
       }
 
-      @notes.push(Message { line: stage.line, text: "{name} isn't played: {why}" })
+      @notes.push(Message { line, text: "{name} isn't played: {why}" })
     }
   }
 }
@@ -226,7 +238,7 @@ fn Compiler.add_stage(edit self, origin: Origin, needs: [Need]) {
     other = @stages.name(e.stage)
     fail Refusal {
       text: "{@names.placeholder(e.slot)} can't feed both {other} and {name}, which run together. "
-        + "If you mean it to, write \"{kind.keyword} after {other}:\"",
+        + origin.advice_to_wait(other),
     }
   }
 
@@ -256,14 +268,14 @@ fn sides(games: [Game]) -> Set<Slot> {
 }
 
 fn Compiler.explain(self, clash: Clash) -> Message {
-  Origin { name, line, .. } = @origins[clash.game.stage]
+  origin = @origins[clash.game.stage]
   other_stage = @origins[clash.other_game.stage].name
-  one = "{@names.placeholder(clash.one)} ({name})"
+  one = "{@names.placeholder(clash.one)} ({origin.name})"
   other = "{@names.placeholder(clash.other)} ({other_stage})"
   Message {
-    line,
+    line: origin.line,
     text: "{one} and {other} could be the same team, and both play in round {clash.game.round + 1}. "
-      + "Add \"after {other_stage}\" before the colon",
+      + origin.advice_to_wait(other_stage),
   }
 }
 

@@ -135,7 +135,7 @@ test "teams that are still in a bracket can't be taken out of it" {
 test "one team can't get into a round twice under two names" {
   expect mistake(6, two_groups + "Gold = game: 1st in A, 1st in B\nExtra = game after A, B: T1, T2")
     == "4: T1 (Extra) and 1st in A (Gold) could be the same team, and both play in round 4. "
-      + "Add \"after Gold\" before the colon"
+      + "If you mean it to, write \"game after A, B, Gold:\""
   expect mistake(6, two_groups + "Gold = game: 1st in A, T1")
     == "3: 1st in A and T1 could be the same team"
   expect mistake(3, "A = round robin: all teams, T2") == "2: T2 is listed twice"
