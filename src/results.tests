@@ -36,3 +36,7 @@ test "a game has one result" {
     text: "game 1 already has a result, on line 1",
   }
 }
+
+test "a result after a comment is read when lines end with CR alone" {
+  expect parse("# Saturday\r1: Lions 1-0 Owls\r").scores.has(1)
+}
