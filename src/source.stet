@@ -50,3 +50,12 @@ test "comments and blank lines go, and a comma continues a line" {
     == [Line { number: 2, text: "a, Tigers #2" }, Line { number: 5, text: "c" }]
   expect lines("a\nb\u{1b}[0m") fails Message { line: 2, .. }
 }
+
+test "each of Unicode's line breaks ends a line, and its comment" {
+  ending = each("\n", "\r\n", "\r", "\u{b}", "\u{c}", "\u{85}", "\u{2028}", "\u{2029}")
+  expect lines(["# note", "a # note", "", "b,", "c", "d"].join(ending)) == [
+    Line { number: 2, text: "a" },
+    Line { number: 4, text: "b, c" },
+    Line { number: 6, text: "d" },
+  ]
+}
