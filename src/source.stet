@@ -11,8 +11,9 @@ pub fn Line.mistake(self, text: Str) -> Message { Message { line: @number, text 
 
 // Leaves out blank lines. A line that ends with a comma is joined to the next.
 pub fn lines(file: Str) -> List<Line> {
+  text = with_plain_line_breaks(file.trim_prefix("\u{feff}"))
   var found = List<Line>()
-  for index, raw in file.trim_prefix("\u{feff}").lines() {
+  for index, raw in text.lines() {
     line = Line { number: index + 1, text: without_comment(raw) }
     if line.text.is_empty() { continue }
     if line.text.char_list().any(char => char.is_unsafe_to_print()) {
@@ -27,6 +28,15 @@ pub fn lines(file: Str) -> List<Line> {
   }
 
   found
+}
+
+// Turns each of Unicode's other line breaks into LF.
+fn with_plain_line_breaks(take text: Text) -> Text {
+  for ending in ["\r\n", "\r", "\u{b}", "\u{c}", "\u{85}", "\u{2028}", "\u{2029}"] {
+    text = text.replace(ending, "\n")
+  }
+
+  text
 }
 
 // After the start of a line, a comment's # has to stand alone, so that a team can be "Tigers #2".
