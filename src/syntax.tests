@@ -29,6 +29,7 @@ test "mistakes say where and what" {
   expect mistake("teams: a,\nCup = game: a").ends_with("Is there a spare comma before it?")
   expect mistake("teams: Seed 1").ends_with("it reads as a placeholder")
   expect mistake("teams: Tigers #, Tigers").ends_with("its # would start a comment")
+  expect mistake("teams: a\nPool #, Pool = game: a").ends_with("its # would start a comment")
   expect mistake("Cup = ladder: a").starts_with("1: \"ladder\" isn't a kind of stage")
   expect mistake("Cup = game after: a") == "1: a name is missing, or there's a spare comma"
 }
