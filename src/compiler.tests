@@ -146,6 +146,20 @@ test "no team can take two final places" {
     == "3: winner of Cup final and winner of Cup semifinal 1 could be the same team"
 }
 
+test "any name that's accepted means the same team or stage on a later line" {
+  var name = ""
+  for _ in 0..3 { name += each("", "Pool", " ", "#", "2", "after", " in ") }
+  format = each(
+    "teams: a,{name}, Pool\nX, Y = round robin: all teams\n",
+    "teams: a, b, c, d, e, f\nX,{name}, Pool = round robin: all teams\n",
+  )
+  tournament = compile(format) catch _ { return }
+  for slot in tournament.schedule.draw.slots {
+    written = tournament.names.placeholder(slot)
+    expect compile("{format}places: {written}").places == [layout.alone(slot)]
+  }
+}
+
 test "other mistakes" {
   expect mistake(3, "Final = game: all teams").starts_with("2: Final is one game, but has 3 teams")
   expect mistake(4, "A, a = game: all teams") == "2: there's already a stage or a game called \"a\""
