@@ -26,5 +26,5 @@
 - A bracket is seeded only by the order of its entrants, and doesn't try to avoid rematches.
 - Only an entry that names a number of entrants can add byes, as `4th in X`, `seeds 1 to 8` and `loser of X` do. `losers of X` and `3rd to last in X` are just whoever there is.
 - `loser of X` and `winner of X` are refused if X has several.
-- A team's name can't have a comma, a colon or a `#` that stands alone, or read as a placeholder. No two teams can share a name, and nor can two stages or games.
+- A name can't have a comma, a colon or a `#` that stands alone, and a team's can't read as a placeholder. No two teams can share a name, and nor can two stages or games.
 - A group's table is printed once it has a result.

@@ -69,6 +69,10 @@ fn comma_list(line: Line, text: Str) -> List<Text> {
     fail line.mistake("a name is missing, or there's a spare comma")
   }
 
+  if items.first_where(item => item.words().has("#")) is some(name) {
+    fail line.mistake("\"{name}\" can't be a name, since its # would start a comment")
+  }
+
   items
 }
 
@@ -84,10 +88,6 @@ fn team_names(line: Line, text: Str) -> List<Text> {
       fail line.mistake(
         "\"{name}\" can't be a team's name, since it has a colon. Is there a spare comma before it?"
       )
-    }
-
-    if name.words().has("#") {
-      fail line.mistake("\"{name}\" can't be a team's name, since its # would start a comment")
     }
 
     if entry.parse(name) is not :team(_) {
