@@ -2,7 +2,11 @@
 
 ## Open questions
 - **When do two stages "run together"?** SPEC.md doesn't say. Here they do unless one waits for the whole of the other, even if their rounds happen not to overlap. So a place may be used a second time, but only by a stage that waits.
+- **May one team be in two stages that run together, under two placeholders?** Here it may, if its games are in different rounds. Once `1st in A` has played in Gold, `1st in A` can feed one stage while `winner of Gold` feeds another. The alternative is to refuse the format.
 - **Should a team that has a bye, and then loses its first game, get a consolation game?** Here it's a loser of round 2, so a stage for the losers of round 1 leaves it out.
+- **Who has the bye when an entrant in the middle of a list doesn't exist?** Here the later entrants move up, and the best seed has it. That can pair two teams from one group. The alternative is to give it to the missing entrant's opponent.
+- **Who are the `quarterfinal winners` of a bracket that's too small to have quarterfinals?** Here nobody is, and a note says so. The alternative is that all of its teams are, by byes.
+- **Should a team that `places:` leaves out get a note?** Here it gets none, and the teams below it move up. With an eighth team in examples/spring-cup.txt, 4th in Group A has no Plate game and no final place.
 - **What are the league's own points and tie-breaks?** README.md gives the ones that were chosen. A format can't change them.
 
 ## Rules that must always hold
