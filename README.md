@@ -75,11 +75,11 @@ A drawn game outside a round robin needs its penalties. In a round robin, a win 
     tie in Group B: Otters, Bears
 
 ## What's proved, and what's tested
-The claims are on `Tournament` in src/compiler.stet and on `apply` in src/progress.stet, in terms that src/rules.stet and src/outcome.stet define. They hold for any number of teams.
+The claims are on `Tournament` in src/compiler.stet, `Stages.select` in src/stages.stet and `apply` in src/progress.stet, in terms that src/rules.stet and src/outcome.stet define. They hold for any number of teams.
 
 Proved of the games of any format that's accepted:
 - Every pair of a round robin's entrants has exactly one game in it, or two in a double round robin.
-- No game has a bye in it. Each side is a listed team, or a place in a game or group that's really played. Each of the `round 1 losers of X`, and so on for other rounds, lost a game in that round.
+- No game has a bye in it. Each side is a listed team, or a place in a game or group that's really played. Anyone who is taken as a round's loser, as in `round 1 losers of X`, really lost a game.
 - Each game is in a later round than all of the games that decide who is in it, and the games are in order of their rounds.
 
 Proved of any results that are accepted:
@@ -90,13 +90,14 @@ Proved of any results that are accepted:
 
 Checked on every run, with a proof that the check is enough. A format that fails the check is refused:
 - No team plays twice in a round, or plays itself, however the games go.
-- If a place feeds two stages, every game of one is in an earlier round than every game of the other.
+- If a place feeds two stages, every game of one is in an earlier round than every game of the other. This goes by places, so `1st in A` and `winner of Gold` count as two, even if one team takes both.
 
 The proofs start once the two files have been read, and stop before the page is printed. They also don't say that anything is accepted. So these are only tested:
 - Reading the files, comparing names, and that no two teams share one.
-- Giving each stage the kind and the entrants that its line asks for, seeding, labels, and who is at home.
+- Giving each stage the kind and the entrants that its line asks for, seeding, who has a bye, labels, and who is at home.
 - Starting each stage as early as it can, and that a stage which reuses a place waits for the other, and isn't just later by chance.
 - That good formats and results are accepted, and that a finished group's places do fill in.
+- That a table lists every team in order, and that the final places are those that `places:` asks for.
 - Printing, including putting each place's team or placeholder on the page, and the messages.
 
 The tests include two slow, plain models. One says what a random format's fixtures should be, or why it should be refused. The other says what the whole page should be as random results arrive, change and are taken back. Another test plays random formats to the end, and checks the rules on the teams that meet.
