@@ -143,7 +143,7 @@ fn Compiler.add_line(edit self, stage: StageLine) {
     // The byes are dealt last, as the worst seeds.
     byes = hand_size(lineup.listed, stage.names.size, at) - share.size
     earlier_games = @games.size
-    @add_stage(Origin { name, line, kind, after, entrants: share, byes }, needs)
+    @add_stage(Origin { name, line, kind, after: copy after, entrants: share, byes }, needs)
     if @games.size == earlier_games {
       why = match share {
         [] => "nobody is in it"
