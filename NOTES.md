@@ -1,13 +1,7 @@
 # Notes
 
 ## Open questions
-- **When do two stages "run together"?** SPEC.md doesn't say. Here they do unless one waits for the whole of the other, even if their rounds happen not to overlap. So a place may be used a second time, but only by a stage that waits.
-- **May one team be in two stages that run together, under two placeholders?** Here it may, if its games are in different rounds. Once `1st in A` has played in Gold, `1st in A` can feed one stage while `winner of Gold` feeds another. The alternative is to refuse the format.
-- **Should a team that has a bye, and then loses its first game, get a consolation game?** Here it's a loser of round 2, so a stage for the losers of round 1 leaves it out.
-- **Who has the bye when an entrant in the middle of a list doesn't exist?** Here the later entrants move up, and the best seed has it. That can pair two teams from one group. The alternative is to give it to the missing entrant's opponent.
-- **Who are the `quarterfinal winners` of a bracket that's too small to have quarterfinals?** Here nobody is, and a note says so. The alternative is that all of its teams are, by byes.
 - **Should a team that `places:` leaves out get a note?** Here it gets none, and the teams below it move up. With an eighth team in examples/spring-cup.txt, 4th in Group A has no Plate game and no final place.
-- **What are the league's own points and tie-breaks?** README.md gives the ones that were chosen. A format can't change them.
 
 ## Rules that must always hold
 1. Every pair in a single round robin meets exactly once.
@@ -19,6 +13,8 @@
 7. A score is never credited to a team that the results file didn't name for it.
 
 ## Other rules
+- Two stages run together unless one waits for the whole of the other, even if their rounds happen not to overlap.
+- One team may be in two stages that run together, under two placeholders, if its games are in different rounds. Once `1st in A` has played in Gold, `1st in A` can feed one stage while `winner of Gold` feeds another.
 - Games are numbered by round, and then in the order of the format's stages, so editing a format can renumber them. A result whose teams aren't its game's is refused.
 - The first mistake in either file stops the program, and no fixtures are printed. Notes don't stop it.
 - A team or a stage with no games gets a note.
@@ -29,6 +25,10 @@
 - In a round robin the top two seeds meet last, and each team's home and away games differ by at most one.
 - A bracket is seeded only by the order of its entrants, and doesn't try to avoid rematches.
 - Only an entry that names a number of entrants can add byes, as `4th in X`, `seeds 1 to 8` and `loser of X` do. `losers of X` and `3rd to last in X` are just whoever there is.
+- A team that has a bye and then loses is a round 2 loser, and not one of the `round 1 losers`.
+- When an entrant in the middle of a list doesn't exist, the later ones move up, and the best seeds have the byes.
+- A bracket with no quarterfinals has no `quarterfinal winners`, and a note says so.
 - `loser of X` and `winner of X` are refused if X has several.
 - A name can't have a comma, a colon or a `#` that stands alone, and a team's can't read as a placeholder. No two teams can share a name, and nor can two stages or games.
+- Points and tie-breaks are as README.md gives them. A format can't change them.
 - A group's table is printed once it has a result.

@@ -60,6 +60,8 @@ Entrants are separated by commas, and can come from any stage on an earlier line
 
 **Byes.** A bye isn't a game, and has no loser. Its team is one of the round's winners. An entrant that doesn't exist, such as 4th in a group of three, is a bye too, and a note on standard error says so. With six teams, `playoff: seeds 1 to 8` gives byes to the top two, while `playoff: all teams` has none. A stage with one team has no games, and that team wins it.
 
+When an entrant in the middle of a list doesn't exist, the later ones move up, and the best seeds have the byes. Take care, since this can pair two teams from one group. If A has only three teams, `knockout: 3rd in A, 3rd in B, 4th in A, 4th in B` gives the bye to 3rd in A, and 3rd in B plays 4th in B.
+
 **Timing.** A stage starts as soon as the stages that it takes from have ended. If it takes just one round or game, it waits just for that round, so a consolation bracket runs beside the main one. To use a team or a place in a second stage, make that stage wait for the first, as in `Cup = knockout after League: all teams`.
 
 examples/double-elimination.txt builds a losers' bracket from these parts.

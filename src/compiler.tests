@@ -99,6 +99,20 @@ test "a playoff of nothing but byes passes everyone on, and says so" {
   expect tournament.notes.last()?.text == "P isn't played: all of its teams have byes"
 }
 
+test "the entrants after a missing one move up, even if that pairs two from one group" {
+  plate = "Plate = knockout: 3rd in A, 3rd in B, 4th in A, 4th in B"
+  expect outline(with_teams(7, two_groups + plate), from_round: 4) == [
+    "4 Plate semifinal: 3rd in B v 4th in B",
+    "5 Plate final: 3rd in A v winner of Plate semifinal",
+  ]
+}
+
+test "a bracket with no quarterfinals has no quarterfinal winners, and a note says so" {
+  tournament = with_teams(4, cup + "places: quarterfinal winners of Cup")
+  expect tournament.places.is_empty()
+  expect tournament.notes.first() == Message { line: 3, text: "Cup has no quarterfinal" }
+}
+
 test "an entry that runs to the last team has no byes" {
   expect outline(with_teams(2, "P = playoff: all teams, seeds 3 to last")) == ["1 P: T1 v T2"]
 }
@@ -139,6 +153,19 @@ test "one team can't get into a round twice under two names" {
   expect mistake(6, two_groups + "Gold = game: 1st in A, T1")
     == "3: 1st in A and T1 could be the same team"
   expect mistake(3, "A = round robin: all teams, T2") == "2: T2 is listed twice"
+}
+
+test "one team can be in two stages that run together, under two names and in different rounds" {
+  stages = """
+    Gold = game: 1st in A, 1st in B
+    Super = game: winner of Gold, 2nd in B
+    Shield = knockout after Gold: 1st in A, 3rd in A, 3rd in B
+    """
+  expect outline(with_teams(6, two_groups + stages), from_round: 5) == [
+    "5 Super: winner of Gold v 2nd in B",
+    "5 Shield semifinal: 3rd in A v 3rd in B",
+    "6 Shield final: 1st in A v winner of Shield semifinal",
+  ]
 }
 
 test "no team can take two final places" {
