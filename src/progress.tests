@@ -63,6 +63,60 @@ test "results that don't fit the fixtures" {
   expect settled("1: Bears 1-1 Cats, 4-3 on penalties").contains("can't go to penalties")
 }
 
+fn mistake(format_file: Str, file: Str) -> Text {
+  _ = apply(compiler.compile(format_file), results.parse(file)) catch e {
+    return "{e.line}: {e.text}"
+  }
+
+  "none"
+}
+
+const pool = "teams: Lions, Tigers, Bears\nPool = round robin: seeds 1 to 2\n"
+const pool_and_final = pool + "Final = game: 1st in Pool, Bears\n"
+
+test "a mistyped tie line is the mistake, and not the result that depends on it" {
+  expect mistake(
+    pool_and_final,
+    "1: Lions 1-1 Tigers\ntie in Pool: Lions, Tigres\n2: Lions 1-0 Bears",
+  ) == "2: no finished group called \"Pool\" has a tie between just these teams"
+  expect mistake(
+    pool_and_final,
+    "2: Lions 1-0 Bears\n1: Lions 1-1 Tigers\ntie in Pol: Lions, Tigers",
+  ) == "3: no finished group called \"Pol\" has a tie between just these teams"
+}
+
+test "a later group's tie line isn't blamed for an earlier group's open tie" {
+  expect mistake(
+    pool + "Gold = round robin: 1st in Pool, Bears",
+    "1: Lions 1-1 Tigers\ntie in Gold: Bears, Lions\n2: Lions 0-0 Bears",
+  ) == "3: game 2 can't have a result yet: 1st in Pool is tied, and needs a \"tie in Pool:\" line"
+}
+
+test "a line that settles one of a group's ties isn't blamed for the other" {
+  four = """
+    teams: Lions, Tigers, Bears, Wolves
+    Pool = round robin: all teams
+    Final = game: 1st to 2nd in Pool
+    Bronze = game: 3rd to 4th in Pool
+    """
+  file = """
+    tie in Pool: Lions, Tigers
+    1: Tigers 1-0 Bears
+    2: Lions 1-0 Wolves
+    3: Lions 1-0 Bears
+    4: Tigers 1-0 Wolves
+    5: Lions 0-0 Tigers
+    6: Bears 0-0 Wolves
+    7: Lions 2-0 Tigers
+    8: Bears 2-1 Wolves
+    """
+  expect mistake(four, file)
+    == "9: game 8 can't have a result yet: 3rd in Pool is tied, and needs a \"tie in Pool:\" line"
+
+  // A second line for the same tie settles nothing.
+  expect mistake(four, file + "\ntie in Pool: Lions, Tigers").starts_with("10: no finished group")
+}
+
 const awkward_names: List<Text> = [
   "Lions", "Lions 11-12", "11-12 Lions", "1-0", "Lions #2", "#1", "Étoile", "Etoile", "tie in A",
   "v",
