@@ -2,12 +2,13 @@
 // some are wrong, corrected or taken back. After each edit, the page has to be the plain model's.
 import random
 import ./compiler { Tournament, compile }
-import ./format_model { Format, Line, Pick }
+import ./format_model { Format, Line, Pick, Wait }
 import ./progress
 import ./random_formats { random_format }
 import ./report
 import ./results
 import ./season_model { Known, Report, Season, Tie, work_out }
+import ./source { Message }
 
 // Low scores make plenty of ties.
 fn random_report(edit rng: random.Rng, format: Format, known: Known, at: Size) -> Report {
@@ -126,5 +127,130 @@ test "every way that a group of four can go by single goals, before and after it
       expect printed(tournament, season.lines()) == season_model.page(format, places, known)
       season.ties = known.open_ties.map(tie => Tie { ..tie, order: tie.order.reversed() })
     }
+  }
+}
+
+fn refusal(tournament: Tournament, lines: [Text]) -> Message {
+  _ = progress.apply(tournament, results.parse(lines.join("\n"))) catch e { return e }
+  panic("a bad results file was accepted")
+}
+
+// A line that was meant for an open tie, but can't settle that or any other.
+fn mistyped(edit rng: random.Rng, format: Format, take tie: Tie) -> Tie {
+  match rng.below(8) {
+    0 => tie.group += "x"
+    1 => tie.order[0] += "x"
+    2 => tie.order[0] = tie.order[1]
+    3 => _ = tie.order.pop()
+    4 => tie = Tie { group: tie.group.upper_ascii(), order: tie.order[1..] }
+    else => tie = Tie {
+      group: format.stages[rng.below(format.stages.size)].name,
+      order: tie.order[..1],
+    }
+  }
+
+  tie
+}
+
+// Adds a result for a game whose teams aren't both known, and some mistyped tie lines, to a good
+// season. Returns the message.
+fn check_blame(
+  edit rng: random.Rng,
+  format: Format,
+  tournament: Tournament,
+  season: Season,
+  known: Known,
+  at: Size,
+) -> Text {
+  game = format.fixtures[at]
+  open_sides = [game.home, game.away].filter(side => not known.teams.has(side))
+  tied_groups = known.open_ties
+    .map(tie => tie.group)
+    .filter(group => open_sides.any(side => side.ends_with(" in {group}")))
+  other_groups = format.stages
+    .filter(stage => stage.name.contains("round robin") and not tied_groups.has(stage.name))
+    .map(stage => stage.name)
+
+  early = Season { reports: [random_report(edit rng, format, known, at)] }.lines()[0]
+  var lines = season.lines() + [early], culprits = List<Text>()
+  for _ in 0..rng.below(4) {
+    tie = mistyped(edit rng, format, rng.choice(known.open_ties) else break)
+    line = Season { ties: [tie] }.lines()[0]
+    lines.push(line)
+    if not tied_groups.is_empty() and not other_groups.has(tie.group.lower_ascii()) {
+      culprits.push(line)
+    }
+  }
+
+  rng.shuffle(edit lines)
+  message = refusal(tournament, lines)
+  if lines.find_where(line => culprits.has(line)) is some(first) {
+    on_its_own = refusal(tournament, season.lines() + [lines[first]])
+    expect message == Message { line: first + 1, text: on_its_own.text }
+  } else {
+    expect lines[message.line - 1] == early
+    expect message.text == refusal(tournament, season.lines() + [early]).text
+  }
+
+  message.text
+}
+
+// Two groups feed two more, which feed two knockouts. Few random formats depend so much on ties.
+fn groups_into_groups(team_count: Size) -> Format {
+  var format = Format(team_count)
+  var picks: List<Pick> = [Pick { text: "all teams", entrants: format.teams }]
+  for kind in ["round robin", "double round robin", "knockout"] {
+    names: List<Text> = ["{kind} a", "{kind} b"]
+    format = format.with_line(Line { names, kind, after: [], picks })
+    picks = names.map(name => Pick {
+      text: "all in {name}",
+      entrants: format.stage(name).finish.flat_map(level => level),
+      wait: Wait { stage: name, rounds: format.stage(name).length },
+    })
+  }
+
+  format
+}
+
+fn check_early_results(edit rng: random.Rng) -> List<Text> {
+  format = if rng.below(2) == 0 {
+    random_format(edit rng)
+  } else {
+    groups_into_groups(3 + rng.below(7))
+  }
+
+  tournament = compile(format.text)
+  var season = Season {}, known = work_out(format, season), messages = List<Text>()
+  for _ in 0..12 {
+    earlier = season.reports.size
+    play_some(edit rng, format, known, edit season)
+
+    // Most group games are drawn, so that a group often has several ties.
+    for edit report in season.reports[earlier..] {
+      is_group = format.stage(format.fixtures[report.number - 1].stage).is_group
+      if is_group and rng.below(6) > 0 { report.goals = [0, 0] }
+    }
+
+    known = work_out(format, season)
+    if known.open_ties.is_empty() { continue }
+    for at, game in format.fixtures {
+      if known.teams.has(game.home) and known.teams.has(game.away) { continue }
+      messages.push(check_blame(edit rng, format, tournament, season, known, at))
+    }
+  }
+
+  messages
+}
+
+test "a result that a tie holds up is blamed on the first bad line that may be for it" (seed: u32) {
+  var rng = random.new(seed)
+  _ = check_early_results(edit rng)
+}
+
+test "the early results get plenty of each message" {
+  var rng = random.new(1), messages = List<Text>()
+  for _ in 0..30 { messages += check_early_results(edit rng) }
+  for phrase in ["no finished group", "is tied, and needs", "don't yet say"] {
+    expect messages.count(message => message.contains(phrase)) >= 50
   }
 }
