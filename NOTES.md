@@ -11,6 +11,7 @@
 5. No game is played before the games that decide who is in it.
 6. A team's name replaces a placeholder only when the results have settled it.
 7. A score is never credited to a team that the results file didn't name for it.
+8. A `tie in` line that settles a tie is never reported as the mistake.
 
 ## Other rules
 - Two stages run together unless one waits for the whole of the other, even if their rounds happen not to overlap.
@@ -20,6 +21,7 @@
 - A team or a stage with no games gets a note.
 - A result is refused if its game already has one, or if its teams aren't settled yet. There's no forfeit, so enter the score that the league awards.
 - A `tie in` line has to list exactly the teams that are level in a finished group.
+- When a result can't be taken because a group's tie is open, on either side of its game, the mistake is the first `tie in` line that names that group and settles nothing, or that names no round robin of the format. It gets the same message as when no result depends on it. If there's no such line, the mistake is the result.
 - A format is refused if two entrants of one line could turn out to be the same team, as Lions and the winner of Lions' group could.
 - A round has any number of games. Fields and kickoff times aren't assigned.
 - In a round robin the top two seeds meet last, and each team's home and away games differ by at most one.

@@ -73,6 +73,10 @@ pub fn apply(tournament: Tournament, reported: Results) -> Progress {
     invariant are_credited(tournament, reported, progress) and are_tallied(tournament, progress)
 
     score = reported.scores.get(at + 1) else continue
+    if progress.mistyped_tie(tournament, game, reported.ties) is some(tie) {
+      fail settles_nothing(tie)
+    }
+
     scores = progress.checked_result(game, at + 1, score)
     spec before = progress
     progress.record(tournament, at, scores, reported.ties)
@@ -80,16 +84,19 @@ pub fn apply(tournament: Tournament, reported: Results) -> Progress {
   }
 
   for at, tie in reported.ties {
-    if progress.used_ties.has(at) { continue }
-    fail Message {
-      line: tie.line,
-      text: "no finished group called \"{tie.group}\" has a tie between just these teams",
-    }
+    if not progress.used_ties.has(at) { fail settles_nothing(tie) }
   }
 
   rank_unfinished(tournament, edit progress.groups)
   proof outcome.outcomes_keep_teams_apart(tournament, progress.holders)
   progress
+}
+
+fn settles_nothing(tie: TieLine) -> Message {
+  Message {
+    line: tie.line,
+    text: "no finished group called \"{tie.group}\" has a tie between just these teams",
+  }
 }
 
 fn rank_unfinished(tournament: Tournament, edit groups: Map<Size, Group>) {
@@ -219,11 +226,36 @@ fn Progress.checked_result(self, game: Game, number: Size, score: ScoreLine) -> 
 }
 
 fn Progress.why_unsettled(self, slot: Slot) -> Text {
-  if slot is :place(contest, _) and @groups.get(contest) is some(group) and group.games_left == 0 {
-    return "{@name(slot)} is tied, and needs a \"tie in {@names.contests[contest].text}:\" line"
+  if @tied_group(slot) is some(group) {
+    return "{@name(slot)} is tied, and needs a \"tie in {group}:\" line"
   }
 
   "the results don't yet say who is {@name(slot)}"
+}
+
+// The name of the group whose open tie keeps a slot from being filled.
+fn Progress.tied_group(self, slot: Slot) -> Str? {
+  :place(contest, _) = slot else return none
+  group = try @groups.get(contest)
+  if group.games_left > 0 or @holders.has(slot) { return none }
+  @names.contests[contest].text
+}
+
+// If an open tie holds up the game, finds the first line that may have been meant to settle it. A
+// line for another group is left alone, since that group's results may not have been applied yet.
+fn Progress.mistyped_tie(self, tournament: Tournament, game: Game, ties: [TieLine]) -> TieLine? {
+  tied = [game.home, game.away].filter_map(side => @tied_group(side).map(name => key(name)))
+  if tied.is_empty() { return none }
+
+  stages = tournament.origins.filter(stage => stage.kind is :round_robin | :double_round_robin)
+  groups = Set.of(stages.map(stage => key(stage.name)))
+  for at, tie in ties {
+    if @used_ties.has(at) { continue }
+    named = key(tie.group)
+    if tied.has(named) or not groups.has(named) { return tie }
+  }
+
+  none
 }
 
 fn home_first(score: ScoreLine, home: Str, away: Str) -> GameResult? {

@@ -92,6 +92,13 @@ test "a later group's tie line isn't blamed for an earlier group's open tie" {
   ) == "3: game 2 can't have a result yet: 1st in Pool is tied, and needs a \"tie in Pool:\" line"
 }
 
+test "a game isn't a group, but a round robin that's too small to play is" {
+  file = "1: Lions 1-1 Tigers\n2: Lions 1-0 Bears\n"
+  expect mistake(pool_and_final, file + "tie in Final: Lions, Tigers").starts_with("3: no finished")
+  solo = pool + "Solo = round robin: Bears\nFinal = game: 1st in Pool, 1st in Solo"
+  expect mistake(solo, file + "tie in Solo: Lions, Tigers").starts_with("2: game 2 can't")
+}
+
 test "a line that settles one of a group's ties isn't blamed for the other" {
   four = """
     teams: Lions, Tigers, Bears, Wolves
