@@ -86,6 +86,37 @@ test "final places fill in, and level teams share one" with scenarios {
   })
 }
 
+test "a comma at the end of a title is printed, and doesn't carry on" with scenarios {
+  with_tool(() => {
+    write_file(
+      "two",
+      """
+        teams: Lions, Tigers, Bears, Wolves
+        title: Spring Cup,
+        Gold = game: seeds 1 to 2
+        Blue = game: seeds 3 to 4
+        """,
+    )
+    expect run_command("two") == CommandResult {
+      stdout: "Spring Cup,\n\nRound 1\n  1  Gold  Lions  v  Tigers\n  2  Blue  Bears  v  Wolves\n",
+    }
+
+    write_file(
+      "one",
+      """
+        Title: Spring Cup, Under 10s,  # draft
+        teams: Lions,
+          Tigers
+        Gold = game: Lions,
+          Tigers
+        """,
+    )
+    expect run_command("one") == CommandResult {
+      stdout: "Spring Cup, Under 10s,\n\nRound 1\n  1  Gold  Lions  v  Tigers\n",
+    }
+  })
+}
+
 test "each exit code" with scenarios {
   with_tool(() => {
     write_file("bad", "teams: a, b\nFinal = game: a, a")
