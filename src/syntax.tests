@@ -13,6 +13,26 @@ test "a whole format" {
   ]
 }
 
+test "a title is its own line, and changes nothing else, whatever it says and wherever it is" {
+  var title = ""
+  for _ in 0..2 { title += each("", "Cup", ",", ": ", " = ") }
+
+  // The other lines carry on, even those that look like titles.
+  others: List<Text> = [
+    "teams: a,\ntitle,\nb",
+    "Title = game: a,\nb",
+    "Title,\nTitle race = game: a,\nb",
+    "places: a,\nb",
+  ]
+  at = each(0..=others.size)
+  (above, below) = (others[..at].join("\n"), others[at..].join("\n"))
+  line = "{each("title:", " TITLE\t : ")}{title}{each("", " # draft,")}"
+  untitled = parse("{above}\n\n{below}")
+  expect untitled.stages.size == 2
+  expect parse("{above}\n{line}\n{below}")
+    == Format { ..untitled, title: title.words().list().join(" ") }
+}
+
 fn mistake(file: Str) -> Text {
   _ = parse(file) catch e { return "{e.line}: {e.text}" }
   "none"
