@@ -12,6 +12,7 @@
 6. A team's name replaces a placeholder only when the results have settled it.
 7. A score is never credited to a team that the results file didn't name for it.
 8. A `tie in` line that settles a tie is never reported as the mistake.
+9. No line of a format is ever read as part of the title above it.
 
 ## Other rules
 - Two stages run together unless one waits for the whole of the other, even if their rounds happen not to overlap.

@@ -34,7 +34,7 @@ Once Group A has finished, its last two rounds look like this. The groups' table
 It exits with 1 for a mistake in either file, 2 for a wrong command line or a file that it can't read, and 3 if output was lost.
 
 ## Formats
-A format has a `teams:` line and some stages. `title:` and `places:`, the overall finishing order, are optional. Capitals don't matter, and a line that ends with a comma carries on. A `#` starts a comment if it begins the line or has a space on each side, so a team can be `Tigers #2`.
+A format has a `teams:` line and some stages. `title:` and `places:`, the overall finishing order, are optional. Capitals don't matter, and a line that ends with a comma carries on, unless it's the title. A title is one line, and a comma at its end is part of it, and is printed. A `#` starts a comment if it begins the line or has a space on each side, so a team can be `Tigers #2`.
 
 A stage is `NAME = KIND: ENTRANTS`, with its best seed first. If it has several names, the entrants are dealt out among them in the order A, B, B, A, A, B.
 

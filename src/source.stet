@@ -9,10 +9,11 @@ pub data Line { number: Int, text: Text }
 
 pub fn Line.mistake(self, text: Str) -> Message { Message { line: @number, text } }
 
-// Leaves out blank lines. A line that ends with a comma is joined to the next.
-pub fn lines(file: Str) -> List<Line> {
+// Leaves out blank lines. A line that ends with a comma is joined to the next, unless it
+// `stands_alone`.
+pub fn lines(file: Str, stands_alone: fn(Str) -> Bool = no_line) -> List<Line> {
   text = with_plain_line_breaks(file.trim_prefix("\u{feff}"))
-  var found = List<Line>()
+  var found = List<Line>(), may_carry_on = false
   for index, raw in text.lines() {
     line = Line { number: index + 1, text: without_comment(raw) }
     if line.text.is_empty() { continue }
@@ -20,15 +21,18 @@ pub fn lines(file: Str) -> List<Line> {
       fail line.mistake("this line has a control character in it")
     }
 
-    if edit found.last() is some(previous) and previous.text.ends_with(",") {
+    if may_carry_on and edit found.last() is some(previous) and previous.text.ends_with(",") {
       previous.text.add(" {line.text}")
     } else {
+      may_carry_on = not stands_alone(line.text)
       found.push(line)
     }
   }
 
   found
 }
+
+pub fn no_line(_line: Str) -> Bool { false }
 
 // Turns each of Unicode's other line breaks into LF.
 fn with_plain_line_breaks(take text: Text) -> Text {

@@ -23,7 +23,7 @@ pub data Format {
 
 pub fn parse(file: Str) -> Format {
   var format = Format {}, headings = Set<Text>()
-  for line in source.lines(file) {
+  for line in source.lines(file, stands_alone: is_title) {
     (head, some(body)) = line.text.cut(':') else fail unrecognized(line)
     if head.cut('=') is (names, some(how)) {
       format.stages.push(stage_line(line, names, how, body))
@@ -56,6 +56,8 @@ pub fn parse(file: Str) -> Format {
 
   format
 }
+
+fn is_title(line: Str) -> Bool { line.cut(':').0.trim().equals_no_case_ascii("title") }
 
 fn unrecognized(line: Line) -> Message {
   line.mistake(
