@@ -173,6 +173,15 @@ test "no team can take two final places" {
     == "3: winner of Cup final and winner of Cup semifinal 1 could be the same team"
 }
 
+const spring_cup: [u8] = embed "../examples/spring-cup.txt"
+
+test "an eighth team in the spring cup leaves one without a final place, and a note says so" {
+  seven = spring_cup.utf8_lossy()
+  expect compile(seven).notes.is_empty()
+  expect compile(seven.replace("Red Kites", "Red Kites, Owls")).notes
+    == [Message { line: 10, text: "final places are given to 7 of the 8 teams" }]
+}
+
 test "any name that's accepted means the same team or stage on a later line" {
   var name = ""
   for _ in 0..3 { name += each("", "Pool", " ", "#", "2", "after", " in ") }

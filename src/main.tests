@@ -86,6 +86,38 @@ test "final places fill in, and level teams share one" with scenarios {
   })
 }
 
+test "final places that leave a team out get a note, with or without results" with scenarios {
+  format = """
+    teams: Lions, Tigers, Bears, Wolves
+    Gold = game: seeds 1 to 2
+    Blue = game: seeds 3 to 4
+    places: 1st to 3rd in Gold, winner of Blue
+    """
+  stdout = """
+    Round 1
+      1  Gold  Lions  v  Tigers
+      2  Blue  Bears  v  Wolves
+
+    Final places
+      1st  winner of Gold
+      2nd  loser of Gold
+      3rd  winner of Blue
+
+    """
+  stderr = """
+    fixtures: note: podium:4: Gold has 2 teams, so nobody is 3rd
+    fixtures: note: podium:4: final places are given to 3 of the 4 teams
+
+    """
+  with_tool(() => {
+    write_file("podium", format)
+    expect run_command("podium") == CommandResult { stdout, stderr }
+    write_file("scores", "1: Lions 1-0 Tigers")
+    played = run_command("podium scores")
+    expect played.exit_code == 0 and played.stderr == stderr
+  })
+}
+
 test "a comma at the end of a title is printed, and doesn't carry on" with scenarios {
   with_tool(() => {
     write_file(
