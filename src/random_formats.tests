@@ -73,7 +73,7 @@ fn of_round(stage: Stage, wants_winners: Bool, title: Str, number: Int) -> Pick 
   }
 }
 
-fn random_pick(edit rng: random.Rng, format: Format) -> Pick {
+pub fn random_pick(edit rng: random.Rng, format: Format) -> Pick {
   first = 1 + rng.below(4)
   last = first + rng.below(4)
   stage = rng.choice(format.stages) else {

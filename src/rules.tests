@@ -4,7 +4,7 @@ import random
 import ./compiler { Tournament, compile }
 import ./format_model { Format }
 import ./progress { Progress }
-import ./random_formats { random_format, random_line }
+import ./random_formats { random_format, random_line, random_pick }
 import ./report
 import ./results
 
@@ -180,6 +180,34 @@ test "the random formats pass plenty of teams between stages" {
   }
 
   expect later_games > 100
+}
+
+test "either every team ends up with a final place, or a note says how many do" (seed: u32) {
+  var rng = random.new(seed)
+  format = random_format(edit rng)
+  without_places = compile(format.text)
+  expect notes_on_places(without_places).is_empty()
+
+  (_, known) = play(edit rng, without_places)
+  for _ in 0..12 {
+    entries = List.filled_by(1 + rng.below(3), _ => random_pick(edit rng, format).text)
+    tournament = compile("{format.text}places: {entries.join(", ")}") catch _ { continue }
+    (_, printed) = report.page(tournament, known).cut_text("Final places")
+    placed = format.teams.count(team => (printed else "").words().has(team))
+    if placed == format.teams.size {
+      expect notes_on_places(tournament).is_empty()
+    } else {
+      line = format.text.lines().size + 1
+      expect notes_on_places(tournament)
+        == ["{line}: final places are given to {placed} of the {format.teams.size} teams"]
+    }
+  }
+}
+
+fn notes_on_places(tournament: Tournament) -> List<Text> {
+  tournament.notes
+    .filter(note => note.text.starts_with("final places"))
+    .map(note => "{note.line}: {note.text}")
 }
 
 const double_elimination: [u8] = embed "../examples/double-elimination.txt"
