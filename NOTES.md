@@ -1,8 +1,5 @@
 # Notes
 
-## Open questions
-- **Should a team that `places:` leaves out get a note?** Here it gets none, and the teams below it move up. With an eighth team in examples/spring-cup.txt, 4th in Group A has no Plate game and no final place.
-
 ## Rules that must always hold
 1. Every pair in a single round robin meets exactly once.
 2. No team plays twice in a round, or plays itself, whatever the results are.
@@ -13,6 +10,7 @@
 7. A score is never credited to a team that the results file didn't name for it.
 8. A `tie in` line that settles a tie is never reported as the mistake.
 9. No line of a format is ever read as part of the title above it.
+10. If there's a `places:` line, either every team has a final place or a note says how many do.
 
 ## Other rules
 - Two stages run together unless one waits for the whole of the other, even if their rounds happen not to overlap.

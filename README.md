@@ -64,6 +64,8 @@ When an entrant in the middle of a list doesn't exist, the later ones move up, a
 
 **Timing.** A stage starts as soon as the stages that it takes from have ended. If it takes just one round or game, it waits just for that round, so a consolation bracket runs beside the main one. To use a team or a place in a second stage, make that stage wait for the first, as in `Cup = knockout after League: all teams`.
 
+**Final places.** A `places:` line may list just a podium. If it stands for fewer teams than `teams:` lists, a note says so, as in `final places are given to 7 of the 8 teams`. An entrant that doesn't exist isn't counted.
+
 examples/double-elimination.txt builds a losers' bracket from these parts.
 
 ## Results

@@ -116,6 +116,10 @@ pub fn compile(file: Str) -> Tournament {
     fail Message { line: format.places_line, text: e.text }
   }
 
+  if not format.places.is_empty() {
+    compiler.note_unplaced_teams(places.tiers, format.places_line)
+  }
+
   compiler.note_idle_teams(format.teams_line)
   Tournament {
     title: format.title,
@@ -276,6 +280,14 @@ fn Compiler.explain(self, clash: Clash) -> Message {
     line: origin.line,
     text: "{one} and {other} could be the same team, and both play in round {clash.game.round + 1}. "
       + origin.advice_to_wait(other_stage),
+  }
+}
+
+// `select` has checked that no two of the places could go to one team.
+fn Compiler.note_unplaced_teams(edit self, places: [Tier], line: Int) {
+  (placed, teams) = (places.sum(tier => tier.size), @names.teams.size)
+  if placed < teams {
+    @notes.push(Message { line, text: "final places are given to {placed} of the {teams} teams" })
   }
 }
 
