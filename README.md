@@ -78,6 +78,8 @@ A drawn game outside a round robin needs its penalties. In a round robin, a win 
 
     tie in Group B: Otters, Bears
 
+A `tie in` line that settles nothing is a mistake. If a result is held up by an open tie, you're shown the first such line that names that group, or names no group at all. If there's none, you're asked to add one.
+
 ## What's proved, and what's tested
 The claims are on `Tournament` in src/compiler.stet, `Stages.select` in src/stages.stet and `apply` in src/progress.stet, in terms that src/rules.stet and src/outcome.stet define. They hold for any number of teams.
 
@@ -97,11 +99,12 @@ Checked on every run, with a proof that the check is enough. A format that fails
 - If a place feeds two stages, every game of one is in an earlier round than every game of the other. This goes by places, so `1st in A` and `winner of Gold` count as two, even if one team takes both.
 
 The proofs start once the two files have been read, and stop before the page is printed. They also don't say that anything is accepted. So these are only tested:
-- Reading the files, comparing names, and that no two teams share one.
+- Reading the files, including where a title ends, comparing names, and that no two teams share one.
 - Giving each stage the kind and the entrants that its line asks for, seeding, who has a bye, labels, and who is at home.
 - Starting each stage as early as it can, and that a stage which reuses a place waits for the other, and isn't just later by chance.
 - That good formats and results are accepted, and that a finished group's places do fill in.
-- That a table lists every team in order, and that the final places are those that `places:` asks for.
+- That a table lists every team in order, and that the final places are those that `places:` asks for, with a note if they leave a team out.
+- Which line a mistake is reported at, and that it's never a `tie in` line that settles a tie.
 - Printing, including putting each place's team or placeholder on the page, and the messages.
 
 The tests include two slow, plain models. One says what a random format's fixtures should be, or why it should be refused. The other says what the whole page should be as random results arrive, change and are taken back. Another test plays random formats to the end, and checks the rules on the teams that meet.
