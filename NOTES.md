@@ -1,26 +1,36 @@
 # Notes
 
+## Open questions
+- May a ranking take a group place that a bye has passed on? After `Solo = round robin: 1st in A`, which isn't played, `1st in Solo` is just `1st in A`. For now it's accepted, with its record in A.
+
 ## Rules that must always hold
 1. Every pair in a single round robin meets exactly once.
 2. No team plays twice in a round, or plays itself, whatever the results are.
 3. A bye never creates a loser for a consolation game, and is never printed as a game.
-4. A finishing place can't feed two stages that run together.
+4. A finishing place can't feed two stages that run together, directly or through rankings. Being ranked isn't feeding a stage.
 5. No game is played before the games that decide who is in it.
 6. A team's name replaces a placeholder only when the results have settled it.
 7. A score is never credited to a team that the results file didn't name for it.
 8. A `tie in` line that settles a tie is never reported as the mistake.
 9. No line of a format is ever read as part of the title above it.
 10. If there's a `places:` line, either every team has a final place or a note says how many do.
+11. A ranking never puts a team above one with a better group place, or with the same place and a better record per game.
+12. A ranking's place gets a name only when no result or `tie in` line still to come could change it.
 
 ## Other rules
 - Two stages run together unless one waits for the whole of the other, even if their rounds happen not to overlap.
 - One team may be in two stages that run together, under two placeholders, if its games are in different rounds. Once `1st in A` has played in Gold, `1st in A` can feed one stage while `winner of Gold` feeds another.
 - Games are numbered by round, and then in the order of the format's stages, so editing a format can renumber them. A result whose teams aren't its game's is refused.
 - The first mistake in either file stops the program, and no fixtures are printed. Notes don't stop it.
-- A team or a stage with no games gets a note.
+- A team or a stage with no games gets a note. A ranking gets one only if nobody is in it.
 - A result is refused if its game already has one, or if its teams aren't settled yet. There's no forfeit, so enter the score that the league awards.
-- A `tie in` line has to list exactly the teams that are level in a finished group.
-- When a result can't be taken because a group's tie is open, on either side of its game, the mistake is the first `tie in` line that names that group and settles nothing, or that names no round robin of the format. It gets the same message as when no result depends on it. If there's no such line, the mistake is the result.
+- A `tie in` line has to list exactly the teams that are level in a finished group, or in a ranking once all of its teams with that group place are known.
+- When a result can't be taken because a group's or a ranking's tie is open, on either side of its game, the mistake is the first `tie in` line that names that stage and settles nothing, or that names no round robin or ranking of the format. It gets the same message as when no result depends on it. If there's no such line, the mistake is the result.
+- If a ranking's place waits for a group place that's tied, the open tie is that group's and not the ranking's, even if the place waits for an unfinished group too.
+- A ranking's entrant with no group record is reported before two entrants that could be the same team.
+- `round 1 winners of X` and the like are refused if X is a ranking, as they are for a group.
+- When two stages could get one group place through a ranking, `can't feed both` names that group place.
+- Each ranking has its own `tie in` lines, so two rankings of the same places may differ. `1st in X` and `2nd in Y` could then be the same team.
 - A format is refused if two entrants of one line could turn out to be the same team, as Lions and the winner of Lions' group could.
 - A round has any number of games. Fields and kickoff times aren't assigned.
 - In a round robin the top two seeds meet last, and each team's home and away games differ by at most one.
