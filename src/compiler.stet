@@ -137,7 +137,7 @@ fn Compiler.add_line(edit self, stage: StageLine) {
 
   StageLine { line, kind, after, entries, .. } = stage
   var needs = after.map(name => @stages.all_of(name))
-  lineup = @select(entries, line, edit needs)
+  lineup = @select(entries, line, edit needs, is_ranking: kind == :ranking)
   entrants = lineup.tiers.flat_map(tier => tier)
   for at, share in deal(entrants, stage.names.size) {
     invariant @is_sound() and @waits_for(entrants, needs)
@@ -148,7 +148,7 @@ fn Compiler.add_line(edit self, stage: StageLine) {
     byes = hand_size(lineup.listed, stage.names.size, at) - share.size
     earlier_games = @games.size
     @add_stage(Origin { name, line, kind, after: copy after, entrants: share, byes }, needs)
-    if @games.size == earlier_games {
+    if @games.size == earlier_games and (kind != :ranking or share.is_empty()) {
       why = match share {
         [] => "nobody is in it"
         [only] => "{@names.placeholder(only)} has a bye"
@@ -161,7 +161,13 @@ fn Compiler.add_line(edit self, stage: StageLine) {
 }
 
 // Returns the slots that the entries stand for, and adds what they have to wait for to `needs`.
-fn Compiler.select(edit self, entries: [Entry], line: Int, edit needs: List<Need>) -> Lineup {
+fn Compiler.select(
+  edit self,
+  entries: [Entry],
+  line: Int,
+  edit needs: List<Need>,
+  is_ranking: Bool = false,
+) -> Lineup {
   claim if succeeds { are_distinct(result.tiers.flat_map(tier => tier)) }
   claim if succeeds {
     every tier in result.tiers { @waits_for(tier, needs) }
@@ -177,13 +183,28 @@ fn Compiler.select(edit self, entries: [Entry], line: Int, edit needs: List<Need
     if selection.note is some(text) { @notes.push(Message { line, text }) }
   }
 
-  if @draw.find_repeat(tiers.flat_map(tier => tier)) is some((one, other)) {
+  entrants = tiers.flat_map(tier => tier)
+  if is_ranking and find_without_record(@games, entrants) is some(entrant) {
+    fail Refusal { text: "{@names.placeholder(entrant)} has no group record" }
+  }
+
+  if @draw.find_repeat(entrants) is some((one, other)) {
     first = @names.placeholder(one)
     if one == other { fail Refusal { text: "{first} is listed twice" } }
     fail Refusal { text: "{first} and {@names.placeholder(other)} could be the same team" }
   }
 
   Lineup { tiers, listed }
+}
+
+// Finds an entrant that isn't a place in a round robin that's played.
+fn find_without_record(games: [Game], entrants: [Slot]) -> Slot? {
+  var groups = Set<Int>()
+  for game in games {
+    if not game.needs_winner { groups.add(game.contest) }
+  }
+
+  entrants.first_where(entrant => not groups.has(draw.source(entrant)))
 }
 
 // Deals the seeds out and back, as in A B B A A B, so that the hands are about equally strong.
@@ -234,10 +255,16 @@ fn Compiler.add_stage(edit self, origin: Origin, needs: [Need]) {
 
   laid_out = lay_out(edit @draw, kind, name, entrants, byes)
   @stages.add(name, laid_out)
-  @names.learn(laid_out.games)
+  @names.learn(name, laid_out)
 
   // A bracket is fed by its own early rounds too, so their winners aren't free to play elsewhere.
-  fed_by = Set.of(entrants).union(sides(laid_out.games))
+  // Being ranked doesn't use a place up.
+  fed_by = if kind == :ranking {
+    Set<Slot>()
+  } else {
+    Set.of(entrants).union(sides(laid_out.games))
+  }
+
   start = @timetable.book(fed_by, needs, laid_out.round_count) catch e {
     other = @stages.name(e.stage)
     fail Refusal {

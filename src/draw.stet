@@ -1,9 +1,10 @@
 // How teams flow through a tournament, before anyone knows who will win.
 //
-// A contest takes in some teams and puts them in order. It's either a knockout game, whose ranks
-// are its winner and its loser, or a whole round robin. A slot stands for one team: either a team
-// by its seed, or whoever takes a rank in a contest. There is no slot for a bye. Everything counts
-// from 0.
+// A contest takes in some teams and puts them in order. It's a knockout game, whose ranks are its
+// winner and its loser, a whole round robin, or a band. A band is the part of a ranking that has
+// one group place, such as the runners-up, and has no games. A slot stands for one team: either a
+// team by its seed, or whoever takes a rank in a contest. There is no slot for a bye. Everything
+// counts from 0.
 import ./rules { are_distinct }
 
 pub type Slot = team(Size) | place(contest: Size, rank: Size)
@@ -19,8 +20,17 @@ pub fn source(slot: Slot) -> Int {
   }
 }
 
+// A slot's position among those that have the same source.
+pub fn rank_of(slot: Slot) -> Size {
+  match slot {
+    :team(seed) => seed
+    :place(_, rank) => rank
+  }
+}
+
 pub type Contest {
   pub readonly entrants: List<Slot>,
+  pub readonly is_band: Bool,
   may_include: Set<Slot>,  // the earlier slots whose team could be one of the entrants
 }
 
@@ -74,7 +84,7 @@ fn overlap(contests: [Contest], a: Slot, b: Slot) -> Bool {
 pub fn Draw.may_be_same(self, a: Slot, b: Slot) -> Bool { overlap(@contests, a, b) }
 
 // Returns the new contest's id.
-pub fn Draw.add_contest(edit self, entrants: [Slot]) -> Size {
+pub fn Draw.add_contest(edit self, entrants: [Slot], is_band: Bool = false) -> Size {
   require entrants.all(entrant => @slots.has(entrant))
   claim result == (old @contests).size and @contests.size == result + 1
   claim @contests[result].entrants == entrants
@@ -82,7 +92,7 @@ pub fn Draw.add_contest(edit self, entrants: [Slot]) -> Size {
 
   id = @contests.size
   may_include = Set.of(@slots.filter(slot => entrants.any(entrant => @may_be_same(entrant, slot))))
-  @contests.push(Contest { entrants, may_include })
+  @contests.push(Contest { entrants, is_band, may_include })
   places = List.filled_by(entrants.size, rank => Slot.place(id, rank))
   prove every slot: Slot {
     if slot is :place(contest, rank) and contest == id and rank < entrants.size {

@@ -1,5 +1,5 @@
 // Turns one stage's entrants, best seed first, into its games and its finishing order.
-import ./draw { Draw, Slot, loser_of, source, winner_of }
+import ./draw { Draw, Slot, loser_of, rank_of, source, winner_of }
 import ./round_robin
 import ./rules {
   all_meet, are_distinct, are_games_of, are_in_order, are_ready, are_within, is_between, is_delay,
@@ -14,6 +14,7 @@ pub table Kind       | keyword: Str {
   placement          | "placement"
   playoff            | "playoff"
   game               | "game"
+  ranking            | "ranking"
 }
 
 pub data Game {
@@ -37,6 +38,7 @@ pub data Layout {
   round_count: Size = 0,
   cuts: List<Cut> = [],  // one for each round on the way to first place
   finish: List<Tier> = [],
+  is_ranking: Bool = false,
 }
 
 // Whether a later stage can take the slot from this one, after this many of its rounds.
@@ -99,7 +101,9 @@ pub fn lay_out(edit draw: Draw, kind: Kind, name: Str, entrants: [Slot], byes: S
     all_meet(entrants, result.games, 2)
   }
 
-  if entrants.size < 2 { return Layout { finish: entrants.map(slot => alone(slot)) } }
+  if entrants.size < 2 and kind != :ranking {
+    return Layout { finish: entrants.map(slot => alone(slot)) }
+  }
 
   match kind {
     :round_robin => group(edit draw, name, entrants, legs: 1)
@@ -108,6 +112,7 @@ pub fn lay_out(edit draw: Draw, kind: Kind, name: Str, entrants: [Slot], byes: S
     :placement => bracket(edit draw, name, entrants, losers_play_on: true)
     :playoff => playoff(edit draw, name, entrants, survivors: (entrants.size + byes).ceil_div(2))
     :game => playoff(edit draw, name, entrants, survivors: entrants.size.ceil_div(2))
+    :ranking => ranking(edit draw, entrants)
   }
 }
 
@@ -160,6 +165,20 @@ fn group(edit draw: Draw, name: Str, entrants: [Slot], legs: Size) -> Layout {
 
   finish = List.filled_by(entrants.size, rank => alone(:place(contest, rank)))
   Layout { games, round_count: legs * leg_length, finish }
+}
+
+// Group place comes first, so the format alone says which of the places each band has.
+fn ranking(edit draw: Draw, entrants: [Slot]) -> Layout {
+  var finish = List<Tier>()
+  worst = entrants.map(rank_of).max() else 0
+  for group_place in 0..worst + 1 {
+    band = entrants.filter(entrant => rank_of(entrant) == group_place)
+    if band.is_empty() { continue }
+    contest = draw.add_contest(band, is_band: true)
+    finish += List.filled_by(band.size, rank => alone(:place(contest, rank)))
+  }
+
+  Layout { finish, is_ranking: true }
 }
 
 // Plays just enough games to leave `survivors` teams. The best seeds have the byes, and the best of

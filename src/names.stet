@@ -1,17 +1,28 @@
 // What teams and contests are called, and so what a slot is called until a team fills it.
 import ./draw { Slot }
-import ./layout { Game }
+import ./layout { Layout }
 import ./words { ordinal }
 
-pub data ContestName { text: Text, is_group: Bool }
+pub data ContestName {
+  text: Text,
+  has_table: Bool,
+  places_above: Size = 0,  // for a band, how many of its ranking's places come before its own
+}
 
 pub type Names { pub readonly teams: List<Text>, pub readonly contests: Map<Size, ContestName> }
 
 pub fn Names.new(teams: [Text]) -> Names { Names { teams, contests: Map() } }
 
-pub fn Names.learn(edit self, games: [Game]) {
-  for game in games {
-    @contests[game.contest] = ContestName { text: game.label, is_group: not game.needs_winner }
+pub fn Names.learn(edit self, stage: Str, layout: Layout) {
+  for game in layout.games {
+    @contests[game.contest] = ContestName { text: game.label, has_table: not game.needs_winner }
+  }
+
+  if not layout.is_ranking { return }
+  for places_above, tier in layout.finish {
+    if tier is [:place(band, 0)] {
+      @contests[band] = ContestName { text: stage, has_table: true, places_above }
+    }
   }
 }
 
@@ -21,7 +32,10 @@ pub fn Names.placeholder(self, slot: Slot) -> Text {
     :team(seed) => @teams[seed]
     :place(contest, rank) => {
       name = @contests[contest]
-      if name.is_group { return "{ordinal(rank + 1)} in {name.text}" }
+      if name.has_table {
+        return "{ordinal(name.places_above + rank + 1)} in {name.text}"
+      }
+
       if rank == 0 { "winner of {name.text}" } else { "loser of {name.text}" }
     }
   }

@@ -186,6 +186,12 @@ fn Stages.round(self, side: Side, round: RoundName, stage: Size) -> Selection {
   claim if succeeds { @covers(result) }
 
   Stage { name, layout } = @stages[stage]
+  if layout.is_ranking {
+    fail Refusal {
+      text: "{name} is a ranking, so it has no rounds. Use a place, like \"1st in {name}\"",
+    }
+  }
+
   if layout.games.any(game => not game.needs_winner) {
     fail Refusal {
       text: "{name} is a round robin, so its rounds knock nobody out. Use a place, like \"1st in {name}\"",

@@ -53,7 +53,7 @@ test "a printed placeholder can be used as an entry" {
   entrants = copy draw.slots
   cup = lay_out(edit draw, each(Kind.all), "Cup", entrants)
   stages.add("Cup", cup)
-  called.learn(cup.games)
+  called.learn("Cup", cup)
   for slot in draw.slots {
     expect stages.select(entry.parse(called.placeholder(slot))).tiers == [alone(slot)]
   }
