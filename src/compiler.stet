@@ -265,7 +265,7 @@ fn Compiler.add_stage(edit self, origin: Origin, needs: [Need]) {
     Set.of(entrants).union(sides(laid_out.games))
   }
 
-  start = @timetable.book(fed_by, needs, laid_out.round_count) catch e {
+  start = @timetable.book(@draw, fed_by, needs, laid_out.round_count) catch e {
     other = @stages.name(e.stage)
     fail Refusal {
       text: "{@names.placeholder(e.slot)} can't feed both {other} and {name}, which run together. "

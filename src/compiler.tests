@@ -265,3 +265,27 @@ test "being ranked doesn't use a place up" {
   stages = "X = game: 1st in A, 1st in B\nWinners = ranking: 1st in A, 1st in B, 1st in C"
   expect outline(with_teams(7, overall + stages), from_round: 4) == ["4 X: 1st in A v 1st in B"]
 }
+
+const seconds = overall + "Seconds = ranking: 2nd in B, 2nd in C\n"
+
+test "a group place can't reach two stages that run together through rankings" {
+  ways: List<Text> = ["2nd in B", "4th in Overall", "2nd in Seconds"]
+  (first, second) = (each(ways), each(ways))
+  if first == second { return }
+
+  // The second has a bye, so the two games are in different rounds.
+  gold = seconds + "Gold = game: {first}, 1st in A\n"
+  entries = "{second}, 1st in B, 1st in C"
+  expect mistake(7, "{gold}Shield = knockout: {entries}")
+    == "6: 2nd in B can't feed both Gold and Shield, which run together. "
+      + "If you mean it to, write \"knockout after Gold:\""
+  expect mistake(7, "{gold}Shield = knockout after Gold: {entries}") == "none"
+}
+
+test "a ranking's own place can't feed both either, but its other places can" {
+  gold = seconds + "Gold = game: 1st in Seconds, 1st in A\n"
+  expect mistake(7, gold + "Shield = game: 1st in Seconds, 1st in B")
+    .starts_with("6: 1st in Seconds can't feed both Gold and Shield")
+  other = each("2nd in Seconds", "2nd in A", "7th in Overall")
+  expect mistake(7, gold + "Shield = game: {other}, 1st in B") == "none"
+}

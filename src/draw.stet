@@ -117,6 +117,31 @@ pub fn Draw.find_repeat(self, slots: [Slot]) -> (Slot, Slot)? {
   none
 }
 
+// The band that fills a slot, if it's a ranking's place.
+pub fn Draw.band_of(self, slot: Slot) -> Size? {
+  :place(id, _) = slot else return none
+  if (try @contests.get(id)).is_band { id } else { none }
+}
+
+// The group places that a ranking's place could be. Any other slot is just itself.
+pub fn Draw.behind(self, slot: Slot) -> List<Slot> {
+  if @band_of(slot) is some(band) { @contests[band].entrants } else { [slot] }
+}
+
+// Finds a group place that could reach `ones` through a ranking, and `others` by another way. Two
+// places of one band never hold the same team, but two rankings may settle a tie differently.
+pub fn Draw.find_ranked_share(self, ones: Set<Slot>, others: Set<Slot>) -> Slot? {
+  for band in Set.of(ones.filter_map(slot => @band_of(slot))) {
+    ranked = Set.of(@contests[band].entrants)
+    for other in others {
+      if source(other) == band { continue }
+      if @behind(other).first_where(place => ranked.has(place)) is some(place) { return place }
+    }
+  }
+
+  none
+}
+
 // Whether a tournament could have gone this way so far: each place that's filled went to one of its
 // contest's entrants, and no team took two places in one contest.
 pub spec fn is_outcome(draw: Draw, holders: Map<Slot, Size>) -> Bool {

@@ -1,6 +1,6 @@
 // Decides when each stage starts, and stops a slot from feeding two stages that run together.
 // Stages are numbered from 0, in the order in which they're booked.
-import ./draw { Slot }
+import ./draw { Draw, Slot }
 
 // A stage can't start until this many rounds of an earlier one have been played.
 pub data Need { stage: Size, rounds: Size }
@@ -12,7 +12,8 @@ pub data Booking {
   end: Int,  // the round after its last
 }
 
-// The slot already feeds `stage`, which the new stage doesn't wait for.
+// The slot already feeds `stage`, or could through a ranking, and the new stage doesn't wait for
+// it.
 pub data DoubleFeed { slot: Slot, stage: Size }
 
 pub type Timetable { pub readonly bookings: List<Booking> }
@@ -34,7 +35,13 @@ pub type Timetable { pub readonly bookings: List<Booking> }
 pub fn Timetable.new() -> Timetable { Timetable { bookings: [] } }
 
 // Returns the stage's first round, which is the earliest that its needs allow.
-pub fn Timetable.book(edit self, fed_by: Set<Slot>, needs: [Need], round_count: Size) -> Int {
+pub fn Timetable.book(
+  edit self,
+  draw: Draw,
+  fed_by: Set<Slot>,
+  needs: [Need],
+  round_count: Size,
+) -> Int {
   claim if succeeds {
     @bookings.last() is some(booking)
       and booking.fed_by == fed_by
@@ -69,6 +76,10 @@ pub fn Timetable.book(edit self, fed_by: Set<Slot>, needs: [Need], round_count: 
     for slot in fed_by {
       if booking.fed_by.has(slot) { fail DoubleFeed { slot, stage } }
     }
+
+    ranked = draw.find_ranked_share(fed_by, booking.fed_by)
+      else draw.find_ranked_share(booking.fed_by, fed_by)
+    if ranked is some(slot) { fail DoubleFeed { slot, stage } }
   }
 
   @bookings.push(Booking { fed_by, follows, start, end: start + round_count })
