@@ -8,6 +8,7 @@ import ./outcome {
   has_winner, is_filled, is_game_settled, is_group_settled, is_in_group, is_in_order, is_possible,
   is_same_elsewhere, is_same_team, nobody_is_double_booked, played_in, says,
 }
+import ./ranking
 import ./results { Results, ScoreLine, TieLine }
 import ./rules { are_distinct }
 import ./source { Message, key }
@@ -20,10 +21,11 @@ pub data Group { games_left: Size = 0, played: List<Played> = [], tiers: List<Li
 
 pub type Progress {
   names: Names,
-  pub readonly holders: Map<Slot, Size> = Map(),        // the seed of the team in each settled slot
+  pub readonly holders: Map<Slot, Size> = Map(),  // the seed of the team in each settled slot
   pub readonly results: Map<Size, GameResult> = Map(),  // by the game's number
-  pub readonly groups: Map<Size, Group> = Map(),        // by contest
-  used_ties: Set<Size> = Set(),                         // by position in the results' list
+  pub readonly groups: Map<Size, Group> = Map(),  // by contest
+  pub readonly bands: Map<Size, List<List<Row>>> = Map(),  // by contest, once its teams are known
+  used_ties: Set<Size> = Set(),  // by position in the results' list
 }
 
 // The team in a slot, or its placeholder if that isn't settled.
@@ -81,6 +83,9 @@ pub fn apply(tournament: Tournament, reported: Results) -> Progress {
     spec before = progress
     progress.record(tournament, at, scores, reported.ties)
     proof outcome.others_stay_credited(tournament, reported, before, at, progress)
+    if progress.groups.get(game.contest)?.games_left == 0 {
+      progress.settle_bands(tournament, reported.ties)
+    }
   }
 
   for at, tie in reported.ties {
@@ -348,6 +353,51 @@ fn Progress.settle_group(
       proof outcome.tier_is_settled(
         tournament, ties, before, contest, played, above, order, @holders,
       )
+      tiers += rows.map(row => List.filled(1, row))
+    } else {
+      tiers.push(level)
+    }
+
+    above += level.size
+  }
+
+  tiers
+}
+
+// A band is settled when the last of its teams is known, whatever the rest of its ranking awaits.
+fn Progress.settle_bands(edit self, tournament: Tournament, ties: [TieLine]) {
+  for id, contest in tournament.schedule.draw.contests {
+    if not contest.is_band or @bands.has(id) { continue }
+    if not contest.entrants.all(place => @holders.has(place)) { continue }
+    records = contest.entrants.map(place => @group_record(place))
+    tiers = @settle_band(tournament, id, records, ties)
+    @bands[id] = tiers
+  }
+}
+
+// The row of the team that took a group's place, with that place as its entrant.
+fn Progress.group_record(self, place: Slot) -> Row {
+  for tier in @groups[draw.source(place)].tiers {
+    for row in tier {
+      if @holders[row.entrant] == @holders[place] { return Row { ..row, entrant: place } }
+    }
+  }
+
+  panic("a group's place went to a team that isn't in its table")
+}
+
+// Fills the places of a band whose teams have these records, and returns its table.
+fn Progress.settle_band(
+  edit self,
+  tournament: Tournament,
+  band: Size,
+  records: [Row],
+  ties: [TieLine],
+) -> List<List<Row>> {
+  var tiers = List<List<Row>>(), above = 0
+  for level in ranking.rank(records) {
+    if @put_in_order(tournament, band, level, ties) is some(rows) {
+      @fill(tournament, band, above, rows.map(row => row.entrant))
       tiers += rows.map(row => List.filled(1, row))
     } else {
       tiers.push(level)

@@ -140,3 +140,45 @@ test "a score goes to the team that it's written beside, whatever the two are ca
     expect apply(tournament, results.parse("1: {first} 0-2 {other}")) fails Message { line: 1, .. }
   }
 }
+
+const ranked = """
+  teams: Lions, Tigers, Bears, Wolves, Hawks, Otters, Owls
+  A, B, C = round robin: all teams
+  Overall = ranking: all in A, all in B, all in C
+  Cup = knockout: 1st to 4th in Overall
+  places: all in Overall
+
+  """
+
+// Otters and Owls are level for 2nd in A. With game 2, Lions and Tigers are level in Overall.
+const all_but_b =
+  "1: Otters 1-1 Owls\n3: Bears 0-3 Wolves\n4: Owls 0-1 Lions\n5: Lions 1-0 Otters\n"
+
+const all_groups = all_but_b + "2: Tigers 1-0 Hawks\n"
+
+fn overall(file: Str) -> Text {
+  tournament = compiler.compile(ranked)
+  progress = apply(tournament, results.parse(file))
+  tournament.places.map(tier => progress.name(tier[0]).replace(" in Overall", "")).join(" ")
+}
+
+test "a ranking fills in one group place at a time, and its level teams wait for a tie line" {
+  expect overall(all_but_b) == "1st 2nd 3rd 4th 5th 6th 7th"
+  expect overall(all_but_b + "tie in A: Owls, Otters") == "1st 2nd 3rd 4th 5th 6th Otters"
+  expect overall(all_groups) == "Wolves 2nd 3rd 4th 5th 6th 7th"
+  expect overall("tie in overall: Tigers, Lions\n" + all_groups)
+    == "Wolves Tigers Lions 4th 5th 6th 7th"
+  expect overall(all_groups + "tie in A: Owls, Otters") == "Wolves 2nd 3rd Owls Hawks Bears Otters"
+}
+
+test "a ranking's tie line has to list just the teams that are level in it" {
+  file = each(
+    all_but_b + "tie in Overall: Lions, Tigers",
+    all_groups + "tie in Overall: Lions, Tigers, Wolves",
+    all_groups + "tie in Overall: Wolves",
+    all_groups + "tie in Overall: Otters, Owls",
+    all_groups + "tie in A: Lions, Tigers",
+    all_groups + "tie in Overall: Lions, Tigers\ntie in Overall: Tigers, Lions",
+  )
+  expect mistake(ranked, file).starts_with("{file.lines().size}: no finished group called")
+}
