@@ -79,13 +79,11 @@ pub fn apply(tournament: Tournament, reported: Results) -> Progress {
       fail settles_nothing(tie)
     }
 
-    scores = progress.checked_result(game, at + 1, score)
+    scores = progress.checked_result(tournament, game, at + 1, score)
     spec before = progress
     progress.record(tournament, at, scores, reported.ties)
     proof outcome.others_stay_credited(tournament, reported, before, at, progress)
-    if progress.groups.get(game.contest)?.games_left == 0 {
-      progress.settle_bands(tournament, reported.ties)
-    }
+    if progress.is_finished_group(game.contest) { progress.settle_bands(tournament, reported.ties) }
   }
 
   for at, tie in reported.ties {
@@ -203,7 +201,13 @@ pub fn Progress.before_kickoff(tournament: Tournament) -> Progress {
 
 // A result has to name the game's own teams. Otherwise correcting an earlier score, or editing the
 // format, could hand it to teams that never played it.
-fn Progress.checked_result(self, game: Game, number: Size, score: ScoreLine) -> GameResult {
+fn Progress.checked_result(
+  self,
+  tournament: Tournament,
+  game: Game,
+  number: Size,
+  score: ScoreLine,
+) -> GameResult {
   claim if succeeds and game.needs_winner { has_winner(result) }
   claim if succeeds {
     @holders.get(game.home) is some(home_seed)
@@ -216,7 +220,10 @@ fn Progress.checked_result(self, game: Game, number: Size, score: ScoreLine) -> 
   line = score.line
   for side in [game.home, game.away] {
     if not @holders.has(side) {
-      fail Message { line, text: "game {number} can't have a result yet: {@why_unsettled(side)}" }
+      fail Message {
+        line,
+        text: "game {number} can't have a result yet: {@why_unsettled(tournament, side)}",
+      }
     }
   }
 
@@ -230,29 +237,39 @@ fn Progress.checked_result(self, game: Game, number: Size, score: ScoreLine) -> 
   scores
 }
 
-fn Progress.why_unsettled(self, slot: Slot) -> Text {
-  if @tied_group(slot) is some(group) {
-    return "{@name(slot)} is tied, and needs a \"tie in {group}:\" line"
+fn Progress.why_unsettled(self, tournament: Tournament, slot: Slot) -> Text {
+  if @tied_places(tournament, slot).first() is some(place) {
+    return "{@name(place)} is tied, and needs a \"tie in {@table_name(place)}:\" line"
   }
 
   "the results don't yet say who is {@name(slot)}"
 }
 
-// The name of the group whose open tie keeps a slot from being filled.
-fn Progress.tied_group(self, slot: Slot) -> Str? {
-  :place(contest, _) = slot else return none
-  group = try @groups.get(contest)
-  if group.games_left > 0 or @holders.has(slot) { return none }
-  @names.contests[contest].text
+// The places whose open ties keep a slot from being filled: itself, or group places that it ranks.
+fn Progress.tied_places(self, tournament: Tournament, slot: Slot) -> List<Slot> {
+  if @is_tied(slot) { return [slot] }
+  tournament.schedule.draw.behind(slot).filter(place => @is_tied(place))
 }
+
+fn Progress.is_tied(self, slot: Slot) -> Bool {
+  :place(contest, _) = slot else return false
+  not @holders.has(slot) and (@is_finished_group(contest) or @bands.has(contest))
+}
+
+fn Progress.is_finished_group(self, contest: Size) -> Bool { @groups.get(contest)?.games_left == 0 }
+
+fn Progress.table_name(self, place: Slot) -> Str { @names.contests[draw.source(place)].text }
 
 // If an open tie holds up the game, finds the first line that may have been meant to settle it. A
 // line for another group is left alone, since that group's results may not have been applied yet.
 fn Progress.mistyped_tie(self, tournament: Tournament, game: Game, ties: [TieLine]) -> TieLine? {
-  tied = [game.home, game.away].filter_map(side => @tied_group(side).map(name => key(name)))
+  tied = [game.home, game.away]
+    .flat_map(side => @tied_places(tournament, side))
+    .map(place => key(@table_name(place)))
   if tied.is_empty() { return none }
 
-  stages = tournament.origins.filter(stage => stage.kind is :round_robin | :double_round_robin)
+  stages =
+    tournament.origins.filter(stage => stage.kind is :round_robin | :double_round_robin | :ranking)
   groups = Set.of(stages.map(stage => key(stage.name)))
   for at, tie in ties {
     if @used_ties.has(at) { continue }

@@ -182,3 +182,26 @@ test "a ranking's tie line has to list just the teams that are level in it" {
   )
   expect mistake(ranked, file).starts_with("{file.lines().size}: no finished group called")
 }
+
+test "a ranking's open tie is reported as a group's is" {
+  early = all_groups + "7: Lions 2-0 Tigers\n"
+  expect mistake(ranked, early + each("", "tie in A: Otters, Owl"))
+    == "6: game 7 can't have a result yet: "
+      + "2nd in Overall is tied, and needs a \"tie in Overall:\" line"
+  expect mistake(ranked, early + each("tie in Overall: Lions, Tigres", "tie in All: Lions, Tigers"))
+    .starts_with("7: no finished group called")
+}
+
+test "a group's tie that holds up a result through a ranking is reported as that group's" {
+  early = all_groups + "6: Wolves 2-0 Otters\n"
+  for_overall = each("\n", "tie in Overall: Tigers, Lions\n", "tie in Overall: Otters, Owls\n")
+  expect mistake(ranked, early + for_overall)
+    == "6: game 6 can't have a result yet: 2nd in A is tied, and needs a \"tie in A:\" line"
+  expect mistake(ranked, early + for_overall + "tie in A: Otters, Owl")
+    == "8: no finished group called \"A\" has a tie between just these teams"
+}
+
+test "a tie for a group place that a result doesn't wait for isn't blamed" {
+  expect mistake(ranked, all_but_b + "7: Lions 2-0 Tigers\ntie in A: Otters, Owl")
+    == "5: game 7 can't have a result yet: the results don't yet say who is 2nd in Overall"
+}
