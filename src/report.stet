@@ -2,6 +2,7 @@
 import unicode
 import ./compiler { Tournament }
 import ./layout { Game, Tier }
+import ./names { Names }
 import ./progress { Group, Progress }
 import ./standings { Row }
 import ./words { ordinal }
@@ -14,6 +15,11 @@ pub fn page(tournament: Tournament, progress: Progress) -> Text {
     if progress.groups.get(contest) is some(group) and not group.played.is_empty() {
       sections.push(group_table(name.text, group, progress))
     }
+  }
+
+  bands = tournament.names.contests.keys().filter(contest => progress.bands.has(contest))
+  for ranking in bands.chunks_by(band => tournament.names.contests[band].text) {
+    sections.push(ranking_table(tournament.names, ranking, progress))
   }
 
   if not tournament.places.is_empty() { sections.push(final_places(tournament.places, progress)) }
@@ -52,10 +58,7 @@ fn group_table(name: Str, group: Group, progress: Progress) -> Text {
     place = shared_place(rows.size, tier.size)
     for row in tier { rows.push(table_row(place, progress.name(row.entrant), row)) }
     if tier.size > 1 and group.games_left == 0 {
-      ties.add(
-        "  To settle {ordinal(rows.size - tier.size)} place, add this to the results, best team first:\n"
-      )
-      ties.add("    tie in {name}: {tier.map(row => progress.name(row.entrant)).join(", ")}\n")
+      ties.add(advice_to_settle(name, rows.size - tier.size, tier, progress))
     }
   }
 
@@ -75,11 +78,54 @@ fn table_row(place: Str, team: Str, row: Row) -> List<Text> {
     cells.push("{count}")
   }
 
-  cells.push(
-    if row.goal_difference() > 0 { "+{row.goal_difference()}" } else { "{row.goal_difference()}" }
-  )
+  cells.push(signed(row.goal_difference()))
   cells.push("{row.points()}")
   cells
+}
+
+// `bands` are those of one ranking whose teams are known.
+fn ranking_table(names: Names, bands: [Size], progress: Progress) -> Text {
+  name = names.contests[bands[0]].text
+  var rows: List<List<Text>> = [["", "", "", "P", "GF", "GD", "Pts", "PPG"]]
+  var ties = ""
+  for band in bands {
+    var top = names.contests[band].places_above + 1
+    for tier in progress.bands[band] {
+      for row in tier {
+        rows.push([
+          shared_place(top, tier.size),
+          progress.name(row.entrant),
+          names.placeholder(row.entrant),
+          "{row.played()}",
+          "{row.scored}",
+          signed(row.goal_difference()),
+          "{row.points()}",
+          per_game(row.points(), row.played()),
+        ])
+      }
+
+      if tier.size > 1 { ties.add(advice_to_settle(name, top, tier, progress)) }
+      top += tier.size
+    }
+  }
+
+  alignments = List.filled(3, unicode.Align.left) + List.filled(5, unicode.Align.right)
+  "{name}\n{indented(unicode.format_table(rows, alignments))}{ties}"
+}
+
+// To two decimals, with halves rounded up.
+fn per_game(points: Int, games: Int) -> Text {
+  hundredths = (200 * points + games) / (2 * games)
+  "{hundredths / 100}.{(hundredths % 100).zero_pad(2)}"
+}
+
+fn signed(number: Int) -> Text {
+  if number > 0 { "+{number}" } else { "{number}" }
+}
+
+fn advice_to_settle(name: Str, place: Int, level: [Row], progress: Progress) -> Text {
+  "  To settle {ordinal(place)} place, add this to the results, best team first:\n"
+    + "    tie in {name}: {level.map(row => progress.name(row.entrant)).join(", ")}\n"
 }
 
 fn final_places(tiers: [Tier], progress: Progress) -> Text {
@@ -97,3 +143,13 @@ fn shared_place(place: Int, teams: Size) -> Text {
 }
 
 fn indented(text: Str) -> Text { text.lines().map(line => "  {line}\n").join("") }
+
+test per_game {
+  0, 2     => "0.00"
+  6, 2     => "3.00"
+  4, 3     => "1.33"
+  5, 3     => "1.67"
+  9, 8     => "1.13"
+  1, 40    => "0.03"
+  399, 200 => "2.00"
+}
