@@ -4,8 +4,15 @@ import ./round_robin
 
 pub data Fixture { round: Int, stage: Text, label: Text, home: Text, away: Text }
 
-// A group or a knockout game. `places` has the placeholder for each of its ranks.
-pub data Contest { label: Text, is_group: Bool, entrants: List<Text>, places: List<Text> }
+// A group, a knockout game, or a ranking's entrants with one group place. `places` has the
+// placeholder for each of its ranks.
+pub data Contest {
+  label: Text,
+  is_group: Bool,
+  entrants: List<Text>,
+  places: List<Text>,
+  is_ranking: Bool = false,
+}
 
 pub data Round { winners: List<Text>, losers: List<Text> }
 
@@ -17,6 +24,7 @@ pub data Stage {
   byes: Int = 0,
   length: Int = 0,
   is_group: Bool = false,
+  is_ranking: Bool = false,
   rounds: List<Round> = [],
   finish: List<List<Text>> = [],
 }
@@ -73,6 +81,13 @@ pub fn Format.with_line(self, line: Line) -> Format {
   }
 
   entrants = line.picks.flat_map(pick => pick.entrants)
+  for entrant in entrants {
+    has_record = @contests.any(contest => contest.is_group and contest.places.has(entrant))
+    if line.kind == "ranking" and not has_record {
+      fail Refused { phrase: "{entrant} has no group record" }
+    }
+  }
+
   for at, entrant in entrants {
     for earlier in entrants[..at] {
       if earlier == entrant { fail Refused { phrase: "{entrant} is listed twice" } }
@@ -138,11 +153,22 @@ fn Format.could_be_same(self, one: Text, other: Text) -> Bool {
   pairs.any(((a, b)) => a == b)
 }
 
+// The group places that a ranking's place could be. Any other placeholder is just itself.
+pub fn Format.unranked(self, place: Text) -> List<Text> {
+  @contests.first_where(each => each.is_ranking and each.places.has(place))?.entrants else [place]
+}
+
+fn Format.could_be_one_place(self, one: Text, other: Text) -> Bool {
+  Set.of(@unranked(one)).has_any(Set.of(@unranked(other))) and @could_be_same(one, other)
+}
+
 fn Format.add_stage(edit self, take stage: Stage, kind: Str) {
   entrants = copy stage.entrants
   if kind == "game" and entrants.size > 2 { fail Refused { phrase: "is one game" } }
 
-  if entrants.size < 2 {
+  if kind == "ranking" {
+    @add_ranking(edit stage)
+  } else if entrants.size < 2 {
     stage.finish = entrants.map(entrant => [copy entrant])
   } else if kind.ends_with("round robin") {
     @add_group(edit stage, if kind == "round robin" { 1 } else { 2 })
@@ -159,10 +185,11 @@ fn Format.add_stage(edit self, take stage: Stage, kind: Str) {
     stage.finish = @add_bracket(edit stage, kind == "placement", entrants, 0, 1)
   }
 
-  feeding = stage.entrants + sides(@games_of(stage.name))
+  feeding = Set.of(stage.entrants + sides(@games_of(stage.name)))
   for other in @stages {
-    if stage.waits_for.has(other.name) { continue }
-    if (other.entrants + sides(@games_of(other.name))).any(place => feeding.has(place)) {
+    if stage.waits_for.has(other.name) or stage.is_ranking or other.is_ranking { continue }
+    taken = Set.of(other.entrants + sides(@games_of(other.name)))
+    if taken.any(place => feeding.any(each => @could_be_one_place(place, each))) {
       fail Refused { phrase: "can't feed both {other.name} and {stage.name}" }
     }
   }
@@ -189,6 +216,26 @@ fn Format.add_group(edit self, edit stage: Stage, legs: Int) {
 
   stage.is_group = true
   stage.finish = places.map(place => [copy place])
+}
+
+fn Format.add_ranking(edit self, edit stage: Stage) {
+  for group_place in 1..=@teams.size {
+    entrants = stage.entrants.filter(entrant => entrant.starts_with("{nth(group_place)} in "))
+    if entrants.is_empty() { continue }
+    places =
+      List.filled_by(entrants.size, at => "{nth(stage.finish.size + at + 1)} in {stage.name}")
+    @contests.push(Contest {
+      label: stage.name,
+      is_group: false,
+      entrants,
+      places,
+      is_ranking: true,
+    })
+
+    stage.finish += places.map(place => List.filled(1, place))
+  }
+
+  stage.is_ranking = true
 }
 
 // Draws up a sheet of `lines` seeds, and crosses out each game whose worse seed doesn't exist.

@@ -61,6 +61,7 @@ fn of_round(stage: Stage, wants_winners: Bool, title: Str, number: Int) -> Pick 
     return Pick { text, mistake: "{stage.name} is a round robin" }
   }
 
+  if stage.is_ranking { return Pick { text, mistake: "{stage.name} is a ranking" } }
   if wants_winners and title == "round 1" and stage.length == 0 {
     return Pick { text, entrants: stage.entrants, wait: whole(stage) }
   }
@@ -128,6 +129,51 @@ pub fn random_format(edit rng: random.Rng) -> Format {
   while attempts < 16 or format.stages.is_empty() {
     format = format.with_line(random_line(edit rng, format)) catch _ { format }
     attempts += 1
+  }
+
+  format
+}
+
+// Two to four groups, which often differ in size.
+pub fn random_groups(edit rng: random.Rng) -> Format {
+  format = Format(4 + rng.below(9))
+  kind = kinds[rng.below(2)]
+  format.with_line(Line {
+    names: List.filled_by(2 + rng.below(3), at => "{kind} #0.{at}"),
+    kind,
+    after: [],
+    picks: [Pick { text: "all teams", entrants: format.teams }],
+  })
+}
+
+// Like `random_line`, but it's often a ranking, or a stage that takes a few places of tables.
+pub fn random_ranked_line(edit rng: random.Rng, format: Format) -> Line {
+  var line = random_line(edit rng, format)
+  groups = format.stages.filter(stage => stage.is_group)
+  rankings = format.stages.filter(stage => stage.is_ranking)
+  if rng.below(1 + 3 * rankings.size) == 0 {
+    line.kind = "ranking"
+    line.names = List.filled_by(1 + rng.below(6) / 5, at => "ranking #{format.stages.size}.{at}")
+    if groups.is_empty() or rng.below(5) == 0 { return line }
+    line.picks = rng.sample(groups, min(groups.size, 2 + rng.below(3))).map(group => {
+      first = 1 + rng.below(3) / 2
+      places(group, first, if rng.below(3) == 0 { first + rng.below(2) } else { none })
+    })
+  } else if rng.below(4) > 0 {
+    tables = groups + rankings + rankings + rankings
+    for edit pick in line.picks {
+      first = 1 + rng.below(4)
+      pick = places(tables[rng.below(tables.size)], first, first + rng.below(3))
+    }
+  }
+
+  line
+}
+
+pub fn random_ranked_format(edit rng: random.Rng) -> Format {
+  var format = random_groups(edit rng)
+  for _ in 0..10 {
+    format = format.with_line(random_ranked_line(edit rng, format)) catch _ { format }
   }
 
   format

@@ -2,9 +2,11 @@
 // the teams that really meet.
 import random
 import ./compiler { Tournament, compile }
-import ./format_model { Format }
+import ./format_model { Format, Line }
 import ./progress { Progress }
-import ./random_formats { random_format, random_line, random_pick }
+import ./random_formats {
+  random_format, random_groups, random_line, random_pick, random_ranked_format, random_ranked_line,
+}
 import ./report
 import ./results
 
@@ -41,9 +43,12 @@ fn play(edit rng: random.Rng, tournament: Tournament) -> (List<Meeting>, Progres
       meetings.push(Meeting { round: game.round, label: game.label, teams: [home, away], loser })
     }
 
-    page = report.page(tournament, progress.apply(tournament, results.parse(file)))
-    for line in page.lines() {
-      if line.trim().starts_with("tie in ") { file += "{line}\n" }
+    // Settling a group's tie can bring one to light in a ranking.
+    for _ in 0..2 {
+      page = report.page(tournament, progress.apply(tournament, results.parse(file)))
+      advice = page.lines().filter(line => line.trim().starts_with("tie in "))
+      if advice.is_empty() { break }
+      file += "{advice.join("\n")}\n"
     }
 
     known = progress.apply(tournament, results.parse(file))
@@ -111,22 +116,56 @@ test "any good format can be played by the rules" (seed: u32) {
   check_rules(tournament, play(edit rng, tournament).0)
 }
 
+test "any good format with rankings can be played by the rules" (seed: u32) {
+  var rng = random.new(seed)
+  tournament = compile(random_ranked_format(edit rng).text)
+  check_feeds(tournament)
+  check_rules(tournament, play(edit rng, tournament).0)
+}
+
+// Adds the line to the format, or returns the phrase with which the model refuses it.
+fn check_line(edit format: Format, line: Line) -> Text? {
+  format = format.with_line(line) catch refused {
+    longer = format.text + line.text()
+    expect mistake(longer).starts_with("{longer.lines().size}: ")
+    expect mistake(longer).contains(refused.phrase)
+    return refused.phrase
+  }
+
+  tournament = compile(format.text)
+  called = tournament.names
+  expect tournament.schedule.games.map(
+    game => (game.round, game.label, called.placeholder(game.home), called.placeholder(game.away))
+  ) == format.fixtures.map(game => (game.round, game.label, game.home, game.away))
+  none
+}
+
 test "the compiler gives the plain model's fixtures, and refuses just what it refuses" (seed: u32) {
   var rng = random.new(seed), format = Format(2 + rng.below(17))
-  for _ in 0..24 {
-    line = random_line(edit rng, format)
-    format = format.with_line(line) catch refused {
-      longer = format.text + line.text()
-      expect mistake(longer).starts_with("{longer.lines().size}: ")
-      expect mistake(longer).contains(refused.phrase)
-      continue
-    }
+  for _ in 0..24 { _ = check_line(edit format, random_line(edit rng, format)) }
+}
 
-    tournament = compile(format.text)
-    called = tournament.names
-    expect tournament.schedule.games.map(
-      game => (game.round, game.label, called.placeholder(game.home), called.placeholder(game.away))
-    ) == format.fixtures.map(game => (game.round, game.label, game.home, game.away))
+// Returns the refusals.
+fn check_ranked_lines(edit rng: random.Rng) -> List<Text> {
+  var format = random_groups(edit rng), phrases = List<Text>()
+  for _ in 0..16 {
+    line = random_ranked_line(edit rng, format)
+    if check_line(edit format, line) is some(phrase) { phrases.push(phrase) }
+  }
+
+  phrases
+}
+
+test "the compiler agrees with the plain model on formats with rankings" (seed: u32) {
+  var rng = random.new(seed)
+  _ = check_ranked_lines(edit rng)
+}
+
+test "the random lines with rankings make each kind of mistake" {
+  var rng = random.new(1), phrases = List<Text>()
+  for _ in 0..40 { phrases += check_ranked_lines(edit rng) }
+  for kind in ["no group record", "is a ranking", "could be the same", "can't feed both"] {
+    expect phrases.count(phrase => phrase.contains(kind)) >= 5
   }
 }
 
