@@ -27,13 +27,22 @@ pub data Known {
   reports: Map<Int, Report> = Map(),  // by number, with the home team first
   tables: List<Text> = [],
   open_ties: List<Tie> = [],
+  group_games: Map<Text, List<Report>> = Map(),  // by each of the group's places
 }
 
 pub fn Known.name(self, placeholder: Text) -> Text { @teams.get(placeholder) else placeholder }
 
+data Ranking { rows: List<Text> = [], advice: List<Text> = [] }
+
 pub fn work_out(format: Format, season: Season) -> Known {
   var known = Known { teams: Map.of(format.teams, team => (team, team)) }, ties = copy season.ties
+  var rankings = Map<Text, Ranking>()
   for contest in format.contests {
+    if contest.is_ranking and contest.entrants.all(entrant => known.teams.has(entrant)) {
+      edit ranking = rankings.get_or_insert(contest.label, Ranking {})
+      known.add_to_ranking(contest, edit ranking, edit ties)
+    }
+
     var played = List<Report>(), games_left = 0
     for at, game in format.fixtures {
       if game.label != contest.label { continue }
@@ -63,6 +72,11 @@ pub fn work_out(format: Format, season: Season) -> Known {
       known.teams[contest.places[0]] = teams[winner]
       known.teams[contest.places[1]] = teams[1 - winner]
     }
+  }
+
+  for name, table in rankings {
+    known.tables += [name, "P GF GD Pts PPG"]
+    known.tables += table.rows + table.advice
   }
 
   if known.reports.size < season.reports.size { fail Refused { phrase: "a spare result" } }
@@ -102,6 +116,54 @@ fn Known.add_table(
   }
 
   @tables += advice
+  for place in group.places { @group_games[place] = played }
+}
+
+fn Known.add_to_ranking(edit self, part: Contest, edit ranking: Ranking, edit ties: List<Tie>) {
+  records = Map.of(part.entrants, place => (place, per_game(@name(place), @group_games[place])))
+  var places = part.places.reversed()
+  for record in Set.of(records.values()).keys().sorted().reversed() {
+    var level = part.entrants.filter(place => records[place] == record), is_open = level.size > 1
+    teams = level.map(place => @name(place))
+    top = "{places[places.size - 1].cut(' ').0}"
+    line = ties.find_where(tie => tie.group == part.label and tie.order.sorted() == teams.sorted())
+    if is_open and line is some(at) {
+      order = ties.remove(at).order
+      level = order.flat_map(team => level.filter(place => @name(place) == team))
+      is_open = false
+    } else if is_open {
+      ranking.advice.push("To settle {top} place, add this to the results, best team first:")
+      ranking.advice.push("tie in {part.label}: {teams.join(", ")}")
+      @open_ties.push(Tie { group: part.label, order: teams })
+    }
+
+    for entrant in level {
+      (team, played) = (@name(entrant), copy @group_games[entrant])
+      place = places.pop() else panic("too few places")
+      if not is_open { @teams[place] = team }
+      printed = if is_open { "{top}=" } else { "{place.cut(' ').0}" }
+      ranking.rows.push("{printed} {team} {entrant} {ranking_columns(team, played)}")
+    }
+  }
+}
+
+// Any number of games that a team has in a group of up to twelve divides this.
+const common_multiple = 55_440
+
+// What a team would have after `common_multiple` games, at the same rate.
+fn per_game(team: Text, played: [Report]) -> List<Int> {
+  (points, difference, scored) = merit(team, played)
+  games = scores(team, played).size
+  expect common_multiple % games == 0
+  [points, difference, scored].map(total => total * (common_multiple / games))
+}
+
+fn ranking_columns(team: Text, played: [Report]) -> Text {
+  (points, difference, scored) = merit(team, played)
+  games = scores(team, played).size
+  digits = ((1000 * points / games + 5) / 10).zero_pad(3)
+  plus = if difference > 0 { "+" } else { "" }
+  "{games} {scored} {plus}{difference} {points} {digits[..1]}.{digits[1..]}"
 }
 
 // Each team, with the number who are above it and its printed place.

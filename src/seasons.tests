@@ -4,7 +4,7 @@ import random
 import ./compiler { Tournament, compile }
 import ./format_model { Format, Line, Pick, Wait }
 import ./progress
-import ./random_formats { random_format }
+import ./random_formats { random_format, random_ranked_format }
 import ./report
 import ./results
 import ./season_model { Known, Report, Season, Tie, work_out }
@@ -68,8 +68,8 @@ fn printed(tournament: Tournament, lines: [Text]) -> List<Text>? {
 }
 
 // Returns what's known at the end.
-fn check_season(edit rng: random.Rng) -> Known {
-  format = random_format(edit rng)
+fn check_season(edit rng: random.Rng, with_rankings: Bool = false) -> Known {
+  format = if with_rankings { random_ranked_format(edit rng) } else { random_format(edit rng) }
   last = format.stages[rng.below(format.stages.size)]
   tournament = compile("{format.text}places: all in {last.name}")
   var season = Season {}, known = work_out(format, season)
@@ -105,6 +105,46 @@ test "the random seasons get far enough to fill in plenty of places" {
   for _ in 0..30 { filled += check_season(edit rng).teams.keys() }
   expect filled.count(place => place.starts_with("2nd in")) >= 10
   expect filled.count(place => place.starts_with("loser of")) >= 20
+}
+
+test "the page is the plain model's with rankings too" (seed: u32) {
+  var rng = random.new(seed)
+  _ = check_season(edit rng, with_rankings: true)
+}
+
+test "the random seasons fill in plenty of rankings' places" {
+  var rng = random.new(1), filled = List<Text>()
+  for _ in 0..30 {
+    filled += check_season(edit rng, with_rankings: true).teams.keys()
+  }
+
+  expect filled.count(place => place.starts_with("4th in ranking")) >= 20
+}
+
+// Most group games are drawn, so that a group or a ranking often has several ties.
+fn play_some_draws(edit rng: random.Rng, format: Format, known: Known, edit season: Season) {
+  earlier = season.reports.size
+  play_some(edit rng, format, known, edit season)
+  for edit report in season.reports[earlier..] {
+    is_group = format.stage(format.fixtures[report.number - 1].stage).is_group
+    if is_group and rng.below(6) > 0 { report.goals = [0, 0] }
+  }
+}
+
+test "no later result or tie line changes a name that has filled in" (seed: u32) {
+  var rng = random.new(seed), season = Season {}
+  format = random_ranked_format(edit rng)
+  tournament = compile(format.text)
+  var known = work_out(format, season), named = progress.Progress.before_kickoff(tournament).holders
+  for _ in 0..12 {
+    play_some_draws(edit rng, format, known, edit season)
+    known = work_out(format, season)
+    expect printed(tournament, season.lines()) == season_model.page(format, [], known)
+
+    holders = progress.apply(tournament, results.parse(season.lines().join("\n"))).holders
+    for slot, team in named { expect holders.get(slot) == team }
+    named = holders
+  }
 }
 
 // Random scores seldom leave three teams level above a fourth.
@@ -164,12 +204,18 @@ fn check_blame(
 ) -> Text {
   game = format.fixtures[at]
   open_sides = [game.home, game.away].filter(side => not known.teams.has(side))
+  awaited = open_sides.flat_map(side => {
+    unknown = format.unranked(side).filter(place => not known.teams.has(place))
+    if unknown.is_empty() { List.filled(1, side) } else { unknown }
+  })
+
   tied_groups = known.open_ties
     .map(tie => tie.group)
-    .filter(group => open_sides.any(side => side.ends_with(" in {group}")))
+    .filter(group => awaited.any(place => place.ends_with(" in {group}")))
   other_groups = format.stages
-    .filter(stage => stage.name.contains("round robin") and not tied_groups.has(stage.name))
+    .filter(stage => stage.name.contains("round robin") or stage.is_ranking)
     .map(stage => stage.name)
+    .filter(name => not tied_groups.has(name))
 
   early = Season { reports: [random_report(edit rng, format, known, at)] }.lines()[0]
   var lines = season.lines() + [early], culprits = List<Text>()
@@ -212,8 +258,10 @@ fn groups_into_groups(team_count: Size) -> Format {
   format
 }
 
-fn check_early_results(edit rng: random.Rng) -> List<Text> {
-  format = if rng.below(2) == 0 {
+fn check_early_results(edit rng: random.Rng, with_rankings: Bool = false) -> List<Text> {
+  format = if with_rankings {
+    random_ranked_format(edit rng)
+  } else if rng.below(2) == 0 {
     random_format(edit rng)
   } else {
     groups_into_groups(3 + rng.below(7))
@@ -222,15 +270,7 @@ fn check_early_results(edit rng: random.Rng) -> List<Text> {
   tournament = compile(format.text)
   var season = Season {}, known = work_out(format, season), messages = List<Text>()
   for _ in 0..12 {
-    earlier = season.reports.size
-    play_some(edit rng, format, known, edit season)
-
-    // Most group games are drawn, so that a group often has several ties.
-    for edit report in season.reports[earlier..] {
-      is_group = format.stage(format.fixtures[report.number - 1].stage).is_group
-      if is_group and rng.below(6) > 0 { report.goals = [0, 0] }
-    }
-
+    play_some_draws(edit rng, format, known, edit season)
     known = work_out(format, season)
     if known.open_ties.is_empty() { continue }
     for at, game in format.fixtures {
@@ -245,6 +285,22 @@ fn check_early_results(edit rng: random.Rng) -> List<Text> {
 test "a result that a tie holds up is blamed on the first bad line that may be for it" (seed: u32) {
   var rng = random.new(seed)
   _ = check_early_results(edit rng)
+}
+
+test "the same goes for a result that a tie holds up in or behind a ranking" (seed: u32) {
+  var rng = random.new(seed)
+  _ = check_early_results(edit rng, with_rankings: true)
+}
+
+test "the early results are often held up by a ranking's own tie" {
+  var rng = random.new(1), messages = List<Text>()
+  for _ in 0..30 {
+    messages += check_early_results(edit rng, with_rankings: true)
+  }
+
+  for phrase in ["no finished group called \"ranking", "needs a \"tie in ranking"] {
+    expect messages.count(message => message.contains(phrase)) >= 20
+  }
 }
 
 test "the early results get plenty of each message" {
