@@ -174,6 +174,8 @@ fn ranking(edit draw: Draw, entrants: [Slot]) -> Layout {
   for group_place in 0..worst + 1 {
     band = entrants.filter(entrant => rank_of(entrant) == group_place)
     if band.is_empty() { continue }
+
+    // allow(slow-guard): adding a contest visits every slot anyway
     contest = draw.add_contest(band, is_band: true)
     finish += List.filled_by(band.size, rank => alone(:place(contest, rank)))
   }

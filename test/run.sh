@@ -20,6 +20,22 @@ awk '$2 == "League" { print $1 ": Team", $4, ($4 < $7 ? "1-0" : "0-1"), "Team", 
 grep -Eq 'Cup round 1 game 1 +Team 57 +v +Team 200$' out
 grep -Eq 'Cup round 2 game 1 +Team 1 +v +winner of Cup round 1 game 72$' out
 
+# A hundred groups of three or four, ranked together. The better seed wins by its own number.
+{
+  echo "teams: $(seq -f 'Team %g' -s ', ' 1 350)"
+  echo "$(seq -f 'G%g' -s ', ' 1 100) = round robin: all teams"
+  echo "Overall = ranking: $(seq -f 'all in G%g' -s ', ' 1 100)"
+  echo "Cup = knockout: 1st to 128th in Overall"
+  echo "Plate = knockout: 129th to last in Overall"
+} > ranked
+"$PROGRAM" ranked > out
+awk '$2 ~ /^G/ { print $1 ": Team", $4, ($4 < $7 ? $4 "-0" : "0-" $7), "Team", $7 }' out > results
+"$PROGRAM" ranked results > out
+
+# Runners-up 101 to 150 won two games in three, and the rest one in two, so the 28th is Team 123.
+grep -Eq 'Cup round 1 game 1 +Team 100 +v +Team 123$' out
+test "$(grep -c ' in G[0-9]* ' out)" = 350
+
 # Lost output isn't a success.
 if [ -w /dev/full ]; then
   code=0
