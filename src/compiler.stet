@@ -4,8 +4,8 @@ import ./entry { Entry }
 import ./layout { Game, Kind, Tier, delayed, lay_out }
 import ./names { Names }
 import ./rules {
-  are_booked, are_distinct, are_games_of, are_in_order, are_ready, is_ready, no_slot_is_shared,
-  pairs_meet,
+  are_booked, are_decided_in_time, are_distinct, are_games_of, is_decided, is_played,
+  no_slot_is_shared, pairs_meet, take_turns,
 }
 import ./schedule { Clash, Schedule, arrange }
 import ./source { Message }
@@ -24,15 +24,16 @@ pub type Tournament {
   // Rule 1.
   claim pairs_meet(@origins, @schedule.games)
 
-  // Rule 3. Each side of a game is a listed team, or a place in a contest that's really played.
+  // Rule 3. Each side of a game is a listed team, a place in a contest that's really played,
+  // or a ranking's place. The claim for rule 5 says that the places behind that are played too.
   claim @schedule.draw.team_count == @names.teams.size
   claim are_games_of(@schedule.draw, 0, @schedule.games)
 
   // Rule 4.
-  claim no_slot_is_shared(@origins, @schedule.games)
+  claim no_slot_is_shared(@schedule.draw, @origins, @schedule.games)
 
   // Rule 5.
-  claim are_in_order([], @schedule.games)
+  claim are_decided_in_time(@schedule.draw, @schedule.games)
 
 // What the format asked of a stage.
 pub data Origin {
@@ -66,7 +67,8 @@ spec fn Compiler.is_sound(self) -> Bool {
     and are_games_of(@draw, 0, @games)
     and are_booked(@timetable.bookings, @origins, @games)
     and pairs_meet(@origins, @games)
-    and are_in_order([], @games)
+    and take_turns(@draw, @timetable.bookings)
+    and are_decided_in_time(@draw, @games)
     and @stages.count() == @origins.size
     and @needs_are_enough()
 }
@@ -77,7 +79,7 @@ spec fn Compiler.needs_are_enough(self) -> Bool {
     every need: Need {
       if @stages.hands_on(slot, need) {
         need.stage < @timetable.bookings.size
-          and is_ready([], @games, slot, @timetable.bookings[need.stage].start + need.rounds)
+          and is_decided(@draw, @games, slot, @timetable.bookings[need.stage].start + need.rounds)
       }
     }
   }
@@ -87,6 +89,10 @@ spec fn Compiler.waits_for(self, slots: [Slot], needs: [Need]) -> Bool {
   every slot in slots {
     slot is :team(_) or any need in needs { @stages.hands_on(slot, need) }
   }
+}
+
+spec fn Compiler.have_played(self, slots: [Slot]) -> Bool {
+  every slot in slots { is_played(@games, draw.source(slot)) }
 }
 
 pub fn compile(file: Str) -> Tournament {
@@ -109,8 +115,10 @@ pub fn compile(file: Str) -> Tournament {
   arranged = arrange(compiler.draw, compiler.games) catch e { fail compiler.explain(e) }
   proof rules.games_reorder(compiler.draw, compiler.games, arranged.games)
   proof rules.pairs_reorder(compiler.origins, compiler.games, arranged.games)
-  proof rules.bookings_are_enough(compiler.timetable, compiler.origins, arranged.games)
-  proof rules.order_reorder(compiler.games, arranged.games)
+  proof rules.bookings_are_enough(
+    compiler.draw, compiler.timetable, compiler.origins, arranged.games,
+  )
+  proof rules.order_reorder(compiler.draw, compiler.games, arranged.games)
   var ignored_needs = List<Need>()
   places = compiler.select(format.places, format.places_line, edit ignored_needs) catch e {
     fail Message { line: format.places_line, text: e.text }
@@ -141,6 +149,7 @@ fn Compiler.add_line(edit self, stage: StageLine) {
   entrants = lineup.tiers.flat_map(tier => tier)
   for at, share in deal(entrants, stage.names.size) {
     invariant @is_sound() and @waits_for(entrants, needs)
+    invariant if kind is :ranking { @have_played(entrants) }
 
     name = stage.names[at]
 
@@ -169,6 +178,7 @@ fn Compiler.select(
   is_ranking: Bool = false,
 ) -> Lineup {
   claim if succeeds { are_distinct(result.tiers.flat_map(tier => tier)) }
+  claim if succeeds and is_ranking { @have_played(result.tiers.flat_map(tier => tier)) }
   claim if succeeds {
     every tier in result.tiers { @waits_for(tier, needs) }
   }
@@ -199,8 +209,14 @@ fn Compiler.select(
 
 // Finds an entrant that isn't a place in a round robin that's played.
 fn find_without_record(games: [Game], entrants: [Slot]) -> Slot? {
+  claim if result is none {
+    every entrant in entrants { is_played(games, draw.source(entrant)) }
+  }
+
   var groups = Set<Int>()
   for game in games {
+    invariant every group in groups { is_played(games, group) }
+
     if not game.needs_winner { groups.add(game.contest) }
   }
 
@@ -238,6 +254,8 @@ fn hand_size(count: Size, hand_count: Size, hand: Size) -> Int {
 
 fn Compiler.add_stage(edit self, origin: Origin, needs: [Need]) {
   proved require @is_sound(), are_distinct(origin.entrants), @waits_for(origin.entrants, needs)
+  proved require if origin.kind is :ranking { @have_played(origin.entrants) }
+  claim if origin.kind is :ranking { @games == old @games }
   claim every slot: Slot {
     every need: Need {
       if (old @stages).hands_on(slot, need) { @stages.hands_on(slot, need) }
@@ -265,6 +283,9 @@ fn Compiler.add_stage(edit self, origin: Origin, needs: [Need]) {
     Set.of(entrants).union(sides(laid_out.games))
   }
 
+  proof rules.turns_extend(old @draw, @draw, @timetable.bookings)
+  prove every slot in entrants { draw.source(slot) < (old @draw).contests.size }
+  prove every slot in fed_by { draw.source(slot) < @draw.contests.size }
   start = @timetable.book(@draw, fed_by, needs, laid_out.round_count) catch e {
     other = @stages.name(e.stage)
     fail Refusal {
@@ -284,14 +305,26 @@ fn Compiler.add_stage(edit self, origin: Origin, needs: [Need]) {
   )
   proof rules.games_join(old @draw, @draw, 0, @games, games)
   proof rules.pairs_join(@origins, @games, origin, laid_out.games, start, games)
-  prove are_ready([], @games, entrants, start)
-  proof rules.order_join([], @games, entrants, laid_out.games, start, @origins.size, games)
+  prove every slot in entrants { is_decided(old @draw, @games, slot, start) }
+  proof rules.stage_join(
+    old @draw,
+    @draw,
+    @games,
+    entrants,
+    laid_out.games,
+    start,
+    @origins.size,
+    games,
+  )
   @games += games
   @origins.push(origin)
 }
 
 fn sides(games: [Game]) -> Set<Slot> {
   claim every game in games { result.has(game.home) and result.has(game.away) }
+  claim every slot in result {
+    any game in games { slot == game.home or slot == game.away }
+  }
 
   var slots = Set<Slot>()
   for game in games { slots.extend([game.home, game.away]) }

@@ -52,6 +52,16 @@ pub type Draw {
       }
     }
   }
+  // A band has no games to show that its entrants are different teams.
+  claim every contest in @contests {
+    if contest.is_band { are_apart(@contests, contest.entrants) }
+  }
+
+spec fn are_apart(contests: [Contest], slots: [Slot]) -> Bool {
+  every at in 0..slots.size {
+    every earlier in 0..at { not overlap(contests, slots[earlier], slots[at]) }
+  }
+}
 
 spec fn is_slot(team_count: Int, contests: [Contest], slot: Slot) -> Bool {
   match slot {
@@ -64,7 +74,23 @@ spec fn is_slot(team_count: Int, contests: [Contest], slot: Slot) -> Bool {
 pub spec fn Draw.extends(self, earlier: Draw) -> Bool {
   @team_count == earlier.team_count
     and @contests.size >= earlier.contests.size
-    and every id, contest in earlier.contests { @contests[id].entrants == contest.entrants }
+    and every id, contest in earlier.contests {
+      @contests[id].entrants == contest.entrants and @contests[id].is_band == contest.is_band
+    }
+}
+
+pub spec fn Draw.is_band(self, contest: Int) -> Bool {
+  0 <= contest < @contests.size and @contests[contest].is_band
+}
+
+// Whether `slot` is a ranking's place that could go to the group place `place`.
+pub spec fn Draw.ranks(self, slot: Slot, place: Slot) -> Bool {
+  @is_band(source(slot)) and @contests[source(slot)].entrants.has(place)
+}
+
+// Whether some results would fill `slot` from the finishing place `place`.
+pub spec fn Draw.could_be(self, slot: Slot, place: Slot) -> Bool {
+  if @is_band(source(slot)) { @ranks(slot, place) } else { slot == place }
 }
 
 pub fn Draw.new(teams: Size) -> Draw {
@@ -86,8 +112,9 @@ pub fn Draw.may_be_same(self, a: Slot, b: Slot) -> Bool { overlap(@contests, a, 
 // Returns the new contest's id.
 pub fn Draw.add_contest(edit self, entrants: [Slot], is_band: Bool = false) -> Size {
   require entrants.all(entrant => @slots.has(entrant))
+  require not is_band or @find_repeat(entrants) is none
   claim result == (old @contests).size and @contests.size == result + 1
-  claim @contests[result].entrants == entrants
+  claim @contests[result].entrants == entrants and @contests[result].is_band == is_band
   claim @extends(old self)
 
   id = @contests.size
@@ -106,7 +133,7 @@ pub fn Draw.add_contest(edit self, entrants: [Slot], is_band: Bool = false) -> S
 
 // Finds two slots of a list that could be the same team.
 pub fn Draw.find_repeat(self, slots: [Slot]) -> (Slot, Slot)? {
-  claim if result is none { are_distinct(slots) }
+  claim if result is none { are_distinct(slots) and are_apart(@contests, slots) }
 
   for at, slot in slots {
     for earlier in slots[..at] {
@@ -125,18 +152,48 @@ pub fn Draw.band_of(self, slot: Slot) -> Size? {
 
 // The group places that a ranking's place could be. Any other slot is just itself.
 pub fn Draw.behind(self, slot: Slot) -> List<Slot> {
+  claim every place: Slot { result.has(place) == @could_be(slot, place) }
+
   if @band_of(slot) is some(band) { @contests[band].entrants } else { [slot] }
 }
 
 // Finds a group place that could reach `ones` through a ranking, and `others` by another way. Two
 // places of one band never hold the same team, but two rankings may settle a tie differently.
 pub fn Draw.find_ranked_share(self, ones: Set<Slot>, others: Set<Slot>) -> Slot? {
-  for band in Set.of(ones.filter_map(slot => @band_of(slot))) {
-    ranked = Set.of(@contests[band].entrants)
-    for other in others {
-      if source(other) == band { continue }
-      if @behind(other).first_where(place => ranked.has(place)) is some(place) { return place }
+  claim if result is none {
+    every one in ones {
+      every other in others {
+        every place: Slot {
+          if @ranks(one, place) and source(one) != source(other) { not @could_be(other, place) }
+        }
+      }
     }
+  }
+
+  bands = Set.of(ones.filter_map(slot => @band_of(slot)))
+  prove every one in ones {
+    if one is :place(id, _) and @is_band(id) { @band_of(one) == id and bands.has(id) }
+  }
+
+  for band in bands {
+    if @find_entrant_elsewhere(band, others) is some(place) { return place }
+  }
+
+  none
+}
+
+// Finds an entrant of a band that could reach one of `slots` without going through that band.
+fn Draw.find_entrant_elsewhere(self, band: Size, slots: Set<Slot>) -> Slot? {
+  claim if result is none {
+    every slot in slots {
+      source(slot) == band or every place in @contests[band].entrants { not @could_be(slot, place) }
+    }
+  }
+
+  ranked = Set.of(@contests[band].entrants)
+  for slot in slots {
+    if source(slot) == band { continue }
+    if @behind(slot).first_where(place => ranked.has(place)) is some(place) { return place }
   }
 
   none

@@ -82,6 +82,31 @@ spec fn Layout.is_timely(self, entrants: [Slot]) -> Bool {
     and @finish_is_ready(entrants, @round_count)
 }
 
+// The slot is a ranking's place that only `entrants` could take.
+pub spec fn is_ranked_from(draw: Draw, entrants: [Slot], slot: Slot) -> Bool {
+  draw.is_band(source(slot))
+    and every place in draw.contests[source(slot)].entrants { entrants.has(place) }
+}
+
+// Nobody who could take one of these places has a better group place than anyone above, and
+// those with the same group place are in one band.
+spec fn goes_by_group_place(draw: Draw, finish: [Tier]) -> Bool {
+  every at, tier in finish {
+    tier.size == 1 and every above in 0..at {
+      every high in finish[above] {
+        every one: Slot {
+          every other: Slot {
+            if draw.ranks(high, one) and draw.ranks(tier[0], other) {
+              rank_of(one) <= rank_of(other)
+                and (rank_of(one) == rank_of(other)) == (source(high) == source(tier[0]))
+            }
+          }
+        }
+      }
+    }
+  }
+}
+
 // `byes` counts the entrants that were listed but don't exist. Only a playoff needs to know, since
 // a bracket or a group works out its byes from its size.
 pub fn lay_out(edit draw: Draw, kind: Kind, name: Str, entrants: [Slot], byes: Size = 0) -> Layout {
@@ -92,10 +117,17 @@ pub fn lay_out(edit draw: Draw, kind: Kind, name: Str, entrants: [Slot], byes: S
   claim are_in_order(entrants, result.games)
   claim every slot: Slot {
     every rounds: Size {
-      if result.hands_on(slot, rounds) { is_ready(entrants, result.games, slot, rounds) }
+      if result.hands_on(slot, rounds) {
+        if kind is :ranking {
+          is_ranked_from(draw, entrants, slot)
+        } else {
+          is_ready(entrants, result.games, slot, rounds)
+        }
+      }
     }
   }
 
+  claim if kind is :ranking { result.games.is_empty() }
   claim if kind is :round_robin and are_distinct(entrants) { all_meet(entrants, result.games, 1) }
   claim if kind is :double_round_robin and are_distinct(entrants) {
     all_meet(entrants, result.games, 2)
@@ -169,9 +201,33 @@ fn group(edit draw: Draw, name: Str, entrants: [Slot], legs: Size) -> Layout {
 
 // Group place comes first, so the format alone says which of the places each band has.
 fn ranking(edit draw: Draw, entrants: [Slot]) -> Layout {
+  spec first = (old draw).contests.size
+  claim draw.extends(old draw) and are_games_of(draw, first, result.games)
+  claim result.games.is_empty() and result.cuts.is_empty()
+  claim every tier in result.finish {
+    every slot in tier { is_ranked_from(draw, entrants, slot) }
+  }
+
+  // Rule 11, among teams with different group places.
+  claim goes_by_group_place(draw, result.finish)
+
   var finish = List<Tier>()
   worst = entrants.map(rank_of).max() else 0
   for group_place in 0..worst + 1 {
+    invariant draw.extends(old draw) and every id in first..draw.contests.size { draw.is_band(id) }
+    invariant every tier in finish {
+      every slot in tier { is_ranked_from(draw, entrants, slot) }
+    }
+
+    invariant goes_by_group_place(draw, finish)
+    invariant every tier in finish {
+      every slot in tier {
+        every place: Slot {
+          if draw.ranks(slot, place) { rank_of(place) < group_place }
+        }
+      }
+    }
+
     band = entrants.filter(entrant => rank_of(entrant) == group_place)
     if band.is_empty() { continue }
 
@@ -190,7 +246,7 @@ fn cut_to(edit draw: Draw, entrants: [Slot], survivors: Size) -> Cut {
 
   claim draw.extends(old draw)
   claim every id in (old draw).contests.size..draw.contests.size {
-    draw.contests[id].entrants.size == 2
+    draw.contests[id].entrants.size == 2 and not draw.is_band(id)
   }
 
   // There's one game, and one loser, for each team that has to go out. A bye adds neither.
@@ -221,6 +277,7 @@ fn cut_to(edit draw: Draw, entrants: [Slot], survivors: Size) -> Cut {
   first = draw.contests.size
   for at in 0..game_count {
     invariant draw.contests.size == first + at and draw.extends(old draw)
+    invariant every id in first..first + at { not draw.is_band(id) }
     invariant every id in first..first + at {
       draw.contests[id].entrants
         == [entrants[byes + id - first], entrants[entrants.size - 1 - (id - first)]]
@@ -239,7 +296,10 @@ fn cut_to(edit draw: Draw, entrants: [Slot], survivors: Size) -> Cut {
 // A game for each contest from `first` on. If there are several, their labels are numbered.
 fn knockout_games(draw: Draw, first: Size, round: Int, label: Str) -> List<Game> {
   proved require first <= draw.contests.size
-  proved require every id in first..draw.contests.size { draw.contests[id].entrants.size == 2 }
+  proved require every id in first..draw.contests.size {
+    draw.contests[id].entrants.size == 2 and not draw.is_band(id)
+  }
+
   claim are_games_of(draw, first, result) and every game in result { game.round == round }
 
   count = draw.contests.size - first

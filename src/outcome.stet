@@ -1,15 +1,16 @@
 // The terms in which `progress.apply` states the rules of NOTES.md about results. None of this
 // runs.
 import ./compiler { Tournament }
-import ./draw { Slot, is_outcome, loser_of, same_team_is_foreseen, source, winner_of }
+import ./draw { Slot, is_outcome, loser_of, rank_of, same_team_is_foreseen, source, winner_of }
 import ./layout { Game }
 import ./progress { GameResult, Progress }
+import ./ranking { count_better, equals_of, is_better }
 import ./results { Results, ScoreLine, TieLine }
 import ./rules { are_distinct }
 import ./source as words { key }
 import ./standings { Played, Row, Score, count_above, is_tally, is_tier, level_with }
 
-part lemmas/outcome
+part lemmas/outcome, lemmas/bands
 
 // A place is filled only when its contest has finished, and by an entrant that has no other place
 // in it.
@@ -146,6 +147,97 @@ pub spec fn takes_place(
         and tie.order.size == level
         and key(tie.order[position]) == key(team)
     })
+}
+
+// Rule 12. A ranking's place is filled only when every team of its band is known, and goes to the
+// one that their records put there. With `is_possible`, those are the records of finished groups.
+pub spec fn are_ranked(tournament: Tournament, ties: [TieLine], progress: Progress) -> Bool {
+  (every slot, _ in progress.holders {
+    if slot is :place(id, _) and tournament.schedule.draw.is_band(id) { progress.bands.has(id) }
+  })
+    and every id, band in progress.bands {
+      tournament.schedule.draw.is_band(id)
+        and is_ranked(tournament, ties, progress.holders, progress.results, id, band.records)
+    }
+}
+
+pub spec fn is_ranked(
+  tournament: Tournament,
+  ties: [TieLine],
+  holders: Map<Slot, Size>,
+  results: Map<Size, GameResult>,
+  band: Size,
+  records: [Row],
+) -> Bool {
+  opaque
+
+  band < tournament.schedule.draw.contests.size
+    and records.map(row => row.entrant) == tournament.schedule.draw.contests[band].entrants
+    and (every row in records {
+      ranking.games(row) > 0 and is_group_record(tournament, holders, results, row)
+    })
+    and is_band_settled(tournament, ties, holders, band, records)
+}
+
+// The row is for a group's place, and adds up the games in that group of the team that took it.
+pub spec fn is_group_record(
+  tournament: Tournament,
+  holders: Map<Slot, Size>,
+  results: Map<Size, GameResult>,
+  row: Row,
+) -> Bool {
+  contests = tournament.schedule.draw.contests
+  row.entrant is :place(group, _)
+    and group < contests.size
+    and any team in contests[group].entrants {
+      is_same_team(holders, team, row.entrant)
+        and is_tally(Row { ..row, entrant: team }, played_in(tournament, results, group))
+    }
+}
+
+pub spec fn is_band_settled(
+  tournament: Tournament,
+  ties: [TieLine],
+  holders: Map<Slot, Size>,
+  band: Size,
+  records: [Row],
+) -> Bool {
+  every slot, seed in holders {
+    if slot is :place(id, rank) and id == band {
+      any row in records {
+        holders.get(row.entrant) == seed
+          and takes_place(
+            tournament,
+            ties,
+            band,
+            seed,
+            rank - count_better(row, records),
+            equals_of(row, records).size,
+          )
+      }
+    }
+  }
+}
+
+// Rule 11, among the teams that have the same group place.
+pub spec fn better_records_come_first(progress: Progress) -> Bool {
+  every id, band in progress.bands { is_best_first(progress.holders, id, band.records) }
+}
+
+spec fn is_best_first(holders: Map<Slot, Size>, band: Size, records: [Row]) -> Bool {
+  every better in records {
+    every worse in records {
+      every high: Size {
+        every low: Size {
+          if is_better(better, worse)
+              and is_same_team(holders, :place(band, high), better.entrant)
+              and is_same_team(holders, :place(band, low), worse.entrant) {
+            high < low
+          }
+        }
+      }
+    }
+  }
 }
 
 // The results so far of a group's games.

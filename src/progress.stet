@@ -4,7 +4,8 @@ import ./draw { Slot, is_outcome }
 import ./layout { Game }
 import ./names { Names }
 import ./outcome {
-  are_credited, are_earned, are_open_from, are_tallied, are_tallies, games_left, groups_are_counted,
+  are_credited, are_earned, are_open_from, are_tallied, are_tallies, are_ranked, is_band_settled,
+  is_group_record, better_records_come_first, only_ranks_more, games_left, groups_are_counted,
   has_winner, is_filled, is_game_settled, is_group_settled, is_in_group, is_in_order, is_possible,
   is_same_elsewhere, is_same_team, nobody_is_double_booked, played_in, says,
 }
@@ -19,13 +20,16 @@ pub data GameResult { goals: Score, penalties: Score? }
 
 pub data Group { games_left: Size = 0, played: List<Played> = [], tiers: List<List<Row>> = [] }
 
+// `records` are in the order of the band's entrants, and `tiers` has them from the best.
+pub data Band { records: List<Row>, tiers: List<List<Row>> }
+
 pub type Progress {
   names: Names,
-  pub readonly holders: Map<Slot, Size> = Map(),  // the seed of the team in each settled slot
+  pub readonly holders: Map<Slot, Size> = Map(),        // the seed of the team in each settled slot
   pub readonly results: Map<Size, GameResult> = Map(),  // by the game's number
-  pub readonly groups: Map<Size, Group> = Map(),  // by contest
-  pub readonly bands: Map<Size, List<List<Row>>> = Map(),  // by contest, once its teams are known
-  used_ties: Set<Size> = Set(),  // by position in the results' list
+  pub readonly groups: Map<Size, Group> = Map(),        // by contest
+  pub readonly bands: Map<Size, Band> = Map(),          // by contest, once its teams are known
+  used_ties: Set<Size> = Set(),                         // by position in the results' list
 }
 
 // The team in a slot, or its placeholder if that isn't settled.
@@ -42,6 +46,10 @@ pub fn apply(tournament: Tournament, reported: Results) -> Progress {
 
   // Rule 6.
   claim if succeeds { are_earned(tournament, reported.ties, result) }
+
+  // Rules 11 and 12.
+  claim if succeeds { are_ranked(tournament, reported.ties, result) }
+  claim if succeeds { better_records_come_first(result) }
 
   // Rule 7, and that no result is left out.
   claim if succeeds {
@@ -72,6 +80,7 @@ pub fn apply(tournament: Tournament, reported: Results) -> Progress {
     }
 
     invariant are_earned(tournament, reported.ties, progress)
+    invariant are_ranked(tournament, reported.ties, progress)
     invariant are_credited(tournament, reported, progress) and are_tallied(tournament, progress)
 
     score = reported.scores.get(at + 1) else continue
@@ -83,7 +92,12 @@ pub fn apply(tournament: Tournament, reported: Results) -> Progress {
     spec before = progress
     progress.record(tournament, at, scores, reported.ties)
     proof outcome.others_stay_credited(tournament, reported, before, at, progress)
-    if progress.is_finished_group(game.contest) { progress.settle_bands(tournament, reported.ties) }
+    proof outcome.bands_stay_ranked(tournament, reported.ties, before, game.contest, progress)
+    if progress.is_finished_group(game.contest) {
+      spec unranked = progress
+      progress.settle_bands(tournament, reported.ties)
+      proof outcome.games_stay_earned(tournament, reported, unranked, progress)
+    }
   }
 
   for at, tie in reported.ties {
@@ -92,6 +106,7 @@ pub fn apply(tournament: Tournament, reported: Results) -> Progress {
 
   rank_unfinished(tournament, edit progress.groups)
   proof outcome.outcomes_keep_teams_apart(tournament, progress.holders)
+  proof outcome.ranked_in_order(tournament, reported.ties, progress)
   progress
 }
 
@@ -137,6 +152,12 @@ fn Progress.record(
   claim is_possible(tournament, self) and groups_are_counted(tournament, self)
   claim are_tallied(tournament, self)
   claim every slot, team in old @holders { @holders.get(slot) == team }
+  claim every contest: Size {
+    contest == tournament.schedule.games[at].contest
+      or played_in(tournament, @results, contest) == played_in(tournament, old @results, contest)
+  }
+
+  claim is_same_elsewhere(old @holders, tournament.schedule.games[at].contest, @holders)
   claim every number: Size {
     @results.get(number) == if number == at + 1 { scores } else { (old @results).get(number) }
   }
@@ -174,7 +195,9 @@ fn entrants(tournament: Tournament, contest: Size) -> [Slot] {
 
 pub fn Progress.before_kickoff(tournament: Tournament) -> Progress {
   claim is_possible(tournament, result) and groups_are_counted(tournament, result)
-  claim result.results.is_empty() and identical(result.names, tournament.names)
+  claim result.results.is_empty()
+    and result.bands.is_empty()
+    and identical(result.names, tournament.names)
   claim are_tallied(tournament, result) and every slot, _ in result.holders { slot is :team(_) }
 
   var progress = Progress { names: tournament.names }
@@ -383,24 +406,35 @@ fn Progress.settle_group(
 
 // A band is settled when the last of its teams is known, whatever the rest of its ranking awaits.
 fn Progress.settle_bands(edit self, tournament: Tournament, ties: [TieLine]) {
+  proved require is_possible(tournament, self), are_tallied(tournament, self)
+  proved require are_ranked(tournament, ties, self)
+  claim is_possible(tournament, self) and are_ranked(tournament, ties, self)
+  claim only_ranks_more(tournament, old @holders, @holders)
+
   for id, contest in tournament.schedule.draw.contests {
+    invariant is_outcome(tournament.schedule.draw, @holders) and are_ranked(tournament, ties, self)
+    invariant only_ranks_more(tournament, old @holders, @holders)
+
     if not contest.is_band or @bands.has(id) { continue }
     if not contest.entrants.all(place => @holders.has(place)) { continue }
-    records = contest.entrants.map(place => @group_record(place))
+    records = contest.entrants.map(place => @group_record(tournament, place))
+    spec before = self
     tiers = @settle_band(tournament, id, records, ties)
-    @bands[id] = tiers
+    proof outcome.bands_stay_ranked(tournament, ties, before, id, self)
+    prove outcome.is_ranked(tournament, ties, @holders, @results, id, records)
+    @bands[id] = Band { records, tiers }
   }
 }
 
 // The row of the team that took a group's place, with that place as its entrant.
-fn Progress.group_record(self, place: Slot) -> Row {
-  for tier in @groups[draw.source(place)].tiers {
-    for row in tier {
-      if @holders[row.entrant] == @holders[place] { return Row { ..row, entrant: place } }
-    }
-  }
+fn Progress.group_record(self, tournament: Tournament, place: Slot) -> Row {
+  proved require are_tallied(tournament, self)
+  claim result.entrant == place and is_group_record(tournament, @holders, @results, result)
 
-  panic("a group's place went to a team that isn't in its table")
+  :place(group, _) = place else panic("a ranking's entrant isn't a group's place")
+  team = entrants(tournament, group).first_where(entrant => @holders[entrant] == @holders[place])
+    else panic("a group's place went to a team that isn't in it")
+  Row { ..standings.row_for(team, @groups[group].played), entrant: place }
 }
 
 // Fills the places of a band whose teams have these records, and returns its table.
@@ -411,10 +445,30 @@ fn Progress.settle_band(
   records: [Row],
   ties: [TieLine],
 ) -> List<List<Row>> {
+  spec flow = tournament.schedule.draw
+  proved require is_outcome(flow, @holders), band < flow.contests.size
+  proved require every slot, _ in @holders { draw.source(slot) != band }
+  proved require records.map(row => row.entrant) == flow.contests[band].entrants
+  claim is_outcome(flow, @holders) and is_same_elsewhere(old @holders, band, @holders)
+  claim every row in records { ranking.games(row) > 0 }
+  claim is_band_settled(tournament, ties, @holders, band, records)
+
+  ranked = ranking.rank(records)
   var tiers = List<List<Row>>(), above = 0
-  for level in ranking.rank(records) {
+  for at, level in ranked {
+    invariant is_outcome(flow, @holders) and is_same_elsewhere(old @holders, band, @holders)
+    invariant is_band_settled(tournament, ties, @holders, band, records)
+    invariant above == row_count(ranked[..at]) and are_open_from(@holders, band, above)
+
     if @put_in_order(tournament, band, level, ties) is some(rows) {
+      spec before = @holders
+      proof outcome.band_tier_has_no_places(
+        tournament, ties, before, band, records, above, level, rows,
+      )
       @fill(tournament, band, above, rows.map(row => row.entrant))
+      proof outcome.band_tier_is_settled(
+        tournament, ties, before, band, records, above, level, rows, @holders,
+      )
       tiers += rows.map(row => List.filled(1, row))
     } else {
       tiers.push(level)

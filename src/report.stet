@@ -90,7 +90,7 @@ fn ranking_table(names: Names, bands: [Size], progress: Progress) -> Text {
   var ties = ""
   for band in bands {
     var top = names.contests[band].places_above + 1
-    for tier in progress.bands[band] {
+    for tier in progress.bands[band].tiers {
       for row in tier {
         rows.push([
           shared_place(top, tier.size),

@@ -29,12 +29,12 @@ pub spec fn is_between(game: Game, a: Slot, b: Slot) -> Bool {
   (game.home == a and game.away == b) or (game.home == b and game.away == a)
 }
 
-// These are the games of the draw's contests from `first` on. None of those contests goes without
-// a game, as a bye would, and a knockout game has its contest to itself.
+// These are the games of the draw's contests from `first` on. Only a band goes without a game,
+// so none of them is a bye, and a knockout game has its contest to itself.
 pub spec fn are_games_of(draw: Draw, first: Int, games: [Game]) -> Bool {
   (every game in games { first <= game.contest and fits(draw, game) })
     and (every id in first..draw.contests.size {
-      is_played(games, id) and is_complete(draw, games, id)
+      draw.is_band(id) or (is_played(games, id) and is_complete(draw, games, id))
     })
     and every game in games {
       every other in games {
@@ -46,7 +46,7 @@ pub spec fn are_games_of(draw: Draw, first: Int, games: [Game]) -> Bool {
 // The game is between entrants of its contest. A knockout game's contest has no others, so its
 // winner and its loser are two teams that played it.
 pub spec fn fits(draw: Draw, game: Game) -> Bool {
-  if game.contest >= draw.contests.size { return false }
+  if game.contest >= draw.contests.size or draw.is_band(game.contest) { return false }
   entrants = draw.contests[game.contest].entrants
   entrants.has(game.home)
     and entrants.has(game.away)
@@ -69,19 +69,28 @@ pub spec fn is_complete(draw: Draw, games: [Game], contest: Int) -> Bool {
   }
 }
 
-// If a slot feeds two stages, all of the first one's games come before any of the second's.
-pub spec fn no_slot_is_shared(stages: [Origin], games: [Game]) -> Bool {
+// If a place could feed two stages, all of the first one's games come before any of the second's.
+pub spec fn no_slot_is_shared(draw: Draw, stages: [Origin], games: [Game]) -> Bool {
   every early in games {
     every late in games {
-      every slot: Slot {
-        if early.stage < late.stage
-            and feeds(slot, early.stage, stages, games)
-            and feeds(slot, late.stage, stages, games) {
-          early.round < late.round
+      every one: Slot {
+        every other: Slot {
+          if early.stage < late.stage
+              and feeds(one, early.stage, stages, games)
+              and feeds(other, late.stage, stages, games)
+              and (one == other or share_a_place(draw, one, other)) {
+            early.round < late.round
+          }
         }
       }
     }
   }
+}
+
+// Whether rankings could send one finishing place to both slots.
+pub spec fn share_a_place(draw: Draw, one: Slot, other: Slot) -> Bool {
+  source(one) != source(other)
+    and any place: Slot { draw.could_be(one, place) and draw.could_be(other, place) }
 }
 
 pub spec fn feeds(slot: Slot, stage: Size, stages: [Origin], games: [Game]) -> Bool {
@@ -90,7 +99,21 @@ pub spec fn feeds(slot: Slot, stage: Size, stages: [Origin], games: [Game]) -> B
   }
 }
 
-// No game is played before its teams are known. In a whole tournament, nothing is `given`.
+// No game is played before the games that decide who is in it.
+pub spec fn are_decided_in_time(draw: Draw, games: [Game]) -> Bool {
+  every game in games {
+    is_decided(draw, games, game.home, game.round)
+      and is_decided(draw, games, game.away, game.round)
+  }
+}
+
+// A ranking's place is decided when every group place that it could be is ready.
+pub spec fn is_decided(draw: Draw, games: [Game], slot: Slot, round: Int) -> Bool {
+  if not draw.is_band(source(slot)) { return is_ready([], games, slot, round) }
+  every place in draw.contests[source(slot)].entrants { is_ready([], games, place, round) }
+}
+
+// No game of a stage is played before its teams are known, `given` the stage's entrants.
 pub spec fn are_in_order(given: [Slot], games: [Game]) -> Bool {
   every game in games {
     is_ready(given, games, game.home, game.round) and is_ready(given, games, game.away, game.round)

@@ -106,7 +106,7 @@ pub spec fn are_top_tiers(tiers: [List<Row>], entrants: [Slot], games: [Played])
   every at, tier in tiers { is_tier(tier, row_count(tiers[..at]), entrants, games) }
 }
 
-fn row_for(entrant: Slot, games: [Played]) -> Row {
+pub fn row_for(entrant: Slot, games: [Played]) -> Row {
   claim result.entrant == entrant and is_tally(result, games)
 
   var row = Row { entrant }

@@ -1,6 +1,7 @@
 // Decides when each stage starts, and stops a slot from feeding two stages that run together.
 // Stages are numbered from 0, in the order in which they're booked.
-import ./draw { Draw, Slot }
+import ./draw { Draw, Slot, source }
+import ./rules { share_nothing, take_turns }
 
 // A stage can't start until this many rounds of an earlier one have been played.
 pub data Need { stage: Size, rounds: Size }
@@ -42,6 +43,12 @@ pub fn Timetable.book(
   needs: [Need],
   round_count: Size,
 ) -> Int {
+  claim if succeeds
+      and take_turns(draw, old @bookings)
+      and (every slot in fed_by { source(slot) < draw.contests.size }) {
+    take_turns(draw, @bookings)
+  }
+
   claim if succeeds {
     @bookings.last() is some(booking)
       and booking.fed_by == fed_by
@@ -70,6 +77,10 @@ pub fn Timetable.book(
       every slot in fed_by {
         follows.has(earlier) or not @bookings[earlier].fed_by.has(slot)
       }
+    }
+
+    invariant every earlier in 0..stage {
+      follows.has(earlier) or share_nothing(draw, @bookings[earlier].fed_by, fed_by)
     }
 
     if follows.has(stage) { continue }

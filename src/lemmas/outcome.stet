@@ -104,7 +104,7 @@ pub proof fn outcomes_keep_teams_apart(tournament: Tournament, holders: Map<Slot
   }
 }
 
-// A contest's entrants are different teams, since every two of them have a game.
+// A contest's entrants are different teams, since every two of them have a game, or it's a band.
 pub proof fn entrants_differ(tournament: Tournament, holders: Map<Slot, Size>, contest: Size) {
   require is_outcome(tournament.schedule.draw, holders),
     contest < tournament.schedule.draw.contests.size

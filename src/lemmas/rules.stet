@@ -18,10 +18,12 @@ pub spec fn are_within(games: [Game], round_count: Int) -> Bool {
 pub spec fn are_booked(bookings: [Booking], stages: [Origin], games: [Game]) -> Bool {
   bookings.size == stages.size
     and (every id, stage in stages {
-      every slot in stage.entrants { bookings[id].fed_by.has(slot) }
+      stage.kind is :ranking or every slot in stage.entrants { bookings[id].fed_by.has(slot) }
     })
     and every game in games {
-      game.stage < bookings.size and is_booked(bookings[game.stage], game)
+      game.stage < bookings.size
+        and stages[game.stage].kind != :ranking
+        and is_booked(bookings[game.stage], game)
     }
 }
 
@@ -29,6 +31,37 @@ pub spec fn is_booked(booking: Booking, game: Game) -> Bool {
   booking.start <= game.round < booking.end
     and booking.fed_by.has(game.home)
     and booking.fed_by.has(game.away)
+}
+
+// If rankings could send one place to two stages, one is over before the other starts.
+pub spec fn take_turns(draw: Draw, bookings: [Booking]) -> Bool {
+  opaque
+
+  every at, later in bookings {
+    (every slot in later.fed_by { source(slot) < draw.contests.size }) and every earlier in 0..at {
+      bookings[earlier].end <= later.start
+        or share_nothing(draw, bookings[earlier].fed_by, later.fed_by)
+    }
+  }
+}
+
+pub spec fn share_nothing(draw: Draw, ones: Set<Slot>, others: Set<Slot>) -> Bool {
+  every one in ones {
+    every other in others { not share_a_place(draw, one, other) }
+  }
+}
+
+pub proof fn turns_extend(before: Draw, after: Draw, bookings: [Booking]) {
+  require after.extends(before), take_turns(before, bookings)
+  claim take_turns(after, bookings)
+
+  prove every slot: Slot {
+    every place: Slot {
+      if source(slot) < before.contests.size {
+        after.could_be(slot, place) == before.could_be(slot, place)
+      }
+    }
+  }
 }
 
 pub spec fn are_distinct(slots: [Slot]) -> Bool {
@@ -72,9 +105,14 @@ pub proof fn games_delay(
   claim are_games_of(draw, first, moved)
 }
 
-pub proof fn bookings_are_enough(timetable: Timetable, stages: [Origin], games: [Game]) {
-  require are_booked(timetable.bookings, stages, games)
-  claim no_slot_is_shared(stages, games)
+pub proof fn bookings_are_enough(
+  draw: Draw,
+  timetable: Timetable,
+  stages: [Origin],
+  games: [Game],
+) {
+  require are_booked(timetable.bookings, stages, games), take_turns(draw, timetable.bookings)
+  claim no_slot_is_shared(draw, stages, games)
 }
 
 pub proof fn pairs_join(
@@ -153,7 +191,57 @@ pub proof fn order_join(
   }
 }
 
-pub proof fn order_reorder(games: [Game], reordered: [Game]) {
-  require are_in_order([], games), is_permutation(reordered, games)
-  claim are_in_order([], reordered)
+// The same, for a whole stage that joins the tournament.
+pub proof fn stage_join(
+  before: Draw,
+  after: Draw,
+  games: [Game],
+  entrants: [Slot],
+  inner: [Game],
+  start: Int,
+  stage: Size,
+  moved: [Game],
+) {
+  require after.extends(before), are_decided_in_time(before, games)
+  require are_in_order(entrants, inner), is_delay(inner, start, stage, moved)
+  require every slot in entrants { is_decided(before, games, slot, start) }
+  require every game in games { game.contest < before.contests.size }
+  require every game in inner {
+    game.round >= 0 and game.contest >= before.contests.size and not after.is_band(game.contest)
+  }
+
+  claim are_decided_in_time(after, games + moved)
+  claim every slot: Slot {
+    every round: Int {
+      if is_decided(before, games, slot, round) { is_decided(after, games + moved, slot, round) }
+    }
+  }
+
+  claim every slot: Slot {
+    every round: Int {
+      if round >= 0 and is_ready(entrants, inner, slot, round) {
+        is_decided(after, games + moved, slot, start + round)
+      }
+    }
+  }
+
+  stays_ready([], games, moved)
+  prove every slot: Slot {
+    every round: Int {
+      if is_decided(before, games, slot, round) { is_decided(after, games + moved, slot, round) }
+    }
+  }
+
+  prove every slot: Slot {
+    every round: Int {
+      if round >= 0 and is_ready(entrants, inner, slot, round) {
+        is_decided(after, games + moved, slot, start + round)
+      }
+    }
+  }
+}
+
+pub proof fn order_reorder(draw: Draw, games: [Game], reordered: [Game]) {
+  require are_decided_in_time(draw, games), is_permutation(reordered, games)
+  claim are_decided_in_time(draw, reordered)
 }
