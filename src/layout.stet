@@ -214,7 +214,6 @@ fn ranking(edit draw: Draw, entrants: [Slot]) -> Layout {
   var finish = List<Tier>()
   worst = entrants.map(rank_of).max() else 0
   for group_place in 0..worst + 1 {
-    invariant draw.extends(old draw) and every id in first..draw.contests.size { draw.is_band(id) }
     invariant every tier in finish {
       every slot in tier { is_ranked_from(draw, entrants, slot) }
     }
@@ -277,7 +276,6 @@ fn cut_to(edit draw: Draw, entrants: [Slot], survivors: Size) -> Cut {
   first = draw.contests.size
   for at in 0..game_count {
     invariant draw.contests.size == first + at and draw.extends(old draw)
-    invariant every id in first..first + at { not draw.is_band(id) }
     invariant every id in first..first + at {
       draw.contests[id].entrants
         == [entrants[byes + id - first], entrants[entrants.size - 1 - (id - first)]]

@@ -1,7 +1,7 @@
 // The terms in which `progress.apply` states the rules of NOTES.md about results. None of this
 // runs.
 import ./compiler { Tournament }
-import ./draw { Slot, is_outcome, loser_of, rank_of, same_team_is_foreseen, source, winner_of }
+import ./draw { Slot, is_outcome, loser_of, same_team_is_foreseen, source, winner_of }
 import ./layout { Game }
 import ./progress { GameResult, Progress }
 import ./ranking { count_better, equals_of, is_better }

@@ -4,10 +4,10 @@ import ./draw { Slot, is_outcome }
 import ./layout { Game }
 import ./names { Names }
 import ./outcome {
-  are_credited, are_earned, are_open_from, are_tallied, are_tallies, are_ranked, is_band_settled,
-  is_group_record, better_records_come_first, only_ranks_more, games_left, groups_are_counted,
-  has_winner, is_filled, is_game_settled, is_group_settled, is_in_group, is_in_order, is_possible,
-  is_same_elsewhere, is_same_team, nobody_is_double_booked, played_in, says,
+  are_credited, are_earned, are_open_from, are_ranked, are_tallied, are_tallies,
+  better_records_come_first, games_left, groups_are_counted, has_winner, is_band_settled, is_filled,
+  is_game_settled, is_group_record, is_group_settled, is_in_group, is_in_order, is_possible,
+  is_same_elsewhere, is_same_team, nobody_is_double_booked, only_ranks_more, played_in, says,
 }
 import ./ranking
 import ./results { Results, ScoreLine, TieLine }
@@ -79,9 +79,11 @@ pub fn apply(tournament: Tournament, reported: Results) -> Progress {
       number == 0 or number > at or progress.results.has(number)
     }
 
+    // Each result keeps the rules, so all of them together do.
     invariant are_earned(tournament, reported.ties, progress)
-    invariant are_ranked(tournament, reported.ties, progress)
-    invariant are_credited(tournament, reported, progress) and are_tallied(tournament, progress)
+      and are_ranked(tournament, reported.ties, progress)
+      and are_credited(tournament, reported, progress)
+      and are_tallied(tournament, progress)
 
     score = reported.scores.get(at + 1) else continue
     if progress.mistyped_tie(tournament, game, reported.ties) is some(tie) {
@@ -456,8 +458,6 @@ fn Progress.settle_band(
   ranked = ranking.rank(records)
   var tiers = List<List<Row>>(), above = 0
   for at, level in ranked {
-    invariant is_outcome(flow, @holders) and is_same_elsewhere(old @holders, band, @holders)
-    invariant is_band_settled(tournament, ties, @holders, band, records)
     invariant above == row_count(ranked[..at]) and are_open_from(@holders, band, above)
 
     if @put_in_order(tournament, band, level, ties) is some(rows) {

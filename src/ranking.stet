@@ -71,10 +71,8 @@ pub fn rank(rows: [Row]) -> List<List<Row>> {
   var tiers = List<List<Row>>(), above = 0
   while beaten_by.find_where(count => count == above) is some(at) {
     invariant above == row_count(tiers)
-    invariant every done, tier in tiers { is_tier(tier, row_count(tiers[..done]), rows) }
 
     level = level_with(rows[at], rows)
-    prove level == equals_of(rows[at], rows) and above == count_better(rows[at], rows)
     proof equals_are_a_tier(rows[at], rows)
     above += level.size
     tiers.push(level)

@@ -143,13 +143,6 @@ pub proof fn band_tier_is_settled(
 
   claim is_band_settled(tournament, ties, after, band, records)
 
-  prove every slot, team in before { after.get(slot) == team }
-  prove every row in rows {
-    records.has(row)
-      and count_better(row, records) == above
-      and equals_of(row, records).size == rows.size
-  }
-
   // The new places are the ones that were earned.
   prove every rank in above..above + rows.size {
     row = rows[rank - above]
@@ -176,12 +169,5 @@ pub proof fn ranked_in_order(tournament: Tournament, ties: [TieLine], progress: 
     prove is_ranked(tournament, ties, progress.holders, progress.results, id, band.records)
     records_differ(tournament, progress.holders, id, band.records)
     ranking.better_is_above(band.records)
-    prove every row in band.records {
-      every rank: Size {
-        if is_same_team(progress.holders, :place(id, rank), row.entrant) {
-          0 <= rank - count_better(row, band.records) < equals_of(row, band.records).size
-        }
-      }
-    }
   }
 }

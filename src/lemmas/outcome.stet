@@ -221,7 +221,6 @@ pub proof fn tier_has_no_places(
 
   entrants_differ(tournament, holders, contest)
   prove are_distinct(level.map(row => row.entrant))
-  prove are_next(order, above, entrants, played)
 }
 
 pub proof fn tier_is_settled(
@@ -244,8 +243,6 @@ pub proof fn tier_is_settled(
     is_filled(before, contest, above, order, after)
 
   claim is_group_settled(tournament, ties, after, contest, played)
-
-  prove every entrant in entrants { after.get(entrant) == before.get(entrant) }
 
   // The new places are the ones that were earned.
   prove every rank in above..above + order.size {

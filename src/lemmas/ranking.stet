@@ -1,8 +1,6 @@
 // Why comparing records two at a time puts them all in one order.
 part of ranking
 
-proof fn lead_flips(a: Int, p: Int, b: Int, q: Int) { claim lead(a, p, b, q) == -lead(b, q, a, p) }
-
 proof fn leads_chain(a: Int, p: Int, b: Int, q: Int, c: Int, r: Int) {
   require p > 0, q > 0, r > 0
 
@@ -13,9 +11,6 @@ proof fn leads_chain(a: Int, p: Int, b: Int, q: Int, c: Int, r: Int) {
   }
 
   prove lead(a, p, c, r) * q == first * r + second * p
-  scaling_keeps_order(first, 0, r)
-  scaling_keeps_order(second, 0, p)
-  scaling_keeps_order(lead(a, p, c, r), 0, q)
 }
 
 // No two are better than each other, and if `a` is better than `c`, any third is worse than `a` or
@@ -24,10 +19,6 @@ proof fn records_are_ordered(rows: [Row]) {
   require every row in rows { games(row) > 0 }
   claim every a in rows {
     every b in rows { not (is_better(a, b) and is_better(b, a)) }
-  } by {
-    lead_flips(3 * a.won + a.drawn, games(a), 3 * b.won + b.drawn, games(b))
-    lead_flips(a.scored - a.conceded, games(a), b.scored - b.conceded, games(b))
-    lead_flips(a.scored, games(a), b.scored, games(b))
   }
 
   claim every a in rows {
@@ -47,16 +38,10 @@ proof fn equals_are_a_tier(row: Row, rows: [Row]) {
   claim is_tier(equals_of(row, rows), count_better(row, rows), rows)
 
   records_are_ordered(rows)
-  prove equals_of(row, rows).has(row)
   prove every equal in equals_of(row, rows) {
     count_better(equal, rows) == count_better(row, rows)
       and equals_of(equal, rows) == equals_of(row, rows)
   } by {
-    prove every other in rows {
-      is_better(other, equal) == is_better(other, row)
-        and is_better(equal, other) == is_better(row, other)
-    }
-
     filter_same(
       rows,
       other => not is_better(other, equal) and not is_better(equal, other),
@@ -75,8 +60,6 @@ pub proof fn better_is_above(rows: [Row]) {
     }
   } by {
     records_are_ordered(rows)
-    prove every other in rows { is_better(a, other) or is_better(other, b) }
-    prove every other in rows { not (is_better(a, other) and is_better(other, a)) }
     prove count_better(a, rows) + equals_of(a, rows).size
       == rows.count(other => not is_better(a, other))
   }
@@ -91,7 +74,5 @@ pub proof fn equals_fit(row: Row, rows: [Row]) {
     rest = rows[..rows.size - 1]
     equals_fit(row, rest)
     prove every each in equals_of(row, rest) { rest.has(each) and each.entrant != last.entrant }
-    prove equals_of(row, rows) == equals_of(row, rest)
-      or equals_of(row, rows) == equals_of(row, rest) + [last]
   }
 }

@@ -14,7 +14,7 @@ pub spec fn are_within(games: [Game], round_count: Int) -> Bool {
   every game in games { 0 <= game.round < round_count }
 }
 
-// Each stage's booking lists all that feeds it, and covers all of its rounds.
+// Each stage's booking lists all that feeds it, and covers all of its rounds. A ranking isn't fed.
 pub spec fn are_booked(bookings: [Booking], stages: [Origin], games: [Game]) -> Bool {
   bookings.size == stages.size
     and (every id, stage in stages {
@@ -226,11 +226,6 @@ pub proof fn stage_join(
   }
 
   stays_ready([], games, moved)
-  prove every slot: Slot {
-    every round: Int {
-      if is_decided(before, games, slot, round) { is_decided(after, games + moved, slot, round) }
-    }
-  }
 
   prove every slot: Slot {
     every round: Int {
