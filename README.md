@@ -46,6 +46,7 @@ A stage is `NAME = KIND: ENTRANTS`, with its best seed first. If it has several 
 | `placement` | The same, but the losers play on until every place is decided. |
 | `playoff` | One round, best against worst. With an odd number, the best seed has a bye. |
 | `game` | One game, which needs a winner. |
+| `ranking` | None. It puts places from several groups in one order, as [Rankings](#rankings) explains. |
 
 Entrants are separated by commas, and can come from any stage on an earlier line.
 
@@ -78,31 +79,73 @@ A drawn game outside a round robin needs its penalties. In a round robin, a win 
 
     tie in Group B: Otters, Bears
 
-A `tie in` line that settles nothing is a mistake. If a result is held up by an open tie, you're shown the first such line that names that group, or names no group at all. If there's none, you're asked to add one.
+A `tie in` line that settles nothing is a mistake. If a result is held up by an open tie, you're shown the first such line that names that group, or names no group or ranking at all. If there's none, you're asked to add one.
+
+## Rankings
+A `ranking` compares teams across groups, to find the best runner-up or to seed a bracket by the teams' records. In examples/eleven-teams.txt, A has three teams, and B and C have four each:
+
+    A, B, C = round robin: all teams
+    Overall = ranking: all in A, all in B, all in C
+
+    Cup = knockout: 1st to 4th in Overall   # the three winners and the best runner-up
+    Plate = knockout: 5th to last in Overall
+
+With examples/eleven-teams-results.txt, this table follows the groups' tables:
+
+    Overall
+                                 P  GF  GD  Pts   PPG
+      1st   Foxes      1st in B  3   6  +5    9  3.00
+      2nd   Owls       1st in A  2   4  +1    4  2.00
+      3rd   Herons     1st in C  3   4  +1    6  2.00
+      4th   Hawks      2nd in B  3   4  +1    6  2.00
+      5th   Lions      2nd in A  2   4  +1    3  1.50
+      6th   Bears      2nd in C  3   2   0    4  1.33
+      7th   Badgers    3rd in C  3   2   0    4  1.33
+      8th   Tigers     3rd in B  3   3  -2    3  1.00
+      9th   Otters     3rd in A  2   1  -2    1  0.50
+      10th  Wolves     4th in C  3   1  -1    3  1.00
+      11th  Red Kites  4th in B  3   3  -4    0  0.00
+
+Take care, since a bracket may still pair two teams from one group. Here Foxes and Hawks, both from B, meet in the Cup's first semifinal.
+
+**Entrants.** Each has to be a place in a single or double round robin that's played. Anything else has no group record, and is refused, even another ranking's place. One that doesn't exist is left out, with a note.
+
+**Order.** All the group winners come first, then all the runners-up, and so on. Teams with the same group place are ranked by points per game, then goal difference per game, then goals scored per game, over all of their games in that group. These are compared exactly, though PPG is printed to two decimals, with halves rounded up.
+
+**Places.** Stages and `places:` take a ranking's places as they take a group's. A ranking has no rounds, and ends when its groups, and anything that it's `after`, have ended. Its place could be any entrant with the group place that belongs there, so `4th in Overall` could be `2nd in B`, but never `1st in B`.
+
+Being ranked doesn't use a place up. It may be in several rankings, and feed a stage too. But a format is refused if some results would send one group place to two stages that run together. Above, a stage that takes `2nd in B` has to be `after Cup, Plate`.
+
+**Filling in.** The winners' places, and their rows in the table, appear once every ranked winner is known, and likewise for each other group place. So an open tie for 2nd in A doesn't hold up the winners. If it holds up a result through the ranking, it's reported as A's tie. Teams that are level in the ranking itself keep their places open until you put them in order, as in a group:
+
+    tie in Overall: Tigers, Lions
 
 ## What's proved, and what's tested
-The claims are on `Tournament` in src/compiler.stet, `Stages.select` in src/stages.stet and `apply` in src/progress.stet, in terms that src/rules.stet and src/outcome.stet define. They hold for any number of teams.
+The claims are on `Tournament` in src/compiler.stet, `Stages.select` in src/stages.stet, `ranking` in src/layout.stet and `apply` in src/progress.stet, in terms that src/rules.stet, src/outcome.stet and src/ranking.stet define. They hold for any number of teams.
 
 Proved of the games of any format that's accepted:
 - Every pair of a round robin's entrants has exactly one game in it, or two in a double round robin.
-- No game has a bye in it. Each side is a listed team, or a place in a game or group that's really played. Anyone who is taken as a round's loser, as in `round 1 losers of X`, really lost a game.
-- Each game is in a later round than all of the games that decide who is in it, and the games are in order of their rounds.
+- No game has a bye in it. Each side is a listed team, a place in a game or group that's really played, or a place in a ranking of those. Anyone who is taken as a round's loser, as in `round 1 losers of X`, really lost a game.
+- Each game is in a later round than all of the games that decide who is in it, directly or through a ranking, and the games are in order of their rounds.
+- In a ranking's order of places, none could go to an entrant with a better group place than one above it.
 
 Proved of any results that are accepted:
-- A place is filled only when its game or its whole group has been played, and no team takes two places in it.
+- A game's or a group's place is filled only when that game or the whole group has been played, and no team takes two places in it.
 - A knockout game's winner is the team with more goals, or else more penalties, and its loser is the other.
 - A group's place goes only to the team that the points and tie-breaks put there. One of several level teams has a place only if a `tie in` line for the group puts it there.
-- Each result goes to the two teams that its line names, with each one's own goals and penalties, and none is left out. Each row of a table adds up just its own team's results in that group.
+- A ranking's place is filled only when every team that could take it is known and has finished its group. It goes to the team that their records per game put there, so no team is above one with the same group place and a better record. One of several level teams has a place only if a `tie in` line for the ranking puts it there.
+- Each result goes to the two teams that its line names, with each one's own goals and penalties, and none is left out. Each row of a group's table, and each record that a ranking compares, adds up just its own team's results in that group.
 
 Checked on every run, with a proof that the check is enough. A format that fails the check is refused:
 - No team plays twice in a round, or plays itself, however the games go.
-- If a place feeds two stages, every game of one is in an earlier round than every game of the other. This goes by places, so `1st in A` and `winner of Gold` count as two, even if one team takes both.
+- If a place feeds two stages, or rankings could send it to both, every game of one is in an earlier round than every game of the other. This goes by places, so `1st in A` and `winner of Gold` count as two, even if one team takes both.
 
 The proofs start once the two files have been read, and stop before the page is printed. They also don't say that anything is accepted. So these are only tested:
 - Reading the files, including where a title ends, comparing names, and that no two teams share one.
 - Giving each stage the kind and the entrants that its line asks for, seeding, who has a bye, labels, and who is at home.
 - Starting each stage as early as it can, and that a stage which reuses a place waits for the other, and isn't just later by chance.
-- That good formats and results are accepted, and that a finished group's places do fill in.
+- That good formats and results are accepted, and that a finished group's places, and then a ranking's, do fill in.
+- That a ranking takes only groups' places, has a place for each of them, numbers them from 1st, and waits for anything that it's `after`.
 - That a table lists every team in order, and that the final places are those that `places:` asks for, with a note if they leave a team out.
 - Which line a mistake is reported at, and that it's never a `tie in` line that settles a tie.
 - Printing, including putting each place's team or placeholder on the page, and the messages.

@@ -265,3 +265,20 @@ test "in the double elimination, all but the finalists go out with two defeats" 
   expect order.size == count and Set.of(order).size == count
   for team in order[2..] { expect meetings.count(meeting => meeting.loser == team) == 2 }
 }
+
+const eleven_teams: [u8] = embed "../examples/eleven-teams.txt"
+
+test "with eleven teams, the semifinalists are the group winners and a runner-up" (seed: u32) {
+  var rng = random.new(seed)
+  lines =
+    eleven_teams.utf8_lossy().lines().filter(line => not line.starts_with("teams:")).join("\n")
+  tournament = compile(team_line(11) + lines)
+  expect tournament.notes.is_empty()
+  (meetings, known) = play(edit rng, tournament)
+  check_rules(tournament, meetings)
+
+  semifinalists =
+    meetings.filter(game => game.label.starts_with("Cup semi")).flat_map(game => game.teams)
+  expect [0, 1, 2].all(group => semifinalists.has(known.name(:place(group, 0))))
+  expect [0, 1, 2].any(group => semifinalists.has(known.name(:place(group, 1))))
+}
