@@ -1,7 +1,7 @@
 # Notes
 
 ## Open questions
-- May a ranking take a group place that a bye has passed on? After `Solo = round robin: 1st in A`, which isn't played, `1st in Solo` is just `1st in A`. For now it's accepted, with its record in A.
+- With `fields:`, may a stage start on a spare field before all the stages that it takes from have ended? With four groups, `1st in A` v `2nd in B` could be played beside D's last game. For now the stage waits, as it does without the line, which can make the day longer.
 
 ## Rules that must always hold
 1. Every pair in a single round robin meets exactly once.
@@ -16,6 +16,8 @@
 10. If there's a `places:` line, either every team has a final place or a note says how many do.
 11. A ranking never puts a team above one with a better group place, or with the same place and a better record per game.
 12. A ranking's place gets a name only when no result or `tie in` line still to come could change it.
+13. With a `fields:` line, no round has more games than there are fields, and none is empty.
+14. A valid `fields:` line changes only when and where games are played. The same formats and results are accepted, with the same games, numbers, tables and final places.
 
 ## Other rules
 - Two stages run together unless one waits for the whole of the other, even if their rounds happen not to overlap.
@@ -27,12 +29,17 @@
 - A `tie in` line has to list exactly the teams that are level in a finished group, or in a ranking once all of its teams with that group place are known.
 - When a result can't be taken because a group's or a ranking's tie is open, on either side of its game, the mistake is the first `tie in` line that names that stage and settles nothing, or that names no round robin or ranking of the format. It gets the same message as when no result depends on it. If there's no such line, the mistake is the result.
 - If a ranking's place waits for a group place that's tied, the open tie is that group's and not the ranking's, even if the place waits for an unfinished group too.
+- A ranking may take a group place that a bye has passed on, with its record in that group. After `Solo = round robin: 1st in A`, which isn't played, `1st in Solo` is just `1st in A`.
 - A ranking's entrant with no group record is reported before two entrants that could be the same team.
 - `round 1 winners of X` and the like are refused if X is a ranking, as they are for a group.
 - When two stages could get one group place through a ranking, `can't feed both` names that group place.
 - Each ranking has its own `tie in` lines, so two rankings of the same places may differ. `1st in X` and `2nd in Y` could then be the same team.
 - A format is refused if two entrants of one line could turn out to be the same team, as Lions and the winner of Lions' group could.
-- A round has any number of games. Fields and kickoff times aren't assigned.
+- Without a `fields:` line, a round has any number of games. Kickoff times aren't assigned.
+- With one, no game moves earlier, or later than it has to. It has to move on, even from a round with a spare field, to keep rules 2, 4 and 5, or if its stage is `after` one that's still playing or takes places from it. The games behind it move too.
+- With `fields:`, a stage that takes one game, as in `winner of Opener game 1`, needn't wait for the rest of Opener, unless a place feeds both stages.
+- `both play in round 4` counts the rounds as they are without the `fields:` line. Such a format is refused even if too few fields would have kept the two games apart.
+- `fields: 03` is three fields.
 - In a round robin the top two seeds meet last, and each team's home and away games differ by at most one.
 - A bracket is seeded only by the order of its entrants, and doesn't try to avoid rematches.
 - Only an entry that names a number of entrants can add byes, as `4th in X`, `seeds 1 to 8` and `loser of X` do. `losers of X` and `3rd to last in X` are just whoever there is.
