@@ -164,7 +164,8 @@ fn Stages.result(self, side: Side, name: Str, is_singular: Bool) -> Selection {
 
   if @named.get(key(name)) is some(:game(stage, game)) {
     slot = if side == :winners { winner_of(game.contest) } else { loser_of(game.contest) }
-    return Selection { tiers: [alone(slot)], need: Need { stage, rounds: game.round + 1 } }
+    need = Need { stage, rounds: game.round + 1, is_for_one_game: true }
+    return Selection { tiers: [alone(slot)], need }
   }
 
   need = @all_of(name)

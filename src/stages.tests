@@ -37,7 +37,8 @@ test "a round with three byes has four winners and one loser" {
 
 test "a round's losers are ready before the stage ends" {
   expect select("semifinal losers of Cup").need == Need { stage: 0, rounds: 2 }
-  expect select("loser of Cup quarterfinal").need == Need { stage: 0, rounds: 1 }
+  expect select("loser of Cup quarterfinal").need
+    == Need { stage: 0, rounds: 1, is_for_one_game: true }
   expect select("5th in Cup").need == Need { stage: 0, rounds: 3 }
 }
 

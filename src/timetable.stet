@@ -4,11 +4,16 @@ import ./draw { Draw, Slot, source }
 import ./rules { share_nothing, take_turns }
 
 // A stage can't start until this many rounds of an earlier one have been played.
-pub data Need { stage: Size, rounds: Size }
+pub data Need {
+  stage: Size,
+  rounds: Size,
+  is_for_one_game: Bool = false,  // of the last of those rounds
+}
 
 pub data Booking {
   fed_by: Set<Slot>,
-  follows: Set<Size>,  // the stages that it waits for to the end, directly or through others
+  follows: Set<Size>,    // the stages that it waits for to the end, directly or through others
+  waits_for: Set<Size>,  // those of them whose games can't run over into its own first round
   start: Int,
   end: Int,  // the round after its last
 }
@@ -61,7 +66,7 @@ pub fn Timetable.book(
     every need in needs { (old @bookings)[need.stage].start + need.rounds <= result }
   }
 
-  var start = 0, follows = Set<Size>()
+  var start = 0, follows = Set<Size>(), waits_for = Set<Size>()
   for need in needs {
     invariant every stage in follows { stage < @bookings.size and @bookings[stage].end <= start }
 
@@ -69,7 +74,11 @@ pub fn Timetable.book(
     ready = needed.start + need.rounds
     start = max(start, ready)
     follows.add_all(needed.follows)
-    if ready == needed.end { follows.add(need.stage) }
+    waits_for.add_all(needed.waits_for)
+    if ready == needed.end {
+      follows.add(need.stage)
+      if not need.is_for_one_game { waits_for.add(need.stage) }
+    }
   }
 
   for stage, booking in @bookings {
@@ -83,16 +92,21 @@ pub fn Timetable.book(
       follows.has(earlier) or share_nothing(draw, @bookings[earlier].fed_by, fed_by)
     }
 
-    if follows.has(stage) { continue }
-    for slot in fed_by {
-      if booking.fed_by.has(slot) { fail DoubleFeed { slot, stage } }
-    }
-
-    ranked = draw.find_ranked_share(fed_by, booking.fed_by)
-      else draw.find_ranked_share(booking.fed_by, fed_by)
-    if ranked is some(slot) { fail DoubleFeed { slot, stage } }
+    if waits_for.has(stage) { continue }
+    slot = find_shared(draw, fed_by, booking.fed_by) else continue
+    if not follows.has(stage) { fail DoubleFeed { slot, stage } }
+    waits_for.add(stage)
   }
 
-  @bookings.push(Booking { fed_by, follows, start, end: start + round_count })
+  @bookings.push(Booking { fed_by, follows, waits_for, start, end: start + round_count })
   start
+}
+
+// Finds a slot that's in both sets, or a group place that rankings could send to both.
+fn find_shared(draw: Draw, ones: Set<Slot>, others: Set<Slot>) -> Slot? {
+  for slot in ones {
+    if others.has(slot) { return slot }
+  }
+
+  draw.find_ranked_share(ones, others) else draw.find_ranked_share(others, ones)
 }

@@ -21,3 +21,19 @@ test "being later by chance isn't enough" {
   _ = timetable.book(Draw(2), team(1), [], 5)
   expect timetable.book(Draw(2), team(0), [Need { stage: 1, rounds: 5 }], 1) fails DoubleFeed { .. }
 }
+
+test "a stage waits for all of another's games, even through one that has none" {
+  var timetable = Timetable()
+  _ = timetable.book(Draw(2), team(0), [], 3)
+  _ = timetable.book(Draw(2), Set(), [Need { stage: 0, rounds: 3 }], 0)
+  _ = timetable.book(Draw(2), team(1), [Need { stage: 1, rounds: 0 }], 1)
+  expect timetable.bookings[2].waits_for == Set.of([0, 1])
+}
+
+test "a stage that needs one game waits for the others only if a slot feeds both stages" {
+  var timetable = Timetable()
+  seed: Size = each(0, 1)
+  _ = timetable.book(Draw(2), team(0), [], 1)
+  _ = timetable.book(Draw(2), team(seed), [Need { stage: 0, rounds: 1, is_for_one_game: true }], 1)
+  expect timetable.bookings[1].waits_for.has(0) == (seed == 0)
+}
