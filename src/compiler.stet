@@ -7,7 +7,7 @@ import ./rules {
   are_booked, are_decided_in_time, are_distinct, are_games_of, is_decided, is_played,
   no_slot_is_shared, pairs_meet, take_turns,
 }
-import ./schedule { Clash, Schedule, arrange }
+import ./schedule { Clash, FieldCount, Schedule, arrange }
 import ./source { Message }
 import ./stages { Refusal, Stages }
 import ./syntax { StageLine }
@@ -17,6 +17,7 @@ pub type Tournament {
   pub readonly title: Text?,
   pub readonly names: Names,
   pub readonly origins: List<Origin>,  // for each stage
+  pub readonly fields: FieldCount?,
   pub readonly schedule: Schedule,
   pub readonly places: List<Tier>,
   pub readonly notes: List<Message>,
@@ -112,13 +113,17 @@ pub fn compile(file: Str) -> Tournament {
     compiler.add_line(stage) catch e { fail Message { line: stage.line, text: e.text } }
   }
 
-  arranged = arrange(compiler.draw, compiler.games) catch e { fail compiler.explain(e) }
+  var arranged = arrange(compiler.draw, compiler.games) catch e { fail compiler.explain(e) }
   proof rules.games_reorder(compiler.draw, compiler.games, arranged.games)
   proof rules.pairs_reorder(compiler.origins, compiler.games, arranged.games)
   proof rules.bookings_are_enough(
     compiler.draw, compiler.timetable, compiler.origins, arranged.games,
   )
   proof rules.order_reorder(compiler.draw, compiler.games, arranged.games)
+
+  // Clashes are looked for first, so that the fields don't change which formats are accepted.
+  if format.fields is some(fields) { arranged = arranged.fitted(fields, compiler.timetable) }
+
   var ignored_needs = List<Need>()
   places = compiler.select(format.places, format.places_line, edit ignored_needs) catch e {
     fail Message { line: format.places_line, text: e.text }
@@ -133,6 +138,7 @@ pub fn compile(file: Str) -> Tournament {
     title: format.title,
     names: compiler.names,
     origins: compiler.origins,
+    fields: format.fields,
     schedule: arranged,
     places: places.tiers,
     notes: compiler.notes,

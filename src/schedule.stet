@@ -1,7 +1,12 @@
 // Merges the stages' games into one list in playing order, and refuses a round that could ask a
-// team to play twice.
+// team to play twice. Then fits the rounds to the fields.
 import ./draw { Draw, Slot, is_outcome, same_team_is_foreseen }
 import ./layout { Game }
+import ./timetable { Timetable }
+
+pub const max_fields = 99
+
+pub type FieldCount = Int where 1 <= it <= max_fields
 
 // `one` and `other` could be the same team, and are due in the same round.
 pub data Clash { game: Game, one: Slot, other_game: Game, other: Slot }
@@ -11,7 +16,7 @@ pub type Schedule { pub readonly draw: Draw, pub readonly games: List<Game> }
   claim is_safe(@draw, @games)
   claim every at in 1..@games.size { @games[at - 1].round <= @games[at].round }
 
-spec fn are_apart(draw: Draw, a: Game, b: Game) -> Bool {
+fn are_apart(draw: Draw, a: Game, b: Game) -> Bool {
   not draw.may_be_same(a.home, b.home)
     and not draw.may_be_same(a.home, b.away)
     and not draw.may_be_same(a.away, b.home)
@@ -54,6 +59,29 @@ pub fn arrange(take draw: Draw, games: [Game]) -> Schedule {
 
 fn keep_apart(draw: Draw, game: Game, one: Slot, other_game: Game, other: Slot) {
   if draw.may_be_same(one, other) { fail Clash { game, one, other_game, other } }
+}
+
+// Takes the games in order. Each joins the round of the one before if it can, or starts the next.
+pub fn Schedule.fitted(take self, fields: FieldCount, timetable: Timetable) -> Schedule {
+  var games = List<Game>(), round = 0, first_in_round = 0
+  for at, game in @games {
+    playing = @games[first_in_round..at]
+    if round < game.round
+        or playing.size == fields
+        or playing.any(other => must_follow(@draw, timetable, game, other)) {
+      round += 1
+      first_in_round = at
+    }
+
+    games.push(Game { ..game, round })
+  }
+
+  Schedule { draw: @draw, games }
+}
+
+// This covers a game that decides who is in `game` too, since the two could share a team.
+fn must_follow(draw: Draw, timetable: Timetable, game: Game, earlier: Game) -> Bool {
+  not are_apart(draw, game, earlier) or timetable.bookings[game.stage].waits_for.has(earlier.stage)
 }
 
 spec fn plays(holders: Map<Slot, Size>, team: Size, game: Game) -> Bool {

@@ -1,7 +1,8 @@
 // Reads a format file. Names are looked up later, when it's expanded.
 import ./entry { Entry }
 import ./layout { Kind }
-import ./source { Line, Message, key }
+import ./schedule { FieldCount, max_fields }
+import ./source { Line, Message, counting_number, key }
 
 // A line such as "East, West = knockout after League: all teams".
 pub data StageLine {
@@ -19,6 +20,7 @@ pub data Format {
   stages: List<StageLine> = [],
   places: List<Entry> = [],  // the whole tournament's finishing order
   places_line: Int = 1,
+  fields: FieldCount? = none,
 }
 
 pub fn parse(file: Str) -> Format {
@@ -42,6 +44,7 @@ pub fn parse(file: Str) -> Format {
         format.places = entries(line, body)
         format.places_line = line.number
       }
+      "fields" => format.fields = field_count(line, body)
       else => fail unrecognized(line)
     }
   }
@@ -61,8 +64,14 @@ fn is_title(line: Str) -> Bool { line.cut(':').0.trim().equals_no_case_ascii("ti
 
 fn unrecognized(line: Line) -> Message {
   line.mistake(
-    "expected \"title:\", \"teams:\", \"places:\" or a stage, like \"Cup = knockout: all teams\""
+    "expected \"title:\", \"teams:\", \"places:\", \"fields:\" or a stage, "
+      + "like \"Cup = knockout: all teams\""
   )
+}
+
+fn field_count(line: Line, text: Str) -> FieldCount {
+  if counting_number(text.trim()) is some(number) and number <= max_fields { return number }
+  fail line.mistake("\"fields:\" needs a whole number from 1 to {max_fields}")
 }
 
 fn comma_list(line: Line, text: Str) -> List<Text> {
