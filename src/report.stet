@@ -10,7 +10,7 @@ import ./words { ordinal }
 pub fn page(tournament: Tournament, progress: Progress) -> Text {
   var sections = List<Text>()
   if tournament.title is some(title) { sections.push("{title}\n") }
-  sections += rounds(tournament.schedule.games, progress)
+  sections += rounds(tournament, progress)
   for contest, name in tournament.names.contests {
     if progress.groups.get(contest) is some(group) and not group.played.is_empty() {
       sections.push(group_table(name.text, group, progress))
@@ -27,16 +27,27 @@ pub fn page(tournament: Tournament, progress: Progress) -> Text {
 }
 
 // One section for each round. They're formatted as one table, so that their columns line up.
-fn rounds(games: [Game], progress: Progress) -> List<Text> {
-  rows = List.filled_by(games.size, at => fixture(at + 1, games[at], progress))
+fn rounds(tournament: Tournament, progress: Progress) -> List<Text> {
+  games = tournament.schedule.games
+  var rows = List.filled_by(games.size, at => fixture(at + 1, games[at], progress))
+  var alignments: List<unicode.Align> = [:right, :left, :right]
+  if tournament.fields is not none {
+    alignments.insert(1, :left)
+    for at, field in field_numbers(games) { rows[at].insert(1, "Field {field}") }
+  }
+
   var sections = List<Text>()
-  for at, line in unicode.format_table(rows, [:right, :left, :right]).lines() {
+  for at, line in unicode.format_table(rows, alignments).lines() {
     round = games[at].round
     if at == 0 or games[at - 1].round != round { sections.push("Round {round + 1}\n") }
     sections[sections.size - 1].add("  {line}\n")
   }
 
   sections
+}
+
+fn field_numbers(games: [Game]) -> List<Int> {
+  games.chunks_by(game => game.round).flat_map(round => List.filled_by(round.size, at => at + 1))
 }
 
 fn fixture(number: Size, game: Game, progress: Progress) -> List<Text> {
