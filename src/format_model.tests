@@ -21,6 +21,7 @@ pub data Stage {
   entrants: List<Text>,
   start: Int,
   waits_for: Set<Text>,
+  never_beside: Set<Text> = Set(),  // the stages that it waits for even if their games are moved
   byes: Int = 0,
   length: Int = 0,
   is_group: Bool = false,
@@ -29,7 +30,7 @@ pub data Stage {
   finish: List<List<Text>> = [],
 }
 
-pub data Wait { stage: Text, rounds: Int }
+pub data Wait { stage: Text, rounds: Int, is_for_one_game: Bool = false }
 
 // An entry's text, and what it should mean. `mistake` is part of the message that refuses it.
 pub data Pick {
@@ -50,6 +51,7 @@ pub data Format {
   stages: List<Stage> = [],
   contests: List<Contest> = [],
   fixtures: List<Fixture> = [],  // in playing order
+  has_fields: Bool = false,
 }
 
 pub fn Format.new(team_count: Size) -> Format {
@@ -100,16 +102,19 @@ pub fn Format.with_line(self, line: Line) -> Format {
   waits = line.after.map(name => Wait { stage: name, rounds: @stage(name).length })
     + line.picks.filter_map(pick => pick.wait)
   var longer = Format { ..self, text: @text + line.text() }, start = 0, waits_for = Set<Text>()
+  var never_beside = Set<Text>()
   for wait in waits {
     earlier = @stage(wait.stage)
     start = max(start, earlier.start + wait.rounds)
     waits_for.add_all(earlier.waits_for)
     if wait.rounds == earlier.length { waits_for.add(earlier.name) }
+    never_beside.add_all(earlier.never_beside)
+    if wait.rounds == earlier.length and not wait.is_for_one_game { never_beside.add(earlier.name) }
   }
 
   there_and_back = line.names + line.names.reversed()
   for name in line.names {
-    var stage = Stage { name, entrants: [], start, waits_for }
+    var stage = Stage { name, entrants: [], start, waits_for, never_beside }
     for at in 0..entrants.size + line.picks.sum(pick => pick.byes) {
       if there_and_back[at % there_and_back.size] != name { continue }
       if at < entrants.size { stage.entrants.push(entrants[at]) } else { stage.byes += 1 }
@@ -128,6 +133,40 @@ pub fn Format.with_line(self, line: Line) -> Format {
   }
 
   longer
+}
+
+// Round by round, the last games move to the start of the next, until the rest can be played.
+pub fn Format.with_fields(self, count: Int) -> Format {
+  var fixtures = List<Fixture>(), moved = List<Fixture>(), round = 0
+  while fixtures.size < @fixtures.size {
+    due = moved + @fixtures.filter(game => game.round == round)
+    var kept = min(count, due.size)
+    while not @can_share_a_round(due[..kept]) { kept -= 1 }
+    fixtures += due[..kept].map(game => Fixture { ..game, round })
+    moved = copy due[kept..]
+    round += 1
+  }
+
+  Format { ..self, text: "{@text}fields: {count}\n", fixtures, has_fields: true }
+}
+
+fn Format.can_share_a_round(self, games: [Fixture]) -> Bool {
+  for at, game in games {
+    for other in games[..at] {
+      if @stage(game.stage).never_beside.has(other.stage) { return false }
+      for side in [game.home, game.away] {
+        if @decides(other, side) { return false }
+        if @could_be_same(side, other.home) or @could_be_same(side, other.away) { return false }
+      }
+    }
+  }
+
+  true
+}
+
+fn Format.decides(self, game: Fixture, side: Text) -> Bool {
+  @unranked(side)
+    .any(place => @contests.any(each => each.label == game.label and each.places.has(place)))
 }
 
 fn sides(games: [Fixture]) -> List<Text> {
@@ -187,10 +226,14 @@ fn Format.add_stage(edit self, take stage: Stage, kind: Str) {
 
   feeding = Set.of(stage.entrants + sides(@games_of(stage.name)))
   for other in @stages {
-    if stage.waits_for.has(other.name) or stage.is_ranking or other.is_ranking { continue }
+    if stage.is_ranking or other.is_ranking { continue }
     taken = Set.of(other.entrants + sides(@games_of(other.name)))
     if taken.any(place => feeding.any(each => @could_be_one_place(place, each))) {
-      fail Refused { phrase: "can't feed both {other.name} and {stage.name}" }
+      if not stage.waits_for.has(other.name) {
+        fail Refused { phrase: "can't feed both {other.name} and {stage.name}" }
+      }
+
+      stage.never_beside.add(other.name)
     }
   }
 

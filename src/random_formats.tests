@@ -104,7 +104,11 @@ pub fn random_pick(edit rng: random.Rng, format: Format) -> Pick {
       Pick {
         text,
         entrants: [text],
-        wait: Wait { stage: stage.name, rounds: game.round - stage.start + 1 },
+        wait: Wait {
+          stage: stage.name,
+          rounds: game.round - stage.start + 1,
+          is_for_one_game: true,
+        },
       }
     }
   }

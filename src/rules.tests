@@ -132,12 +132,16 @@ fn check_line(edit format: Format, line: Line) -> Text? {
     return refused.phrase
   }
 
+  check_fixtures(format)
+  none
+}
+
+fn check_fixtures(format: Format) {
   tournament = compile(format.text)
   called = tournament.names
   expect tournament.schedule.games.map(
     game => (game.round, game.label, called.placeholder(game.home), called.placeholder(game.away))
   ) == format.fixtures.map(game => (game.round, game.label, game.home, game.away))
-  none
 }
 
 test "the compiler gives the plain model's fixtures, and refuses just what it refuses" (seed: u32) {
@@ -167,6 +171,29 @@ test "the random lines with rankings make each kind of mistake" {
   for kind in ["no group record", "is a ranking", "could be the same", "can't feed both"] {
     expect phrases.count(phrase => phrase.contains(kind)) >= 5
   }
+}
+
+test "the compiler fits the rounds to the fields as the plain model does" (
+  seed: u32,
+  with_rankings: Bool,
+) {
+  var rng = random.new(seed)
+  format = if with_rankings { random_ranked_format(edit rng) } else { random_format(edit rng) }
+  for fields in [1, 2, 3, 4, 5, 99] { check_fixtures(format.with_fields(fields)) }
+  expect format.with_fields(99).fixtures == format.fixtures
+}
+
+test "any good format can be played by the rules on a few fields" (seed: u32, with_rankings: Bool) {
+  var rng = random.new(seed)
+  format = if with_rankings { random_ranked_format(edit rng) } else { random_format(edit rng) }
+  fields = 1 + rng.below(4)
+  tournament = compile("fields: {fields}\n{format.text}")
+  check_feeds(tournament)
+  check_rules(tournament, play(edit rng, tournament).0)
+
+  games = tournament.schedule.games
+  expect games.group_by(game => game.round).values().all(round => round.size <= fields)
+  for at, game in games { expect game.round >= format.fixtures[at].round }
 }
 
 fn mistake(format: Str) -> Text {

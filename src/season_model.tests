@@ -214,7 +214,9 @@ pub fn page(format: Format, places: [List<Text>], known: Known) -> List<Text> {
     lines.push_unique("Round {game.round + 1}")
     teams =
       known.reports.get(at + 1)?.text(" ") else "{known.name(game.home)} v {known.name(game.away)}"
-    lines.push("{at + 1} {game.label} {teams}")
+    field = format.fixtures[..at + 1].count(each => each.round == game.round)
+    column = if format.has_fields { "Field {field} " } else { "" }
+    lines.push("{at + 1} {column}{game.label} {teams}")
   }
 
   lines += known.tables

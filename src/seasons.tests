@@ -68,8 +68,9 @@ fn printed(tournament: Tournament, lines: [Text]) -> List<Text>? {
 }
 
 // Returns what's known at the end.
-fn check_season(edit rng: random.Rng, with_rankings: Bool = false) -> Known {
-  format = if with_rankings { random_ranked_format(edit rng) } else { random_format(edit rng) }
+fn check_season(edit rng: random.Rng, with_rankings: Bool = false, fields: Int? = none) -> Known {
+  var format = if with_rankings { random_ranked_format(edit rng) } else { random_format(edit rng) }
+  if fields is some(count) { format = format.with_fields(count) }
   last = format.stages[rng.below(format.stages.size)]
   tournament = compile("{format.text}places: all in {last.name}")
   var season = Season {}, known = work_out(format, season)
@@ -119,6 +120,39 @@ test "the random seasons fill in plenty of rankings' places" {
   }
 
   expect filled.count(place => place.starts_with("4th in ranking")) >= 20
+}
+
+test "the page is the plain model's with fields too" (seed: u32, with_rankings: Bool) {
+  var rng = random.new(seed)
+  fields = 1 + rng.below(4)
+  _ = check_season(edit rng, with_rankings, fields)
+}
+
+// The mistake, or the page without its rounds and fields.
+fn apart_from_when_and_where(tournament: Tournament, lines: [Text]) -> List<Text> {
+  page = printed(tournament, lines) else return ["{refusal(tournament, lines)}"]
+  page.filter(line => not line.starts_with("Round ")).map(line => {
+    var words = line.words().list()
+    if words is [_, "Field", _, ..] { words.remove_range(1, 3) }
+    words.join(" ")
+  })
+}
+
+test "fields change only when and where games are played" (seed: u32, with_rankings: Bool) {
+  var rng = random.new(seed), season = Season {}
+  format = if with_rankings { random_ranked_format(edit rng) } else { random_format(edit rng) }
+  text = "{format.text}places: all in {format.stages[rng.below(format.stages.size)].name}\n"
+  (plain, fitted) = (compile(text), compile("{text}fields: {1 + rng.below(4)}"))
+  expect fitted.notes == plain.notes
+  for _ in 0..6 {
+    known = work_out(format, season)
+    play_some(edit rng, format, known, edit season)
+    var meddled = copy season
+    if not format.fixtures.is_empty() { meddle(edit rng, format, known, edit meddled) }
+    for lines in [season.lines(), meddled.lines()] {
+      expect apart_from_when_and_where(fitted, lines) == apart_from_when_and_where(plain, lines)
+    }
+  }
 }
 
 // Most group games are drawn, so that a group or a ranking often has several ties.

@@ -20,6 +20,20 @@ awk '$2 == "League" { print $1 ": Team", $4, ($4 < $7 ? "1-0" : "0-1"), "Team", 
 grep -Eq 'Cup round 1 game 1 +Team 57 +v +Team 200$' out
 grep -Eq 'Cup round 2 game 1 +Team 1 +v +winner of Cup round 1 game 72$' out
 
+# With fields, the same results give the same games and table, and no team plays twice in a round.
+unscheduled() { sed -E '/^(Round [0-9]+)?$/d; s/ Field [0-9]+ //; s/ +/ /g' "$1"; }
+unscheduled out > games
+for fields in 1 3 99; do
+  { cat large; echo "fields: $fields"; } > park
+  "$PROGRAM" park results > fitted
+  unscheduled fitted | cmp - games
+  awk -v fields="$fields" '
+    $1 == "Round" { if ($2 != ++round) exit 1; field = 0 }
+    $2 == "Field" && ($3 != ++field || field > fields) { exit 1 }
+    $4 == "League" && (busy[round, $6]++ || busy[round, $9]++) { exit 1 }
+  ' fitted
+done
+
 # A hundred groups of three or four, ranked together. The better seed wins by its own number.
 {
   echo "teams: $(seq -f 'Team %g' -s ', ' 1 350)"
