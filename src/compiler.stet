@@ -4,8 +4,8 @@ import ./entry { Entry }
 import ./layout { Game, Kind, Tier, delayed, lay_out }
 import ./names { Names }
 import ./rules {
-  are_booked, are_decided_in_time, are_distinct, are_games_of, is_decided, is_played,
-  no_slot_is_shared, pairs_meet, take_turns,
+  are_booked, are_decided_in_time, are_distinct, are_games_of, fit_on, has_no_empty_round,
+  is_decided, is_played, no_slot_is_shared, pairs_meet, take_turns,
 }
 import ./schedule { Clash, FieldCount, Schedule, arrange }
 import ./source { Message }
@@ -35,6 +35,11 @@ pub type Tournament {
 
   // Rule 5.
   claim are_decided_in_time(@schedule.draw, @schedule.games)
+
+  // Rule 13.
+  claim if @fields is some(count) {
+    fit_on(count, @schedule.games) and has_no_empty_round(@schedule.games)
+  }
 
 // What the format asked of a stage.
 pub data Origin {
@@ -122,7 +127,14 @@ pub fn compile(file: Str) -> Tournament {
   proof rules.order_reorder(compiler.draw, compiler.games, arranged.games)
 
   // Clashes are looked for first, so that the fields don't change which formats are accepted.
-  if format.fields is some(fields) { arranged = arranged.fitted(fields, compiler.timetable) }
+  if format.fields is some(fields) {
+    spec plan = arranged
+    arranged = arranged.fitted(fields, compiler.timetable)
+    proof rules.pairs_retime(compiler.origins, plan.games, arranged.games)
+    proof schedule.games_retime(plan, arranged.games)
+    proof schedule.turns_retime(plan, compiler.timetable, compiler.origins, arranged.games)
+    proof schedule.order_retime(plan, compiler.timetable, arranged.games)
+  }
 
   var ignored_needs = List<Need>()
   places = compiler.select(format.places, format.places_line, edit ignored_needs) catch e {

@@ -228,3 +228,12 @@ pub proof fn same_team_is_foreseen(draw: Draw, holders: Map<Slot, Size>, a: Slot
     }
   }
 }
+
+// Any entrant of a contest could take one of its places, and so a ranking's place that it leads to.
+pub proof fn entrant_may_go_through(draw: Draw, entrant: Slot, place: Slot, slot: Slot) {
+  claim if draw.contests.get(source(place)) is some(contest)
+      and contest.entrants.has(entrant)
+      and draw.could_be(slot, place) {
+    draw.may_be_same(place, entrant) and draw.may_be_same(slot, entrant)
+  }
+}

@@ -129,3 +129,21 @@ pub spec fn is_ready(given: [Slot], games: [Game], slot: Slot, round: Int) -> Bo
       if game.contest == source(slot) { game.round < round }
     })
 }
+
+pub spec fn fit_on(fields: Int, games: [Game]) -> Bool {
+  every round: Int { games.count(game => game.round == round) <= fields }
+}
+
+// The first game is in the first round, and each of the others is in the same round as the one
+// before it, or in the next.
+pub spec fn has_no_empty_round(games: [Game]) -> Bool {
+  every at, game in games {
+    if at == 0 { game.round == 0 } else { 0 <= game.round - games[at - 1].round <= 1 }
+  }
+}
+
+// `moved` has the same games in the same order, but perhaps in other rounds.
+pub spec fn is_retiming(games: [Game], moved: [Game]) -> Bool {
+  moved.size == games.size
+    and every at, game in games { moved[at] == Game { ..game, round: moved[at].round } }
+}

@@ -1,8 +1,12 @@
 // Merges the stages' games into one list in playing order, and refuses a round that could ask a
 // team to play twice. Then fits the rounds to the fields.
+import ./compiler { Origin }
 import ./draw { Draw, Slot, is_outcome, same_team_is_foreseen }
 import ./layout { Game }
+import ./rules { fit_on, fits, has_no_empty_round, is_retiming }
 import ./timetable { Timetable }
+
+part lemmas/fields
 
 pub const max_fields = 99
 
@@ -16,7 +20,7 @@ pub type Schedule { pub readonly draw: Draw, pub readonly games: List<Game> }
   claim is_safe(@draw, @games)
   claim every at in 1..@games.size { @games[at - 1].round <= @games[at].round }
 
-fn are_apart(draw: Draw, a: Game, b: Game) -> Bool {
+spec fn are_apart(draw: Draw, a: Game, b: Game) -> Bool {
   not draw.may_be_same(a.home, b.home)
     and not draw.may_be_same(a.home, b.away)
     and not draw.may_be_same(a.away, b.home)
@@ -63,16 +67,49 @@ fn keep_apart(draw: Draw, game: Game, one: Slot, other_game: Game, other: Slot) 
 
 // Takes the games in order. Each joins the round of the one before if it can, or starts the next.
 pub fn Schedule.fitted(take self, fields: FieldCount, timetable: Timetable) -> Schedule {
+  proved require every game in @games { fits(@draw, game) }
+
+  // Rule 13.
+  claim fit_on(fields, result.games) and has_no_empty_round(result.games)
+
+  // Rule 14, of the games.
+  claim identical(result.draw, old @draw) and is_retiming(old @games, result.games)
+
+  claim keeps_waits(old self, timetable, result.games)
+
+  // No game moves earlier.
+  claim if has_no_empty_round(old @games) {
+    every at, game in result.games { game.round >= (old @games)[at].round }
+  }
+
+  claim is_prompt(old self, fields, timetable, result.games)
+
   var games = List<Game>(), round = 0, first_in_round = 0
   for at, game in @games {
+    invariant games.size == at and is_retiming(@games[..at], games)
+    invariant 0 <= first_in_round <= at <= first_in_round + fields and round >= 0
+    invariant first_in_round < at or (at == 0 and round == 0)
+    invariant every done in 0..first_in_round { games[done].round < round }
+    invariant every done in first_in_round..at { games[done].round == round }
+    invariant games.count(each => each.round == round) == at - first_in_round
+    invariant every done in 1..at { games[done - 1].round <= games[done].round }
+    invariant fit_on(fields, games) and has_no_empty_round(games)
+    invariant keeps_waits(self, timetable, games)
+    invariant is_prompt(self, fields, timetable, games)
+    invariant if has_no_empty_round(@games) {
+      every done in 0..at { games[done].round >= @games[done].round }
+    }
+
     playing = @games[first_in_round..at]
-    if round < game.round
-        or playing.size == fields
-        or playing.any(other => must_follow(@draw, timetable, game, other)) {
+    if playing.size == fields
+        or playing.any(other => round < game.round or must_follow(@draw, timetable, game, other)) {
+      prove games[first_in_round].round == round
+      prove not could_play(self, fields, timetable, games, at, round)
       round += 1
       first_in_round = at
     }
 
+    prove not could_play(self, fields, timetable, games, at, round - 1)
     games.push(Game { ..game, round })
   }
 
@@ -81,7 +118,12 @@ pub fn Schedule.fitted(take self, fields: FieldCount, timetable: Timetable) -> S
 
 // This covers a game that decides who is in `game` too, since the two could share a team.
 fn must_follow(draw: Draw, timetable: Timetable, game: Game, earlier: Game) -> Bool {
-  not are_apart(draw, game, earlier) or timetable.bookings[game.stage].waits_for.has(earlier.stage)
+  claim result == has_to_wait(draw, timetable, game, earlier)
+
+  timetable.bookings[game.stage].waits_for.has(earlier.stage)
+    or [game.home, game.away].any(
+      side => draw.may_be_same(side, earlier.home) or draw.may_be_same(side, earlier.away)
+    )
 }
 
 spec fn plays(holders: Map<Slot, Size>, team: Size, game: Game) -> Bool {

@@ -18,6 +18,11 @@ pub data Booking {
   end: Int,  // the round after its last
 }
 
+// The stage is over before this one starts, and will be however the rounds are split.
+pub spec fn Booking.comes_after(self, bookings: [Booking], stage: Int) -> Bool {
+  0 <= stage < bookings.size and bookings[stage].end <= @start and @waits_for.has(stage)
+}
+
 // The slot already feeds `stage`, or could through a ranking, and the new stage doesn't wait for
 // it.
 pub data DoubleFeed { slot: Slot, stage: Size }
@@ -29,11 +34,15 @@ pub type Timetable { pub readonly bookings: List<Booking> }
     }
   }
 
+  claim every booking in @bookings {
+    every stage in booking.waits_for { booking.follows.has(stage) }
+  }
+
   // If a slot feeds two stages, one is over before the other starts.
   claim every at, later in @bookings {
     every earlier in 0..at {
       every slot in later.fed_by {
-        if @bookings[earlier].fed_by.has(slot) { @bookings[earlier].end <= later.start }
+        if @bookings[earlier].fed_by.has(slot) { later.comes_after(@bookings, earlier) }
       }
     }
   }
@@ -69,6 +78,7 @@ pub fn Timetable.book(
   var start = 0, follows = Set<Size>(), waits_for = Set<Size>()
   for need in needs {
     invariant every stage in follows { stage < @bookings.size and @bookings[stage].end <= start }
+    invariant every stage in waits_for { follows.has(stage) }
 
     needed = @bookings[need.stage]
     ready = needed.start + need.rounds
@@ -82,14 +92,15 @@ pub fn Timetable.book(
   }
 
   for stage, booking in @bookings {
+    invariant every earlier in waits_for { follows.has(earlier) }
     invariant every earlier in 0..stage {
       every slot in fed_by {
-        follows.has(earlier) or not @bookings[earlier].fed_by.has(slot)
+        waits_for.has(earlier) or not @bookings[earlier].fed_by.has(slot)
       }
     }
 
     invariant every earlier in 0..stage {
-      follows.has(earlier) or share_nothing(draw, @bookings[earlier].fed_by, fed_by)
+      waits_for.has(earlier) or share_nothing(draw, @bookings[earlier].fed_by, fed_by)
     }
 
     if waits_for.has(stage) { continue }
@@ -104,6 +115,10 @@ pub fn Timetable.book(
 
 // Finds a slot that's in both sets, or a group place that rankings could send to both.
 fn find_shared(draw: Draw, ones: Set<Slot>, others: Set<Slot>) -> Slot? {
+  claim if result is none {
+    share_nothing(draw, others, ones) and every slot in ones { not others.has(slot) }
+  }
+
   for slot in ones {
     if others.has(slot) { return slot }
   }

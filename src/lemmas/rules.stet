@@ -39,7 +39,7 @@ pub spec fn take_turns(draw: Draw, bookings: [Booking]) -> Bool {
 
   every at, later in bookings {
     (every slot in later.fed_by { source(slot) < draw.contests.size }) and every earlier in 0..at {
-      bookings[earlier].end <= later.start
+      later.comes_after(bookings, earlier)
         or share_nothing(draw, bookings[earlier].fed_by, later.fed_by)
     }
   }
@@ -239,4 +239,9 @@ pub proof fn stage_join(
 pub proof fn order_reorder(draw: Draw, games: [Game], reordered: [Game]) {
   require are_decided_in_time(draw, games), is_permutation(reordered, games)
   claim are_decided_in_time(draw, reordered)
+}
+
+pub proof fn pairs_retime(stages: [Origin], games: [Game], moved: [Game]) {
+  require pairs_meet(stages, games), is_retiming(games, moved)
+  claim pairs_meet(stages, moved)
 }
