@@ -73,6 +73,7 @@ pub fn apply(tournament: Tournament, reported: Results) -> Progress {
 
   var progress = Progress.before_kickoff(tournament)
   for at, game in games {
+    // `record` needs this of the results so far.
     invariant is_possible(tournament, progress) and groups_are_counted(tournament, progress)
     invariant every number, _ in progress.results { number <= at }
     invariant every number, _ in reported.scores {

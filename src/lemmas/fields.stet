@@ -56,6 +56,7 @@ pub proof fn order_retime(plan: Schedule, timetable: Timetable, moved: [Game]) {
     rules.is_decided(plan.draw, moved, game.home, game.round)
       and rules.is_decided(plan.draw, moved, game.away, game.round)
   } by {
+    // The same argument goes for each side.
     side_retime(plan, timetable, moved, at, game.home)
     side_retime(plan, timetable, moved, at, game.away)
   }
