@@ -34,7 +34,7 @@ Once Group A has finished, its last two rounds look like this. The groups' table
 It exits with 1 for a mistake in either file, 2 for a wrong command line or a file that it can't read, and 3 if output was lost.
 
 ## Formats
-A format has a `teams:` line and some stages. `title:` and `places:`, the overall finishing order, are optional. Capitals don't matter, and a line that ends with a comma carries on, unless it's the title. A title is one line, and a comma at its end is part of it, and is printed. A `#` starts a comment if it begins the line or has a space on each side, so a team can be `Tigers #2`.
+A format has a `teams:` line and some stages. `title:`, [`fields:`](#fields) and `places:`, the overall finishing order, are optional. Capitals don't matter, and a line that ends with a comma carries on, unless it's the title. A title is one line, and a comma at its end is part of it, and is printed. A `#` starts a comment if it begins the line or has a space on each side, so a team can be `Tigers #2`.
 
 A stage is `NAME = KIND: ENTRANTS`, with its best seed first. If it has several names, the entrants are dealt out among them in the order A, B, B, A, A, B.
 
@@ -68,6 +68,25 @@ When an entrant in the middle of a list doesn't exist, the later ones move up, a
 **Final places.** A `places:` line may list just a podium. If it stands for fewer teams than `teams:` lists, a note says so, as in `final places are given to 7 of the 8 teams`. An entrant that doesn't exist isn't counted.
 
 examples/double-elimination.txt builds a losers' bracket from these parts.
+
+## Fields
+If you have only a few fields, say how many, from 1 to 99 in digits, on one line anywhere in the format:
+
+    fields: 3
+
+A round then has at most that many games. Those that don't fit, the last in the round, move to the start of the next, and may push that round's games on in turn. Rounds are added at the end as needed. Each game shows its field, counted from 1 in each round. With two groups of four, game 4 has moved here from round 1:
+
+    Round 2
+       4  Field 1  B         Tigers  v  Kites
+       5  Field 2  A          Hawks  v  Lions
+       6  Field 3  A          Foxes  v  Wolves
+
+No game moves earlier, or later than it has to. But a field is left empty, and the next game starts a new round, if:
+- one of its teams could already be playing in this round,
+- a game in this round decides who is in it, or
+- its stage waits for one that's still playing, as under **Timing** above. A stage that takes just one game waits just for that game, unless a place feeds both stages.
+
+The line changes only when and where games are played. They keep their order and their numbers, so if you lose a field on the day, change the line and keep your results file.
 
 ## Results
 Write a line for each game that's been played, in any order, with its number and its teams. Either team can come first.
@@ -108,7 +127,7 @@ With examples/eleven-teams-results.txt, this table follows the groups' tables:
 
 Take care, since a bracket may still pair two teams from one group. Here Foxes and Hawks, both from B, meet in the Cup's first semifinal.
 
-**Entrants.** Each has to be a place in a single or double round robin that's played. Anything else has no group record, and is refused, even another ranking's place. One that doesn't exist is left out, with a note.
+**Entrants.** Each has to be a place in a single or double round robin that's played. Anything else has no group record, and is refused, even another ranking's place. A group place that a bye has passed on counts, with its record in that group. One that doesn't exist is left out, with a note.
 
 **Order.** All the group winners come first, then all the runners-up, and so on. Teams with the same group place are ranked by points per game, then goal difference per game, then goals scored per game, over all of their games in that group. These are compared exactly, though PPG is printed to two decimals, with halves rounded up.
 
@@ -121,13 +140,20 @@ Being ranked doesn't use a place up. It may be in several rankings, and feed a s
     tie in Overall: Tigers, Lions
 
 ## What's proved, and what's tested
-The claims are on `Tournament` in src/compiler.stet, `Stages.select` in src/stages.stet, `ranking` in src/layout.stet and `apply` in src/progress.stet, in terms that src/rules.stet, src/outcome.stet and src/ranking.stet define. They hold for any number of teams.
+The claims are on `Tournament` in src/compiler.stet, `Stages.select` in src/stages.stet, `ranking` in src/layout.stet, `Schedule.fitted` in src/schedule.stet and `apply` in src/progress.stet, in terms that src/rules.stet, src/outcome.stet, src/ranking.stet and src/lemmas/fields.stet define. They hold for any number of teams.
 
-Proved of the games of any format that's accepted:
+Proved of the games of any format that's accepted, with or without a `fields:` line:
 - Every pair of a round robin's entrants has exactly one game in it, or two in a double round robin.
 - No game has a bye in it. Each side is a listed team, a place in a game or group that's really played, or a place in a ranking of those. Anyone who is taken as a round's loser, as in `round 1 losers of X`, really lost a game.
 - Each game is in a later round than all of the games that decide who is in it, directly or through a ranking, and the games are in order of their rounds.
 - In a ranking's order of places, none could go to an entrant with a better group place than one above it.
+
+Proved of fitting the rounds to the fields:
+- No round has more games than there are fields, and none is empty.
+- The games and their order stay the same, and only their rounds change.
+- No game that has moved could be played a round sooner, after the games before it. Working out which stages it waits for is only tested, except for those that it shares a place with.
+- No game moves earlier, so long as no round was empty without the line, which is only tested.
+- It can't break either of the two rules that are checked on every run, below.
 
 Proved of any results that are accepted:
 - A game's or a group's place is filled only when that game or the whole group has been played, and no team takes two places in it.
@@ -145,6 +171,7 @@ The proofs start once the two files have been read, and stop before the page is 
 - Giving each stage the kind and the entrants that its line asks for, seeding, who has a bye, labels, and who is at home.
 - Starting each stage as early as it can, and that a stage which reuses a place waits for the other, and isn't just later by chance.
 - That good formats and results are accepted, and that a finished group's places, and then a ranking's, do fill in.
+- That a `fields:` line changes neither what's accepted nor the notes, tables and final places, and the numbering of the fields.
 - That a ranking takes only groups' places, has a place for each of them, numbers them from 1st, and waits for anything that it's `after`.
 - That a table lists every team in order, and that the final places are those that `places:` asks for, with a note if they leave a team out.
 - Which line a mistake is reported at, and that it's never a `tie in` line that settles a tie.
