@@ -151,7 +151,7 @@ Proved of the games of any format that's accepted, with or without a `fields:` l
 Proved of fitting the rounds to the fields:
 - No round has more games than there are fields, and none is empty.
 - The games and their order stay the same, and only their rounds change.
-- No game that has moved could be played a round sooner, after the games before it. Working out which stages it waits for is only tested, except for those that it shares a place with.
+- No game that has moved could be played a round sooner without overtaking a game, lacking a field or joining a game that it waits for. That it waits for just the games that [Fields](#fields) lists is only tested.
 - No game moves earlier, so long as no round was empty without the line, which is only tested.
 - It can't break either of the two rules that are checked on every run, below.
 
