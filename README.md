@@ -140,20 +140,21 @@ Being ranked doesn't use a place up. It may be in several rankings, and feed a s
     tie in Overall: Tigers, Lions
 
 ## What's proved, and what's tested
-The claims are on `Tournament` in src/compiler.stet, `Stages.select` in src/stages.stet, `ranking` in src/layout.stet, `Schedule.fitted` in src/schedule.stet and `apply` in src/progress.stet, in terms that src/rules.stet, src/outcome.stet, src/ranking.stet and src/lemmas/fields.stet define. They hold for any number of teams.
+The proofs hold for any number of teams. They start once the two files have been read, and stop before the page is printed.
 
 Proved of the games of any format that's accepted, with or without a `fields:` line:
 - Every pair of a round robin's entrants has exactly one game in it, or two in a double round robin.
-- No game has a bye in it. Each side is a listed team, a place in a game or group that's really played, or a place in a ranking of those. Anyone who is taken as a round's loser, as in `round 1 losers of X`, really lost a game.
+- No game has a bye in it. Each side is a listed team, a place in a game or group that's really played, or a place in a ranking of those.
+- A bye never creates a loser: anyone taken as a round's loser, as in `round 1 losers of X`, really lost a game. For `loser of X` and `losers of X`, that's only tested.
 - Each game is in a later round than all of the games that decide who is in it, directly or through a ranking, and the games are in order of their rounds.
-- In a ranking's order of places, none could go to an entrant with a better group place than one above it.
+- A ranking puts all of its group winners above its runners-up, and so on.
 
 Proved of fitting the rounds to the fields:
 - No round has more games than there are fields, and none is empty.
 - The games and their order stay the same, and only their rounds change.
-- No game that has moved could be played a round sooner without overtaking a game, lacking a field or joining a game that it waits for. That it waits for just the games that [Fields](#fields) lists is only tested.
-- No game moves earlier, so long as no round was empty without the line, which is only tested.
-- It can't break either of the two rules that are checked on every run, below.
+- No game moves later than it has to. A round sooner, it would be out of order, have no field, or be beside a game that it waits for. Working out which games it waits for is only tested.
+- No game moves earlier. This assumes that the format has no empty round without the `fields:` line, which is only tested.
+- Moving games can't break either of the two rules that are checked on every run, below.
 
 Proved of any results that are accepted:
 - A game's or a group's place is filled only when that game or the whole group has been played, and no team takes two places in it.
@@ -166,15 +167,18 @@ Checked on every run, with a proof that the check is enough. A format that fails
 - No team plays twice in a round, or plays itself, however the games go.
 - If a place feeds two stages, or rankings could send it to both, every game of one is in an earlier round than every game of the other. This goes by places, so `1st in A` and `winner of Gold` count as two, even if one team takes both.
 
-The proofs start once the two files have been read, and stop before the page is printed. They also don't say that anything is accepted. So these are only tested:
+Only tested:
 - Reading the files, including where a title ends, comparing names, and that no two teams share one.
 - Giving each stage the kind and the entrants that its line asks for, seeding, who has a bye, labels, and who is at home.
-- Starting each stage as early as it can, and that a stage which reuses a place waits for the other, and isn't just later by chance.
+- That a stage or a ranking waits for everything that it's `after`, and otherwise starts as **Timing** says.
+- That a stage which reuses a place has to wait for the other stage, and isn't just later by chance.
 - That good formats and results are accepted, and that a finished group's places, and then a ranking's, do fill in.
 - That a `fields:` line changes neither what's accepted nor the notes, tables and final places, and the numbering of the fields.
-- That a ranking takes only groups' places, has a place for each of them, numbers them from 1st, and waits for anything that it's `after`.
+- That a ranking takes only groups' places, has a place for each of them, and numbers them from 1st, and that its table shows the records that it compared.
 - That a table lists every team in order, and that the final places are those that `places:` asks for, with a note if they leave a team out.
 - Which line a mistake is reported at, and that it's never a `tie in` line that settles a tie.
 - Printing, including putting each place's team or placeholder on the page, and the messages.
 
 The tests include two slow, plain models. One says what a random format's fixtures should be, or why it should be refused. The other says what the whole page should be as random results arrive, change and are taken back. Another test plays random formats to the end, and checks the rules on the teams that meet.
+
+The claims are on `Tournament` in src/compiler.stet, `Stages.select` in src/stages.stet, `ranking` in src/layout.stet, `Schedule.fitted` in src/schedule.stet and `apply` in src/progress.stet, in terms that src/rules.stet, src/outcome.stet, src/ranking.stet and src/lemmas/fields.stet define.
