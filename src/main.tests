@@ -752,3 +752,23 @@ test "a second number of fields is a mistake" with scenarios {
     expect run_with(format, "") == CommandResult { exit_code: 1, stderr }
   })
 }
+
+fn comment_note(file: Str, line: Int, comment: Str) -> Text {
+  "fixtures: note: {file}:{line}: \"{comment}\" is read as a comment\n"
+}
+
+test "a comment that may hide teams gets a note" with scenarios {
+  with_tool(() => {
+    expect run_with("teams: Lions, Tigers # 2, Hawks,  Owls\nFinal = game: all teams\n", "")
+      == CommandResult {
+        stdout: "Round 1\n  1  Final  Lions  v  Tigers\n",
+        stderr: comment_note("format", 1, "# 2, Hawks, Owls"),
+      }
+
+    expect run_with("teams: Lions,\n  #1 Stars,\n  Bears\nFinal = game: all teams\n", "")
+      == CommandResult {
+        stdout: "Round 1\n  1  Final  Lions  v  Bears\n",
+        stderr: comment_note("format", 2, "#1 Stars,"),
+      }
+  })
+}
