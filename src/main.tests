@@ -1,4 +1,6 @@
 // These tests run the real main on a simulated machine.
+import random
+import unicode
 import server/scenarios { CommandResult, run_command, start_command, write_file }
 
 const cup = """
@@ -770,5 +772,79 @@ test "a comment that may hide teams gets a note" with scenarios {
         stdout: "Round 1\n  1  Final  Lions  v  Bears\n",
         stderr: comment_note("format", 2, "#1 Stars,"),
       }
+  })
+}
+
+// Comments, each with how a note would quote it.
+table Remark  | written: Str                | quoted: Str                      | is_numbered: Bool {
+  number      | "#1 Stars,"                 | "#1 Stars,"                      | true
+  game        | "#9:\ta  2-1 b # or so "    | "#9: a 2-1 b # or so"            | true
+  zero        | "#0"                        | "#0"                             | true
+  controls    | "#7\u{1b}[31m\u{202e}\u{0}" | "#7\u{fffd}[31m\u{fffd}\u{fffd}" | true
+  taken_back  | "# 1: a 2-1 b"              | "# 1: a 2-1 b"                   | true
+  wide_gap    | "#\u{a0}\t2nd, \"Owls\","   | "# 2nd, \"Owls\","               | true
+  bare        | "#"                         | ""                               | false
+  words       | "# seed # 1,"               | ""                               | false
+  heading     | "#teams: 1,"                | ""                               | false
+  doubled     | "##1"                       | ""                               | false
+  signed      | "# -1"                      | ""                               | false
+  other_digit | "#٣"                        | ""                               | false
+}
+
+data PlacedRemark { line: Int, remark: Remark }
+
+// One file with and without its comments. `numbers` says where the original lines ended up.
+data Annotated {
+  text: Text = "",
+  plain: Text = "",
+  remarks: List<PlacedRemark> = [],
+  numbers: List<Int> = [],
+}
+
+// Puts comments at the ends of the lines, and comments and blank lines around them.
+fn annotated(edit rng: random.Rng, lines: [Str]) -> Annotated {
+  var padded = copy lines
+  for _ in 0..rng.below(12) { padded.insert(rng.below(padded.size + 1), "") }
+
+  var file = Annotated { text: ["", "\u{feff}"][rng.below(2)] }
+  ending = ["\n", "\r\n", "\r", "\u{2028}"][rng.below(4)]
+  for at, line in padded {
+    if not line.is_empty() { file.numbers.push(at + 1) }
+    file.text.add(line)
+    remark = Remark.all[rng.below(Remark.all.size)]
+    can_follow_text = unicode.words(remark.written)[0] == "#"
+    if (line.is_empty() or can_follow_text) and rng.below(4) > 0 {
+      gap = [" ", "\u{a0}\t", ""][rng.below(2 + Int(line.is_empty()))]
+      file.text.add("{gap}{remark.written}")
+      file.remarks.push(PlacedRemark { line: at + 1, remark })
+    }
+
+    file.text.add(ending)
+    file.plain.add("{line}\n")
+  }
+
+  file
+}
+
+fn comment_notes(file: Str, remarks: [PlacedRemark]) -> Text {
+  remarks.map(each => comment_note(file, each.line, each.remark.quoted)).join("")
+}
+
+test "a format's comments change nothing, but for a note on each numbered one among the teams" (
+  seed: u32,
+) with scenarios {
+  var rng = random.new(seed)
+  above = ["", "title: teams: 1,\n", "Teams = game: a,\nb\nplaces: a,\nb\n"][rng.below(3)]
+  teams =
+    ["teams: a, b, c\n", "TEAMS : a,\nb,\nc\n", "teams: a,\nb\n", "teams: a,\nA\n"][rng.below(4)]
+  below = ["Cup = knockout: a,\nc\n", "Solo = game: c\nfields: 2\n", "d, e\n"][rng.below(3)]
+  format = annotated(edit rng, "{above}{teams}{below}".lines())
+  first = format.numbers[above.lines().size]
+  last = format.numbers[above.lines().size + teams.lines().size - 1]
+  noted = format.remarks.filter(each => each.remark.is_numbered and first <= each.line <= last)
+  with_tool(() => {
+    plain = run_with(format.plain, "")
+    expect run_with(format.text, "")
+      == CommandResult { ..plain, stderr: comment_notes("format", noted) + plain.stderr }
   })
 }
