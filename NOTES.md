@@ -18,12 +18,16 @@
 12. A ranking's place gets a name only when no result or `tie in` line still to come could change it.
 13. With a `fields:` line, no round has more games than there are fields, and none is empty.
 14. A valid `fields:` line changes only when and where games are played. The same formats and results are accepted, with the same games, numbers, tables and final places.
+15. A comment never changes the page or the exit status, even one that gets a note.
 
 ## Other rules
 - Two stages run together unless one waits for the whole of the other, even if their rounds happen not to overlap.
 - One team may be in two stages that run together, under two placeholders, if its games are in different rounds. Once `1st in A` has played in Gold, `1st in A` can feed one stage while `winner of Gold` feeds another.
 - Games are numbered by round, and then in the order of the format's stages, so editing a format can renumber them. A result whose teams aren't its game's is refused.
 - The first mistake in either file stops the program, and no fixtures are printed. Notes don't stop it.
+- A file's notes on comments come before its other notes, and before its mistake if it's refused. Only a format that's refused for a control character gets none.
+- A note shows a comment's control characters as `�`.
+- A `teams:` line whose last comma has only comments below it carries on to the end of the file.
 - A team or a stage with no games gets a note. A ranking gets one only if nobody is in it.
 - A result is refused if its game already has one, or if its teams aren't settled yet. There's no forfeit, so enter the score that the league awards.
 - A `tie in` line has to list exactly the teams that are level in a finished group, or in a ranking once all of its teams with that group place are known.

@@ -36,6 +36,10 @@ It exits with 1 for a mistake in either file, 2 for a wrong command line or a fi
 ## Formats
 A format has a `teams:` line and some stages. `title:`, [`fields:`](#fields) and `places:`, the overall finishing order, are optional. Capitals don't matter, and a line that ends with a comma carries on, unless it's the title. A title is one line, and a comma at its end is part of it, and is printed. A `#` starts a comment if it begins the line or has a space on each side, so a team can be `Tigers #2`.
 
+A comment among the teams could hide some of them, as in `teams: Lions, Tigers # 2, Hawks, Owls`, or a carried-on line `#1 Stars,`. So from the `teams:` line to the last line that it carries on to, a comment gets a note on standard error if its first character, after the `#` and any spaces, is a digit from 0 to 9. It's still a comment, and no other comment in a format gets a note.
+
+    fixtures: note: format.txt:1: "# 2, Hawks, Owls" is read as a comment
+
 A stage is `NAME = KIND: ENTRANTS`, with its best seed first. If it has several names, the entrants are dealt out among them in the order A, B, B, A, A, B.
 
 | Kind | Games |
@@ -169,6 +173,7 @@ Checked on every run, with a proof that the check is enough. A format that fails
 
 Only tested:
 - Reading the files, including where a title ends, comparing names, and that no two teams share one.
+- That a comment changes neither the page nor the exit status, and which comments get a note.
 - Giving each stage the kind and the entrants that its line asks for, seeding, who has a bye, labels, and who is at home.
 - That a stage or a ranking waits for everything that it's `after`, and otherwise starts as **Timing** says.
 - That a stage which reuses a place has to wait for the other stage, and isn't just later by chance.

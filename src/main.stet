@@ -6,6 +6,7 @@ import ./progress
 import ./report
 import ./results
 import ./source { Message }
+import ./syntax
 
 // Expands a tournament format into fixtures, and fills them in from the results so far.
 data Options {
@@ -23,6 +24,21 @@ fn read_text(file: cli.File) -> Text {
 
 fn located(file: cli.File, message: Message) -> Text { "{file}:{message.line}: {message.text}" }
 
+fn print_notes(file: cli.File, notes: [Message]) {
+  for note in notes { io.print_error("fixtures: note: {located(file, note)}") }
+}
+
+// The notes on comments come first, since what a comment hides may be the cause of a mistake.
+fn read_tournament(file: cli.File) -> compiler.Tournament {
+  text = read_text(file)
+  {
+    print_notes(file, syntax.comment_notes(text))
+    compiler.compile(text)
+  } catch e {
+    fail Failure.mistake(located(file, e))
+  }
+}
+
 fn read_progress(tournament: compiler.Tournament, named: cli.File?) -> progress.Progress {
   file = named else return progress.Progress.before_kickoff(tournament)
   text = read_text(file)
@@ -30,11 +46,8 @@ fn read_progress(tournament: compiler.Tournament, named: cli.File?) -> progress.
 }
 
 fn run(options: Options) {
-  format = read_text(options.format)
-  tournament = compiler.compile(format) catch e { fail Failure.mistake(located(options.format, e)) }
-  for note in tournament.notes {
-    io.print_error("fixtures: note: {located(options.format, note)}")
-  }
+  tournament = read_tournament(options.format)
+  print_notes(options.format, tournament.notes)
 
   page = report.page(tournament, read_progress(tournament, options.results))
   io.with_stdout(add => add(page)) catch e {

@@ -775,6 +775,23 @@ test "a comment that may hide teams gets a note" with scenarios {
   })
 }
 
+test "the note is given even if the format is then refused" with scenarios {
+  with_tool(() => {
+    expect run_with("teams: Lions, Tigers # 2, Hawks\nFinal = game: Lions, Hawks", "")
+      == CommandResult {
+        exit_code: 1,
+        stderr: comment_note("format", 1, "# 2, Hawks")
+          + "fixtures: format:2: \"Hawks\" isn't a team, or a place like \"winner of Group A\"\n",
+      }
+
+    expect run_with("Final = game: all teams\nteams: Lions,\n#1 Stars", "") == CommandResult {
+      exit_code: 1,
+      stderr: comment_note("format", 3, "#1 Stars")
+        + "fixtures: format:2: a name is missing, or there's a spare comma\n",
+    }
+  })
+}
+
 // Comments, each with how a note would quote it.
 table Remark  | written: Str                | quoted: Str                      | is_numbered: Bool {
   number      | "#1 Stars,"                 | "#1 Stars,"                      | true

@@ -1,21 +1,30 @@
 // What format files and results files share: lines, comments, names and messages.
+import printf
 import unicode
 
 // A mistake that stops the program, or a note that doesn't.
 pub data Message { line: Int, text: Text }
 
-// `text` has no comment, and has one space between words.
-pub data Line { number: Int, text: Text }
+// `text` has no comment, and has one space between words. It carries on as far as `last_number`.
+pub data Line { number: Int, last_number: Int, text: Text }
 
 pub fn Line.mistake(self, text: Str) -> Message { Message { line: @number, text } }
+
+// `text` begins with the #, and has one space between words.
+pub data Comment { line: Int, text: Text }
+
+// A comment is never refused, so it may have control characters.
+pub fn Comment.note(self) -> Message {
+  Message { line: @line, text: "\"{printf.replace_control_chars(@text)}\" is read as a comment" }
+}
 
 // Leaves out blank lines. A line that ends with a comma is joined to the next, unless it
 // `stands_alone`.
 pub fn lines(file: Str, stands_alone: fn(Str) -> Bool = no_line) -> List<Line> {
-  text = with_plain_line_breaks(file.trim_prefix("\u{feff}"))
+  text = plain_text(file)
   var found = List<Line>(), may_carry_on = false
   for index, raw in text.lines() {
-    line = Line { number: index + 1, text: without_comment(raw) }
+    line = Line { number: index + 1, last_number: index + 1, text: cut_comment(raw).0 }
     if line.text.is_empty() { continue }
     if line.text.char_list().any(char => char.is_unsafe_to_print()) {
       fail line.mistake("this line has a control character in it")
@@ -23,6 +32,7 @@ pub fn lines(file: Str, stands_alone: fn(Str) -> Bool = no_line) -> List<Line> {
 
     if may_carry_on and edit found.last() is some(previous) and previous.text.ends_with(",") {
       previous.text.add(" {line.text}")
+      previous.last_number = line.number
     } else {
       may_carry_on = not stands_alone(line.text)
       found.push(line)
@@ -34,8 +44,21 @@ pub fn lines(file: Str, stands_alone: fn(Str) -> Bool = no_line) -> List<Line> {
 
 pub fn no_line(_line: Str) -> Bool { false }
 
-// Turns each of Unicode's other line breaks into LF.
-fn with_plain_line_breaks(take text: Text) -> Text {
+pub fn comments(file: Str) -> List<Comment> {
+  text = plain_text(file)
+  var found = List<Comment>()
+  for index, raw in text.lines() {
+    if raw.has('#') and cut_comment(raw).1 is some(comment) {
+      found.push(Comment { line: index + 1, text: comment })
+    }
+  }
+
+  found
+}
+
+// Drops any byte-order mark, and turns each of Unicode's other line breaks into LF.
+fn plain_text(file: Str) -> Text {
+  var text: Text = file.trim_prefix("\u{feff}")
   for ending in ["\r\n", "\r", "\u{b}", "\u{c}", "\u{85}", "\u{2028}", "\u{2029}"] {
     text = text.replace(ending, "\n")
   }
@@ -44,10 +67,11 @@ fn with_plain_line_breaks(take text: Text) -> Text {
 }
 
 // After the start of a line, a comment's # has to stand alone, so that a team can be "Tigers #2".
-fn without_comment(line: Str) -> Text {
-  if unicode.trim(line).starts_with("#") { return "" }
+fn cut_comment(line: Str) -> (Text, Text?) {
   words = unicode.words(line)
-  words[..words.find_where(word => word == "#") else words.size].join(" ")
+  if unicode.trim(line).starts_with("#") { return ("", words.join(" ")) }
+  start = words.find_where(word => word == "#") else return (words.join(" "), none)
+  (words[..start].join(" "), words[start..].join(" "))
 }
 
 // Names are compared by this, so that capitals don't matter.
@@ -60,16 +84,18 @@ pub fn counting_number(word: Str) -> Size? {
 }
 
 test "comments and blank lines go, and a comma continues a line" {
-  expect lines("\u{feff}#note\r\n a,  # one\n\n\tTigers  #2\nc")
-    == [Line { number: 2, text: "a, Tigers #2" }, Line { number: 5, text: "c" }]
+  expect lines("\u{feff}#note\r\n a,  # one\n\n\tTigers  #2\nc") == [
+    Line { number: 2, last_number: 4, text: "a, Tigers #2" },
+    Line { number: 5, last_number: 5, text: "c" },
+  ]
   expect lines("a\nb\u{1b}[0m") fails Message { line: 2, .. }
 }
 
 test "each of Unicode's line breaks ends a line, and its comment" {
   ending = each("\n", "\r\n", "\r", "\u{b}", "\u{c}", "\u{85}", "\u{2028}", "\u{2029}")
   expect lines(["# note", "a # note", "", "b,", "c", "d"].join(ending)) == [
-    Line { number: 2, text: "a" },
-    Line { number: 4, text: "b, c" },
-    Line { number: 6, text: "d" },
+    Line { number: 2, last_number: 2, text: "a" },
+    Line { number: 4, last_number: 5, text: "b, c" },
+    Line { number: 6, last_number: 6, text: "d" },
   ]
 }

@@ -60,7 +60,23 @@ pub fn parse(file: Str) -> Format {
   format
 }
 
-fn is_title(line: Str) -> Bool { line.cut(':').0.trim().equals_no_case_ascii("title") }
+// A comment among the teams that begins with a number may have been meant as part of a name.
+pub fn comment_notes(file: Str) -> List<Message> {
+  lines = source.lines(file, stands_alone: is_title)
+  teams = lines.first_where(line => has_heading(line.text, "teams")) else return []
+  runs_to_end = teams.text.ends_with(",")
+  source.comments(file)
+    .filter(comment => comment.line >= teams.number)
+    .filter(comment => comment.line <= teams.last_number or runs_to_end)
+    .filter(comment => comment.text[1..].trim_start().get(0) is some('0'..='9'))
+    .map(comment => comment.note())
+}
+
+fn is_title(line: Str) -> Bool { has_heading(line, "title") }
+
+fn has_heading(line: Str, heading: Str) -> Bool {
+  line.cut(':').0.trim().equals_no_case_ascii(heading)
+}
 
 fn unrecognized(line: Line) -> Message {
   line.mistake(
