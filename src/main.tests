@@ -792,6 +792,36 @@ test "the note is given even if the format is then refused" with scenarios {
   })
 }
 
+const four_ranked = """
+  teams: Lions, Tigers, Bears, Wolves
+  A, B = round robin: all teams
+  Overall = ranking: all in A, all in B
+  Final = game: 1st to 2nd in Overall
+
+  """
+
+test "a result that's read as a comment gets a note, even if another is then refused"
+    with scenarios {
+  with_tool(() => {
+    expect run_with(
+      "teams: Lions, Tigers\nFinal = game: all teams\n",
+      "# Saturday\n#1: Lions 2-1 Tigers\n",
+    )
+      == CommandResult {
+        stdout: "Round 1\n  1  Final  Lions  v  Tigers\n",
+        stderr: comment_note("scores", 2, "#1: Lions 2-1 Tigers"),
+      }
+
+    scores = "#1: Lions 2-0 Wolves\n2: Tigers 1-0 Bears\n3: Lions 1-0 Tigers\n"
+    expect run_with(four_ranked, scores) == CommandResult {
+      exit_code: 1,
+      stderr: comment_note("scores", 1, "#1: Lions 2-0 Wolves")
+        + "fixtures: scores:3: game 3 can't have a result yet: "
+        + "the results don't yet say who is 1st in Overall\n",
+    }
+  })
+}
+
 // Comments, each with how a note would quote it.
 table Remark  | written: Str                | quoted: Str                      | is_numbered: Bool {
   number      | "#1 Stars,"                 | "#1 Stars,"                      | true
