@@ -895,3 +895,25 @@ test "a format's comments change nothing, but for a note on each numbered one am
       == CommandResult { ..plain, stderr: comment_notes("format", noted) + plain.stderr }
   })
 }
+
+test "comments in the results change nothing, but for a note on each that begins like #1" (
+  seed: u32,
+) with scenarios {
+  var rng = random.new(seed)
+  played = "1: Lions 1-1 Wolves\ntie in A: Lions,\nWolves\n2: Tigers 1-0 Bears\n"
+  endings = [
+    "",
+    "3: Lions 1-1 Tigers,\n4-3 on penalties",
+    "3: Lions 1-0 Bears",
+    "tie in B: Tigers, Bears",
+    "Lions won",
+    "3: Lions 1-0 Tigers\u{1b}",
+  ]
+  scores = annotated(edit rng, "{played}{endings[rng.below(endings.size)]}".lines())
+  noted = scores.remarks.filter(each => each.remark is :number | :game | :zero | :controls)
+  with_tool(() => {
+    plain = run_with(four_ranked, scores.plain)
+    expect run_with(four_ranked, scores.text)
+      == CommandResult { ..plain, stderr: comment_notes("scores", noted) + plain.stderr }
+  })
+}
