@@ -98,6 +98,8 @@ Write a line for each game that's been played, in any order, with its number and
     7: Lions 0-1 Wolves
     13: Wolves 1-1 Bears, 4-3 on penalties
 
+Comments are as in a format. A line that begins, after any spaces, with a `#` and then a digit straight away gets the note that it's read as a comment, since `#1: Lions 2-1 Tigers` leaves game 1 unplayed. No other comment in the results gets one, so to take a result back quietly, write `# 1: Lions 2-1 Tigers`.
+
 A drawn game outside a round robin needs its penalties. In a round robin, a win is 3 points and a draw is 1. Teams are ranked by points, goal difference and goals scored, and then by the same three in the games among those who are still level. Places fill in when the group's last result arrives. If teams are level even then, their places stay open until you put them in order:
 
     tie in Group B: Otters, Bears

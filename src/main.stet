@@ -42,6 +42,7 @@ fn read_tournament(file: cli.File) -> compiler.Tournament {
 fn read_progress(tournament: compiler.Tournament, named: cli.File?) -> progress.Progress {
   file = named else return progress.Progress.before_kickoff(tournament)
   text = read_text(file)
+  print_notes(file, results.comment_notes(text))
   progress.apply(tournament, results.parse(text)) catch e { fail Failure.mistake(located(file, e)) }
 }
 

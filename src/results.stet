@@ -39,6 +39,13 @@ pub fn parse(file: Str) -> Results {
   results
 }
 
+// "#1: Lions 2-1 Tigers" may have been meant as game number 1. With a space, it's been taken back.
+pub fn comment_notes(file: Str) -> List<source.Message> {
+  source.comments(file)
+    .filter(comment => comment.text.get(1) is some('0'..='9'))
+    .map(comment => comment.note())
+}
+
 fn not_a_result(line: Line) -> source.Message {
   line.mistake(
     "expected a result like \"7: Lions 2-1 Tigers\" or \"7: Lions 1-1 Tigers, 4-3 on penalties\""
