@@ -917,3 +917,31 @@ test "comments in the results change nothing, but for a note on each that begins
       == CommandResult { ..plain, stderr: comment_notes("scores", noted) + plain.stderr }
   })
 }
+
+test "a ranking's good tie line isn't blamed for a group's typo" with scenarios {
+  scores = """
+    1: Lions 1-1 Wolves
+    2: Tigers 1-1 Bears
+    tie in Overall: Lions, Tigers
+    tie in A: Lions, Wolfs
+    tie in B: Tigers, Bears
+    """
+  stderr = "fixtures: scores:4: no finished group called \"A\" has a tie between just these teams\n"
+  with_tool(() => {
+    expect run_with(four_ranked, scores) == CommandResult { exit_code: 1, stderr }
+  })
+}
+
+test "a ranking's tie line that settles nothing is told that it may be waiting" with scenarios {
+  scores = """
+    1: Lions 1-1 Wolves
+    2: Tigers 1-1 Bears
+    tie in Overall: Lions, Tigers
+    tie in B: Tigers, Bears
+    """
+  stderr = "fixtures: scores:3: the ranking \"Overall\" has no tie between just these teams, "
+    + "or still waits for a group's result or \"tie in\" line\n"
+  with_tool(() => {
+    expect run_with(four_ranked, scores) == CommandResult { exit_code: 1, stderr }
+  })
+}
