@@ -255,7 +255,7 @@ fn check_blame(
   var lines = season.lines() + [early], culprits = List<Text>()
   for _ in 0..rng.below(4) {
     tie = mistyped(edit rng, format, rng.choice(known.open_ties) else break)
-    line = Season { ties: [tie] }.lines()[0]
+    line = tie.line()
     lines.push(line)
     if not tied_groups.is_empty() and not other_groups.has(tie.group.lower_ascii()) {
       culprits.push(line)
@@ -342,5 +342,63 @@ test "the early results get plenty of each message" {
   for _ in 0..30 { messages += check_early_results(edit rng) }
   for phrase in ["no finished group", "is tied, and needs", "don't yet say"] {
     expect messages.count(message => message.contains(phrase)) >= 50
+  }
+}
+
+fn Tie.line(self) -> Text { Season { ties: [self] }.lines()[0] }
+
+fn Tie.names_ranking(self, format: Format) -> Bool {
+  format.stages.any(stage => stage.is_ranking and stage.name == @group.lower_ascii())
+}
+
+fn Tie.complaint(self, format: Format) -> Text {
+  if not @names_ranking(format) {
+    return "no finished group called \"{@group}\" has a tie between just these teams"
+  }
+
+  "the ranking \"{@group}\" has no tie between just these teams, "
+    + "or still waits for a group's result or \"tie in\" line"
+}
+
+// As the season goes on, other tie lines come to depend on each line, and then results do.
+test "a tie line with a misspelt team is the mistake, wherever it stands" (seed: u32) {
+  var rng = random.new(seed), season = Season {}
+  format = if rng.below(4) > 0 { random_ranked_format(edit rng) } else { groups_into_groups(8) }
+  tournament = compile(format.text)
+  for _ in 0..10 {
+    play_some_draws(edit rng, format, work_out(format, season), edit season)
+    for at in 0..season.ties.size {
+      var slipped = copy season
+      edit team = slipped.ties[at].order[rng.below(season.ties[at].order.size)]
+      other = format.teams[rng.below(format.teams.size)]
+      team = if other == team or rng.below(2) == 0 { "{team}x" } else { other }
+
+      var lines = slipped.lines()
+      rng.shuffle(edit lines)
+      message = refusal(tournament, lines)
+      expect lines[message.line - 1] == slipped.ties[at].line()
+      expect message.text == slipped.ties[at].complaint(format)
+    }
+  }
+}
+
+test "of several lines that settle nothing, a ranking's is the last to be blamed" (seed: u32) {
+  var rng = random.new(seed), season = Season {}
+  format = random_ranked_format(edit rng)
+  tournament = compile(format.text)
+  for _ in 0..10 {
+    known = work_out(format, season)
+    if rng.choice(known.open_ties) is some(open) {
+      spare = List.filled_by(1 + rng.below(4), _ => mistyped(edit rng, format, open))
+      var lines = season.lines() + spare.map(tie => tie.line())
+      rng.shuffle(edit lines)
+      in_order = lines.flat_map(line => spare.filter(tie => tie.line() == line))
+      blamed = in_order.first_where(tie => not tie.names_ranking(format)) else in_order[0]
+      message = refusal(tournament, lines)
+      expect lines.find(blamed.line()) == message.line - 1
+      expect message.text == blamed.complaint(format)
+    }
+
+    play_some_draws(edit rng, format, known, edit season)
   }
 }
