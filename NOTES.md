@@ -19,6 +19,7 @@
 13. With a `fields:` line, no round has more games than there are fields, and none is empty.
 14. A valid `fields:` line changes only when and where games are played. The same formats and results are accepted, with the same games, numbers, tables and final places.
 15. A comment never changes the page or the exit status, even one that gets a note.
+16. If the only slip in the results is a misspelt team in a `tie in` line, that line is reported, wherever it stands.
 
 ## Other rules
 - Two stages run together unless one waits for the whole of the other, even if their rounds happen not to overlap.

@@ -104,7 +104,7 @@ A drawn game outside a round robin needs its penalties. In a round robin, a win 
 
     tie in Group B: Otters, Bears
 
-A `tie in` line that settles nothing is a mistake. If a result is held up by an open tie, you're shown the first such line that names that group, or names no group or ranking at all. If there's none, you're asked to add one.
+A `tie in` line that settles nothing is a mistake. If a result is held up by an open tie, you're shown the first such line that names that group, or names no group or ranking at all. If there's none, you're asked to add one. If no result is refused, you're shown the first such line that doesn't name a ranking, since a ranking's line may only be waiting for a group's. If they all name rankings, you're shown the first.
 
 ## Rankings
 A `ranking` compares teams across groups, to find the best runner-up or to seed a bracket by the teams' records. In examples/eleven-teams.txt, A has three teams, and B and C have four each:
@@ -183,7 +183,7 @@ Only tested:
 - That a `fields:` line changes neither what's accepted nor the notes, tables and final places, and the numbering of the fields.
 - That a ranking takes only groups' places, has a place for each of them, and numbers them from 1st, and that its table shows the records that it compared.
 - That a table lists every team in order, and that the final places are those that `places:` asks for, with a note if they leave a team out.
-- Which line a mistake is reported at, and that it's never a `tie in` line that settles a tie.
+- Which line a mistake is reported at: that it's never a `tie in` line that settles a tie, and that it's the `tie in` line with a misspelt team, if that's the only slip.
 - Printing, including putting each place's team or placeholder on the page, and the messages.
 
 The tests include two slow, plain models. One says what a random format's fixtures should be, or why it should be refused. The other says what the whole page should be as random results arrive, change and are taken back. Another test plays random formats to the end, and checks the rules on the teams that meet.

@@ -1,7 +1,7 @@
 // Applies results to the fixtures, and fills each slot that they settle.
 import ./compiler { Tournament }
 import ./draw { Slot, is_outcome }
-import ./layout { Game }
+import ./layout { Game, Kind }
 import ./names { Names }
 import ./outcome {
   are_credited, are_earned, are_open_from, are_ranked, are_tallied, are_tallies,
@@ -88,7 +88,7 @@ pub fn apply(tournament: Tournament, reported: Results) -> Progress {
 
     score = reported.scores.get(at + 1) else continue
     if progress.mistyped_tie(tournament, game, reported.ties) is some(tie) {
-      fail settles_nothing(tie)
+      fail settles_nothing(tournament, tie)
     }
 
     scores = progress.checked_result(tournament, game, at + 1, score)
@@ -103,8 +103,8 @@ pub fn apply(tournament: Tournament, reported: Results) -> Progress {
     }
   }
 
-  for at, tie in reported.ties {
-    if not progress.used_ties.has(at) { fail settles_nothing(tie) }
+  if progress.spare_tie(tournament, reported.ties) is some(tie) {
+    fail settles_nothing(tournament, tie)
   }
 
   rank_unfinished(tournament, edit progress.groups)
@@ -113,11 +113,33 @@ pub fn apply(tournament: Tournament, reported: Results) -> Progress {
   progress
 }
 
-fn settles_nothing(tie: TieLine) -> Message {
-  Message {
-    line: tie.line,
-    text: "no finished group called \"{tie.group}\" has a tie between just these teams",
+// Finds the first line that settled nothing. A ranking's lines come last, since one of those may be
+// right, and only waiting for a group whose own line is wrong.
+fn Progress.spare_tie(self, tournament: Tournament, ties: [TieLine]) -> TieLine? {
+  rankings = stage_keys(tournament, [:ranking])
+  var for_ranking: TieLine? = none
+  for at, tie in ties {
+    if @used_ties.has(at) { continue }
+    if not rankings.has(key(tie.group)) { return tie }
+    if for_ranking is none { for_ranking = tie }
   }
+
+  for_ranking
+}
+
+fn settles_nothing(tournament: Tournament, tie: TieLine) -> Message {
+  text = if stage_keys(tournament, [:ranking]).has(key(tie.group)) {
+    "the ranking \"{tie.group}\" has no tie between just these teams, "
+      + "or still waits for a group's result or \"tie in\" line"
+  } else {
+    "no finished group called \"{tie.group}\" has a tie between just these teams"
+  }
+
+  Message { line: tie.line, text }
+}
+
+fn stage_keys(tournament: Tournament, kinds: [Kind]) -> Set<Text> {
+  Set.of(tournament.origins.filter(stage => kinds.has(stage.kind)).map(stage => key(stage.name)))
 }
 
 fn rank_unfinished(tournament: Tournament, edit groups: Map<Size, Group>) {
@@ -294,9 +316,7 @@ fn Progress.mistyped_tie(self, tournament: Tournament, game: Game, ties: [TieLin
     .map(place => key(@table_name(place)))
   if tied.is_empty() { return none }
 
-  stages =
-    tournament.origins.filter(stage => stage.kind is :round_robin | :double_round_robin | :ranking)
-  groups = Set.of(stages.map(stage => key(stage.name)))
+  groups = stage_keys(tournament, [:round_robin, :double_round_robin, :ranking])
   for at, tie in ties {
     if @used_ties.has(at) { continue }
     named = key(tie.group)

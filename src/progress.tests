@@ -177,10 +177,12 @@ test "a ranking's tie line has to list just the teams that are level in it" {
     all_groups + "tie in Overall: Lions, Tigers, Wolves",
     all_groups + "tie in Overall: Wolves",
     all_groups + "tie in Overall: Otters, Owls",
-    all_groups + "tie in A: Lions, Tigers",
     all_groups + "tie in Overall: Lions, Tigers\ntie in Overall: Tigers, Lions",
   )
-  expect mistake(ranked, file).starts_with("{file.lines().size}: no finished group called")
+  expect mistake(ranked, file)
+    .starts_with("{file.lines().size}: the ranking \"Overall\" has no tie")
+  expect mistake(ranked, all_groups + "tie in A: Lions, Tigers")
+    .starts_with("6: no finished group called")
 }
 
 test "a ranking's open tie is reported as a group's is" {
@@ -188,7 +190,11 @@ test "a ranking's open tie is reported as a group's is" {
   expect mistake(ranked, early + each("", "tie in A: Otters, Owl"))
     == "6: game 7 can't have a result yet: "
       + "2nd in Overall is tied, and needs a \"tie in Overall:\" line"
-  expect mistake(ranked, early + each("tie in Overall: Lions, Tigres", "tie in All: Lions, Tigers"))
+  expect mistake(ranked, early + "tie in OVERALL: Lions, Tigres\ntie in All: Lions, Tigers")
+    .starts_with("7: the ranking \"OVERALL\" has no tie")
+  expect mistake(ranked, early + "tie in Overall: Lions, Tigres")
+    .starts_with("7: the ranking \"Overall\" has no tie")
+  expect mistake(ranked, early + "tie in All: Lions, Tigers")
     .starts_with("7: no finished group called")
 }
 

@@ -332,7 +332,8 @@ test "the early results are often held up by a ranking's own tie" {
     messages += check_early_results(edit rng, with_rankings: true)
   }
 
-  for phrase in ["no finished group called \"ranking", "needs a \"tie in ranking"] {
+  // The first is a bad line that was meant for a ranking, even if it has misspelt that name.
+  for phrase in ["\"ranking #", "needs a \"tie in ranking"] {
     expect messages.count(message => message.contains(phrase)) >= 20
   }
 }
