@@ -20,6 +20,7 @@
 14. A valid `fields:` line changes only when and where games are played. The same formats and results are accepted, with the same games, numbers, tables and final places.
 15. A comment never changes the page or the exit status, even one that gets a note.
 16. If the only slip in the results is a misspelt team in a `tie in` line, that line is reported, wherever it stands.
+17. Writing a team's name in capitals or small letters, the English way or the Turkish, never changes which team it means.
 
 ## Other rules
 - Two stages run together unless one waits for the whole of the other, even if their rounds happen not to overlap.
@@ -52,6 +53,7 @@
 - When an entrant in the middle of a list doesn't exist, the later ones move up, and the best seeds have the byes.
 - A bracket with no quarterfinals has no `quarterfinal winners`, and a note says so.
 - `loser of X` and `winner of X` are refused if X has several.
-- A name can't have a comma, a colon or a `#` that stands alone, and a team's can't read as a placeholder. No two teams can share a name, and nor can two stages or games.
+- A name can't have a comma, a colon or a `#` that stands alone, and a team's can't read as a placeholder, even in other capitals, as `wınner of A` would. No two teams can share a name, and nor can two stages or games.
+- İ and ı count as i only in names. The language's own words, such as `tie in` and `winner of`, need I or i.
 - Points and tie-breaks are as README.md gives them. A format can't change them.
 - A group's table is printed once it has a result.

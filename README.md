@@ -40,6 +40,8 @@ A comment among the teams could hide some of them, as in `teams: Lions, Tigers #
 
     fixtures: note: format.txt:1: "# 2, Hawks, Owls" is read as a comment
 
+Wherever names are compared, in either file, I, i, İ and ı count as one letter, so `KADIKÖY` means Kadıköy, and `izmir` means İzmir. Two teams, or two stages, whose names differ only in those letters share a name, and are refused. Names are printed as the format writes them.
+
 A stage is `NAME = KIND: ENTRANTS`, with its best seed first. If it has several names, the entrants are dealt out among them in the order A, B, B, A, A, B.
 
 | Kind | Games |
@@ -174,7 +176,7 @@ Checked on every run, with a proof that the check is enough. A format that fails
 - If a place feeds two stages, or rankings could send it to both, every game of one is in an earlier round than every game of the other. This goes by places, so `1st in A` and `winner of Gold` count as two, even if one team takes both.
 
 Only tested:
-- Reading the files, including where a title ends, comparing names, and that no two teams share one.
+- Reading the files, including where a title ends, comparing names in English or Turkish capitals, and that no two teams share one.
 - That a comment changes neither the page nor the exit status, and which comments get a note.
 - Giving each stage the kind and the entrants that its line asks for, seeding, who has a bye, labels, and who is at home.
 - That a stage or a ranking waits for everything that it's `after`, and otherwise starts as **Timing** says.

@@ -74,8 +74,23 @@ fn cut_comment(line: Str) -> (Text, Text?) {
   (words[..start].join(" "), words[start..].join(" "))
 }
 
-// Names are compared by this, so that capitals don't matter.
-pub fn key(name: Str) -> Text { unicode.name_key(name) }
+// Names are compared by this, so that capitals don't matter. English pairs I with i, while Turkish
+// pairs I with ı and İ with i, so all four count as one letter.
+pub fn key(name: Str) -> Text { without_dots_on_i(unicode.name_key(name.replace("ı", "i"))) }
+
+const dot_above = '\u{307}'
+
+// In small letters, İ becomes an i and a separate dot, which may come after other accents.
+fn without_dots_on_i(take name: Text) -> Text {
+  if name.bytes.is_ascii() { return name }
+  var kept = "", is_on_i = false
+  for char in unicode.nfd(name).char_list() {
+    if unicode.category(char) != :nonspacing_mark { is_on_i = char == 'i' }
+    if not (is_on_i and char == dot_above) { kept.push_char(char) }
+  }
+
+  kept
+}
 
 // A whole number from 1 up, in digits alone.
 pub fn counting_number(word: Str) -> Size? {

@@ -117,7 +117,8 @@ fn team_names(line: Line, text: Str) -> List<Text> {
       )
     }
 
-    if entry.parse(name) is not :team(_) {
+    // This goes by the key, since a later line may write the name in another case.
+    if entry.parse(key(name)) is not :team(_) {
       fail line.mistake("\"{name}\" can't be a team's name, since it reads as a placeholder")
     }
 
