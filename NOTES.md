@@ -1,8 +1,5 @@
 # Notes
 
-## Open questions
-- With `fields:`, may a stage start on a spare field before all the stages that it takes from have ended? With four groups, `1st in A` v `2nd in B` could be played beside D's last game. For now the stage waits, as it does without the line, which can make the day longer.
-
 ## Rules that must always hold
 1. Every pair in a single round robin meets exactly once.
 2. No team plays twice in a round, or plays itself, whatever the results are.
@@ -25,6 +22,7 @@
 ## Other rules
 - Two stages run together unless one waits for the whole of the other, even if their rounds happen not to overlap.
 - One team may be in two stages that run together, under two placeholders, if its games are in different rounds. Once `1st in A` has played in Gold, `1st in A` can feed one stage while `winner of Gold` feeds another.
+- A place that feeds a stage which isn't played still counts as feeding it.
 - Games are numbered by round, and then in the order of the format's stages, so editing a format can renumber them. A result whose teams aren't its game's is refused.
 - The first mistake in either file stops the program, and no fixtures are printed. Notes don't stop it.
 - A file's notes on comments come before its other notes, and before its mistake if it's refused. Only a format that's refused for a control character gets none.
@@ -43,10 +41,12 @@
 - A format is refused if two entrants of one line could turn out to be the same team, as Lions and the winner of Lions' group could.
 - Without a `fields:` line, a round has any number of games. Kickoff times aren't assigned.
 - With one, no game moves earlier, or later than it has to. It has to move on, even from a round with a spare field, to keep rules 2, 4 and 5, or if its stage is `after` one that's still playing or takes places from it. The games behind it move too.
+- With `fields:`, a stage waits for all the stages that it takes places from, even if a field is spare.
 - With `fields:`, a stage that takes one game, as in `winner of Opener game 1`, needn't wait for the rest of Opener, unless a place feeds both stages.
 - `both play in round 4` counts the rounds as they are without the `fields:` line. Such a format is refused even if too few fields would have kept the two games apart.
 - `fields: 03` is three fields.
-- In a round robin the top two seeds meet last, and each team's home and away games differ by at most one.
+- A group's top two seeds meet in its last round, but `fields:` may move that round's other games after theirs.
+- In a round robin, each team's home and away games differ by at most one.
 - A bracket is seeded only by the order of its entrants, and doesn't try to avoid rematches.
 - Only an entry that names a number of entrants can add byes, as `4th in X`, `seeds 1 to 8` and `loser of X` do. `losers of X` and `3rd to last in X` are just whoever there is.
 - A team that has a bye and then loses is a round 2 loser, and not one of the `round 1 losers`.
