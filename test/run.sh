@@ -20,6 +20,12 @@ awk '$2 == "League" { print $1 ": Team", $4, ($4 < $7 ? "1-0" : "0-1"), "Team", 
 grep -Eq 'Cup round 1 game 1 +Team 57 +v +Team 200$' out
 grep -Eq 'Cup round 2 game 1 +Team 1 +v +winner of Cup round 1 game 72$' out
 
+# With a # before each result, nothing is played, and each gets its note.
+sed 's/^/#/' results > numbered
+"$PROGRAM" large numbered > unplayed 2> notes
+"$PROGRAM" large | cmp - unplayed
+test "$(grep -c 'is read as a comment$' notes)" = 19900
+
 # With fields, the same results give the same games and table, and no team plays twice in a round.
 unscheduled() { sed -E '/^(Round [0-9]+)?$/d; s/ Field [0-9]+ //; s/ +/ /g' "$1"; }
 unscheduled out > games
