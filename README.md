@@ -1,6 +1,6 @@
 # fixtures
 
-Describe a tournament in a few lines, and `fixtures` prints its games, round by round. Give it the results so far, and it replaces placeholders such as "2nd in Group B" with teams.
+Describe a tournament in a few lines, and `fixtures` prints its games, round by round. Give it the results so far, and it replaces placeholders such as "2nd in Group B" with teams. It doesn't set kickoff times.
 
     stet build -o tmp/fixtures
     tmp/fixtures examples/spring-cup.txt
@@ -80,7 +80,7 @@ If you have only a few fields, say how many, from 1 to 99 in digits, on one line
 
     fields: 3
 
-A round then has at most that many games. Those that don't fit, the last in the round, move to the start of the next, and may push that round's games on in turn. Rounds are added at the end as needed. Each game shows its field, counted from 1 in each round. With two groups of four, game 4 has moved here from round 1:
+Without that line, a round may have any number of games. With it, a round has at most that many. Those that don't fit, the last in the round, move to the start of the next, and may push that round's games on in turn. Rounds are added at the end as needed. Each game shows its field, counted from 1 in each round. With two groups of four, game 4 has moved here from round 1:
 
     Round 2
        4  Field 1  B         Tigers  v  Kites
@@ -102,11 +102,11 @@ Write a line for each game that's been played, in any order, with its number and
 
 Comments are as in a format. A line that begins, after any spaces, with a `#` and then a digit straight away gets the note that it's read as a comment, since `#1: Lions 2-1 Tigers` leaves game 1 unplayed. No other comment in the results gets one, so to take a result back quietly, write `# 1: Lions 2-1 Tigers`.
 
-A drawn game outside a round robin needs its penalties. In a round robin, a win is 3 points and a draw is 1. Teams are ranked by points, goal difference and goals scored, and then by the same three in the games among those who are still level. Places fill in when the group's last result arrives. If teams are level even then, their places stay open until you put them in order:
+A drawn game outside a round robin needs its penalties. In a round robin, a win is 3 points and a draw is 1. Teams are ranked by points, goal difference and goals scored, and then by the same three in the games among those who are still level. A format can't change this. Places fill in when the group's last result arrives. If teams are level even then, their places stay open until you put them in order:
 
     tie in Group B: Otters, Bears
 
-A `tie in` line that settles nothing is a mistake. If a result is held up by an open tie, you're shown the first such line that names that group, or names no group or ranking at all. If there's none, you're asked to add one. If no result is refused, you're shown the first such line that doesn't name a ranking, since a ranking's line may only be waiting for a group's. If they all name rankings, you're shown the first.
+A `tie in` line that settles nothing is a mistake, and so is a result for a game that still waits for a tie to be settled.
 
 ## Rankings
 A `ranking` compares teams across groups, to find the best runner-up or to seed a bracket by the teams' records. In examples/eleven-teams.txt, A has three teams, and B and C have four each:
