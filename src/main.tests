@@ -956,3 +956,241 @@ test "a name in Turkish capitals is the same name" with scenarios {
     }
   })
 }
+
+test "a placement fills in as its games are played" with scenarios {
+  format = """
+    teams: Lions, Tigers, Bears, Wolves, Hawks, Otters
+    Cup = placement: all teams
+    places: all in Cup
+    """
+  scores = """
+    1: Otters 1-1 Bears, 4-2 on penalties
+    2: Wolves 2-0 Hawks
+    3: Hawks 0-1 Bears
+    4: Lions 3-0 Wolves
+    """
+  stdout = """
+    Round 1
+      1  Cup quarterfinal 1                     Bears  1-1  Otters                     2-4 on penalties
+      2  Cup quarterfinal 2                    Wolves  2-0  Hawks
+
+    Round 2
+      3  Cup 5th place game                     Hawks  0-1  Bears
+      4  Cup semifinal 1                        Lions  3-0  Wolves
+      5  Cup semifinal 2                       Tigers   v   Otters
+
+    Round 3
+      6  Cup 3rd place game  loser of Cup semifinal 2   v   Wolves
+      7  Cup final                              Lions   v   winner of Cup semifinal 2
+
+    Final places
+      1st  winner of Cup final
+      2nd  loser of Cup final
+      3rd  winner of Cup 3rd place game
+      4th  loser of Cup 3rd place game
+      5th  Bears
+      6th  Hawks
+
+    """
+  with_tool(() => { expect run_with(format, scores) == CommandResult { stdout } })
+}
+
+test "a playoff's byes go through to a cup, and give a plate no losers" with scenarios {
+  format = """
+    teams: Lions, Tigers, Bears, Wolves, Hawks, Otters
+    Opener = playoff: seeds 1 to 8
+    Cup = knockout: winners of Opener
+    Plate = knockout: losers of Opener
+    """
+  stdout = """
+    Round 1
+      1  Opener game 1                        Bears  v  Otters
+      2  Opener game 2                       Wolves  v  Hawks
+
+    Round 2
+      3  Cup semifinal 1                      Lions  v  winner of Opener game 2
+      4  Cup semifinal 2                     Tigers  v  winner of Opener game 1
+      5  Plate final         loser of Opener game 2  v  loser of Opener game 1
+
+    Round 3
+      6  Cup final        winner of Cup semifinal 1  v  winner of Cup semifinal 2
+
+    """
+  stderr = "fixtures: note: format:2: the tournament has 6 teams, so nobody is 8th\n"
+  with_tool(() => {
+    expect run_with(format, "") == CommandResult { stdout, stderr }
+  })
+}
+
+test "a finished group's table splits level teams by their own game, and fills the finals"
+    with scenarios {
+  format = """
+    teams: Lions, Tigers, Bears, Wolves
+    League = round robin: all teams
+    Final = game: 1st to 2nd in League
+    Bronze = game: 3rd to 4th in League
+    """
+  scores = """
+    1: Tigers 0-1 Bears
+    2: Lions 1-0 Wolves
+    3: Bears 0-1 Lions
+    4: Wolves 0-1 Tigers
+    5: Lions 0-1 Tigers
+    6: Bears 0-1 Wolves
+    """
+  stdout = """
+    Round 1
+      1  League  Tigers  0-1  Bears
+      2  League   Lions  1-0  Wolves
+
+    Round 2
+      3  League   Bears  0-1  Lions
+      4  League  Wolves  0-1  Tigers
+
+    Round 3
+      5  League   Lions  0-1  Tigers
+      6  League   Bears  0-1  Wolves
+
+    Round 4
+      7  Final   Tigers   v   Lions
+      8  Bronze  Wolves   v   Bears
+
+    League
+                   P  W  D  L  GF  GA  GD  Pts
+      1st  Tigers  3  2  0  1   2   1  +1    6
+      2nd  Lions   3  2  0  1   2   1  +1    6
+      3rd  Wolves  3  1  0  2   1   2  -1    3
+      4th  Bears   3  1  0  2   1   2  -1    3
+
+    """
+  with_tool(() => { expect run_with(format, scores) == CommandResult { stdout } })
+}
+
+test "an unfinished group's level teams share a place, with no advice yet" with scenarios {
+  format = """
+    teams: Lions, Tigers, Bears, Wolves
+    League = round robin: all teams
+    Final = game: 1st to 2nd in League
+    """
+  scores = """
+    1: Tigers 2-0 Bears
+    2: Lions 2-0 Wolves
+    """
+  stdout = """
+    Round 1
+      1  League         Tigers  2-0  Bears
+      2  League          Lions  2-0  Wolves
+
+    Round 2
+      3  League          Bears   v   Lions
+      4  League         Wolves   v   Tigers
+
+    Round 3
+      5  League          Lions   v   Tigers
+      6  League          Bears   v   Wolves
+
+    Round 4
+      7  Final   1st in League   v   2nd in League
+
+    League (4 games left)
+                    P  W  D  L  GF  GA  GD  Pts
+      1st=  Lions   1  1  0  0   2   0  +2    3
+      1st=  Tigers  1  1  0  0   2   0  +2    3
+      3rd=  Bears   1  0  0  1   0   2  -2    0
+      3rd=  Wolves  1  0  0  1   0   2  -2    0
+
+    """
+  with_tool(() => { expect run_with(format, scores) == CommandResult { stdout } })
+}
+
+test "a stage that takes single games joins the last of the others on a spare field"
+    with scenarios {
+  format = """
+    teams: Lions, Tigers, Bears, Wolves, Hawks, Otters, Kites, Foxes
+    fields: 3
+    Opener = playoff: all teams
+    Extra = game: winner of Opener game 1, winner of Opener game 2
+    """
+  stdout = """
+    Round 1
+      1  Field 1  Opener game 1                    Lions  v  Foxes
+      2  Field 2  Opener game 2                   Tigers  v  Kites
+      3  Field 3  Opener game 3                    Bears  v  Otters
+
+    Round 2
+      4  Field 1  Opener game 4                   Wolves  v  Hawks
+      5  Field 2  Extra          winner of Opener game 1  v  winner of Opener game 2
+
+    """
+  with_tool(() => { expect run_with(format, "") == CommandResult { stdout } })
+}
+
+test "it waits for the others if a team feeds both stages" with scenarios {
+  format = """
+    teams: Lions, Tigers, Bears, Wolves, Hawks, Otters, Kites, Foxes
+    fields: 3
+    Opener = playoff: all teams
+    Extra = game: winner of Opener game 1, Tigers
+    """
+  stdout = """
+    Round 1
+      1  Field 1  Opener game 1                    Lions  v  Foxes
+      2  Field 2  Opener game 2                   Tigers  v  Kites
+      3  Field 3  Opener game 3                    Bears  v  Otters
+
+    Round 2
+      4  Field 1  Opener game 4                   Wolves  v  Hawks
+
+    Round 3
+      5  Field 1  Extra          winner of Opener game 1  v  Tigers
+
+    """
+  with_tool(() => { expect run_with(format, "") == CommandResult { stdout } })
+}
+
+test "a clash is reported in its round without the fields" with scenarios {
+  format = """
+    teams: Lions, Tigers, Bears, Wolves, Hawks, Otters
+    fields: 1
+    A, B = round robin: all teams
+    Gold = game: 1st in A, 1st in B
+    Extra = game after A, B: Lions, Tigers
+    """
+  stderr = "fixtures: format:5: Lions (Extra) and 1st in A (Gold) could be the same team, "
+    + "and both play in round 4. If you mean it to, write \"game after A, B, Gold:\"\n"
+  with_tool(() => {
+    expect run_with(format, "") == CommandResult { exit_code: 1, stderr }
+  })
+}
+
+test "a ranking's bad tie line is blamed for the result that it holds up, and a group's isn't"
+    with scenarios {
+  format = """
+    teams: Lions, Tigers, Bears, Wolves
+    A, B = round robin: all teams
+    Overall = ranking: all in A, all in B
+    Final = game: 1st to 2nd in Overall
+    """
+  scores = """
+    1: Lions 1-0 Wolves
+    2: Tigers 1-0 Bears
+    tie in Overall: Lions, Tigres
+    3: Lions 2-0 Tigers
+    tie in B: Tigers, Bears
+    """
+  stderr = "fixtures: scores:3: the ranking \"Overall\" has no tie between just these teams, "
+    + "or still waits for a group's result or \"tie in\" line\n"
+  with_tool(() => {
+    expect run_with(format, scores) == CommandResult { exit_code: 1, stderr }
+  })
+}
+
+test "a teams line that has lost its colon still gets the note" with scenarios {
+  with_tool(() => {
+    refused = run_with("Teams # 2, Hawks", "")
+    expect refused.exit_code == 1
+    expect refused.stderr.starts_with(
+      comment_note("format", 1, "# 2, Hawks") + "fixtures: format:1: expected"
+    )
+  })
+}
