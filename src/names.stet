@@ -40,3 +40,6 @@ pub fn Names.placeholder(self, slot: Slot) -> Text {
     }
   }
 }
+
+// The name of the group or ranking that a place is in.
+pub fn Names.table_of(self, place: Slot) -> Str { @contests[draw.source(place)].text }

@@ -1,7 +1,9 @@
 // Applies results to the fixtures, and fills each slot that they settle.
+import ./blame
 import ./compiler { Tournament }
 import ./draw { Slot, is_outcome }
-import ./layout { Game, Kind }
+import ./layout { Game }
+import ./mistakes { Objection, refused_result }
 import ./names { Names }
 import ./outcome {
   are_credited, are_earned, are_open_from, are_ranked, are_tallied, are_tallies,
@@ -12,7 +14,7 @@ import ./outcome {
 import ./ranking
 import ./results { Results, ScoreLine, TieLine }
 import ./rules { are_distinct }
-import ./source { Message, key }
+import ./source { key }
 import ./standings { Played, Row, Score, row_count }
 
 // Both scores have the fixture's home team first.
@@ -29,12 +31,53 @@ pub type Progress {
   pub readonly results: Map<Size, GameResult> = Map(),  // by the game's number
   pub readonly groups: Map<Size, Group> = Map(),        // by contest
   pub readonly bands: Map<Size, Band> = Map(),          // by contest, once its teams are known
-  used_ties: Set<Size> = Set(),                         // by position in the results' list
+  pub readonly used_ties: Set<Size> = Set(),            // by position in the results' list
 }
 
 // The team in a slot, or its placeholder if that isn't settled.
 pub fn Progress.name(self, slot: Slot) -> Text {
   if @holders.get(slot) is some(seed) { @names.teams[seed] } else { @names.placeholder(slot) }
+}
+
+fn Progress.knows_teams(self, game: Game) -> Bool {
+  @holders.has(game.home) and @holders.has(game.away)
+}
+
+// Whether a place is open only because teams are level.
+pub fn Progress.is_tied(self, slot: Slot) -> Bool {
+  :place(contest, _) = slot else return false
+  not @holders.has(slot) and (@is_finished_group(contest) or @bands.has(contest))
+}
+
+fn Progress.is_finished_group(self, contest: Size) -> Bool { @groups.get(contest)?.games_left == 0 }
+
+pub fn Progress.before_kickoff(tournament: Tournament) -> Progress {
+  claim is_possible(tournament, result) and groups_are_counted(tournament, result)
+  claim result.results.is_empty()
+    and result.bands.is_empty()
+    and identical(result.names, tournament.names)
+  claim are_tallied(tournament, result) and every slot, _ in result.holders { slot is :team(_) }
+
+  var progress = Progress { names: tournament.names }
+  for seed in 0..tournament.names.teams.size {
+    invariant every slot, team in progress.holders { team < seed and slot == :team(team) }
+
+    progress.holders[:team(seed)] = seed
+  }
+
+  games = tournament.schedule.games
+  for at, game in games {
+    invariant every contest: Size {
+      (progress.groups.get(contest)?.games_left else 0)
+        == range_list(0, at).count(each => is_in_group(games[each], contest))
+    }
+
+    if not game.needs_winner {
+      progress.groups.get_or_insert(game.contest, Group {}).games_left += 1
+    }
+  }
+
+  progress
 }
 
 // Goes through the games in playing order, so the order of the file's lines doesn't matter.
@@ -67,7 +110,7 @@ pub fn apply(tournament: Tournament, reported: Results) -> Progress {
   games = tournament.schedule.games
   for number, score in reported.scores {
     if number > games.size {
-      fail Message { line: score.line, text: "there's no game {number}" }
+      fail refused_result(tournament.names, number, score, :no_such_game)
     }
   }
 
@@ -87,11 +130,11 @@ pub fn apply(tournament: Tournament, reported: Results) -> Progress {
       and are_tallied(tournament, progress)
 
     score = reported.scores.get(at + 1) else continue
-    if progress.mistyped_tie(tournament, game, reported.ties) is some(tie) {
-      fail settles_nothing(tournament, tie)
+    if not progress.knows_teams(game) {
+      fail blame.for_early_result(tournament, progress, at + 1, score, reported.ties)
     }
 
-    scores = progress.checked_result(tournament, game, at + 1, score)
+    scores = progress.checked_result(game, at + 1, score)
     spec before = progress
     progress.record(tournament, at, scores, reported.ties)
     proof outcome.others_stay_credited(tournament, reported, before, at, progress)
@@ -103,43 +146,12 @@ pub fn apply(tournament: Tournament, reported: Results) -> Progress {
     }
   }
 
-  if progress.spare_tie(tournament, reported.ties) is some(tie) {
-    fail settles_nothing(tournament, tie)
-  }
+  if blame.for_spare_tie(tournament, progress, reported.ties) is some(mistake) { fail mistake }
 
   rank_unfinished(tournament, edit progress.groups)
   proof outcome.outcomes_keep_teams_apart(tournament, progress.holders)
   proof outcome.ranked_in_order(tournament, reported.ties, progress)
   progress
-}
-
-// Finds the first line that settled nothing. A ranking's lines come last, since one of those may be
-// right, and only waiting for a group whose own line is wrong.
-fn Progress.spare_tie(self, tournament: Tournament, ties: [TieLine]) -> TieLine? {
-  rankings = stage_keys(tournament, [:ranking])
-  var for_ranking: TieLine? = none
-  for at, tie in ties {
-    if @used_ties.has(at) { continue }
-    if not rankings.has(key(tie.group)) { return tie }
-    if for_ranking is none { for_ranking = tie }
-  }
-
-  for_ranking
-}
-
-fn settles_nothing(tournament: Tournament, tie: TieLine) -> Message {
-  text = if stage_keys(tournament, [:ranking]).has(key(tie.group)) {
-    "the ranking \"{tie.group}\" has no tie between just these teams, "
-      + "or still waits for a group's result or \"tie in\" line"
-  } else {
-    "no finished group called \"{tie.group}\" has a tie between just these teams"
-  }
-
-  Message { line: tie.line, text }
-}
-
-fn stage_keys(tournament: Tournament, kinds: [Kind]) -> Set<Text> {
-  Set.of(tournament.origins.filter(stage => kinds.has(stage.kind)).map(stage => key(stage.name)))
 }
 
 fn rank_unfinished(tournament: Tournament, edit groups: Map<Size, Group>) {
@@ -218,44 +230,10 @@ fn entrants(tournament: Tournament, contest: Size) -> [Slot] {
   tournament.schedule.draw.contests[contest].entrants
 }
 
-pub fn Progress.before_kickoff(tournament: Tournament) -> Progress {
-  claim is_possible(tournament, result) and groups_are_counted(tournament, result)
-  claim result.results.is_empty()
-    and result.bands.is_empty()
-    and identical(result.names, tournament.names)
-  claim are_tallied(tournament, result) and every slot, _ in result.holders { slot is :team(_) }
-
-  var progress = Progress { names: tournament.names }
-  for seed in 0..tournament.names.teams.size {
-    invariant every slot, team in progress.holders { team < seed and slot == :team(team) }
-
-    progress.holders[:team(seed)] = seed
-  }
-
-  games = tournament.schedule.games
-  for at, game in games {
-    invariant every contest: Size {
-      (progress.groups.get(contest)?.games_left else 0)
-        == range_list(0, at).count(each => is_in_group(games[each], contest))
-    }
-
-    if not game.needs_winner {
-      progress.groups.get_or_insert(game.contest, Group {}).games_left += 1
-    }
-  }
-
-  progress
-}
-
 // A result has to name the game's own teams. Otherwise correcting an earlier score, or editing the
 // format, could hand it to teams that never played it.
-fn Progress.checked_result(
-  self,
-  tournament: Tournament,
-  game: Game,
-  number: Size,
-  score: ScoreLine,
-) -> GameResult {
+fn Progress.checked_result(self, game: Game, number: Size, score: ScoreLine) -> GameResult {
+  proved require @knows_teams(game)
   claim if succeeds and game.needs_winner { has_winner(result) }
   claim if succeeds {
     @holders.get(game.home) is some(home_seed)
@@ -265,65 +243,14 @@ fn Progress.checked_result(
       and says(score, @names.teams[home_seed], @names.teams[away_seed], result)
   }
 
-  line = score.line
-  for side in [game.home, game.away] {
-    if not @holders.has(side) {
-      fail Message {
-        line,
-        text: "game {number} can't have a result yet: {@why_unsettled(tournament, side)}",
-      }
-    }
-  }
-
   (home, away) = (@name(game.home), @name(game.away))
-  scores = home_first(score, home, away) else fail Message {
-    line,
-    text: "game {number} is {home} v {away}, but this line names other teams",
+  scores = home_first(score, home, away)
+    else fail refused_result(@names, number, score, :other_teams(home, away))
+  if penalties_objection(game, scores) is some(why) {
+    fail refused_result(@names, number, score, why)
   }
 
-  if objection(game, scores) is some(why) { fail Message { line, text: "game {number} {why}" } }
   scores
-}
-
-fn Progress.why_unsettled(self, tournament: Tournament, slot: Slot) -> Text {
-  if @tied_places(tournament, slot).first() is some(place) {
-    return "{@name(place)} is tied, and needs a \"tie in {@table_name(place)}:\" line"
-  }
-
-  "the results don't yet say who is {@name(slot)}"
-}
-
-// The places whose open ties keep a slot from being filled: itself, or group places that it ranks.
-fn Progress.tied_places(self, tournament: Tournament, slot: Slot) -> List<Slot> {
-  if @is_tied(slot) { return [slot] }
-  tournament.schedule.draw.behind(slot).filter(place => @is_tied(place))
-}
-
-fn Progress.is_tied(self, slot: Slot) -> Bool {
-  :place(contest, _) = slot else return false
-  not @holders.has(slot) and (@is_finished_group(contest) or @bands.has(contest))
-}
-
-fn Progress.is_finished_group(self, contest: Size) -> Bool { @groups.get(contest)?.games_left == 0 }
-
-fn Progress.table_name(self, place: Slot) -> Str { @names.contests[draw.source(place)].text }
-
-// If an open tie holds up the game, finds the first line that may have been meant to settle it. A
-// line for another group is left alone, since that group's results may not have been applied yet.
-fn Progress.mistyped_tie(self, tournament: Tournament, game: Game, ties: [TieLine]) -> TieLine? {
-  tied = [game.home, game.away]
-    .flat_map(side => @tied_places(tournament, side))
-    .map(place => key(@table_name(place)))
-  if tied.is_empty() { return none }
-
-  groups = stage_keys(tournament, [:round_robin, :double_round_robin, :ranking])
-  for at, tie in ties {
-    if @used_ties.has(at) { continue }
-    named = key(tie.group)
-    if tied.has(named) or not groups.has(named) { return tie }
-  }
-
-  none
 }
 
 fn home_first(score: ScoreLine, home: Str, away: Str) -> GameResult? {
@@ -346,12 +273,12 @@ fn home_first(score: ScoreLine, home: Str, away: Str) -> GameResult? {
   none
 }
 
-fn objection(game: Game, result: GameResult) -> Text? {
+fn penalties_objection(game: Game, result: GameResult) -> Objection? {
   needs_penalties = game.needs_winner and result.goals.is_draw()
   match result.penalties {
-    none if needs_penalties => "needs a winner. Add the shoot-out, like \", 4-3 on penalties\""
-    some(_) if not needs_penalties => "can't go to penalties, since it isn't a drawn knockout game"
-    some(kicks) if kicks.is_draw() => "needs a winner, but its penalties are level too"
+    none if needs_penalties => :missing_penalties
+    some(_) if not needs_penalties => :needless_penalties
+    some(kicks) if kicks.is_draw() => :level_penalties
     else => none
   }
 }

@@ -1,6 +1,7 @@
 import unicode
 import ./draw { winner_of }
 import ./report
+import ./source { Message }
 
 // Games 1 to 3 are Bears v Cats, Cats v Ants and Ants v Bears, and game 4 is the final.
 const format = "teams: Ants, Bears, Cats\nA = round robin: all teams\nFinal = game: 1st to 2nd in A"
