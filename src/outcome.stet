@@ -8,9 +8,11 @@ import ./ranking { count_better, equals_of, is_better }
 import ./results { Results, ScoreLine, TieLine }
 import ./rules { are_distinct }
 import ./source as words { key }
-import ./standings { Played, Row, Score, count_above, is_tally, is_tier, level_with }
+import ./standings {
+  Played, Row, Score, are_top_tiers, count_above, is_tally, level_with, row_count,
+}
 
-part lemmas/outcome, lemmas/bands
+part lemmas/outcome, lemmas/filling, lemmas/bands
 
 // A place is filled only when its contest has finished, and by an entrant that has no other place
 // in it.

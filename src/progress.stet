@@ -1,21 +1,22 @@
-// Applies results to the fixtures, and fills each slot that they settle.
+// Applies results to the fixtures, game by game. filling.stet fills the places that they settle,
+// and blame.stet picks the line to report when a `tie in` line may be at fault.
 import ./blame
 import ./compiler { Tournament }
 import ./draw { Slot, is_outcome }
+import ./filling
 import ./layout { Game }
 import ./mistakes { Objection, refused_result }
 import ./names { Names }
 import ./outcome {
-  are_credited, are_earned, are_open_from, are_ranked, are_tallied, are_tallies,
-  better_records_come_first, games_left, groups_are_counted, has_winner, is_band_settled, is_filled,
-  is_game_settled, is_group_record, is_group_settled, is_in_group, is_in_order, is_possible,
-  is_same_elsewhere, is_same_team, nobody_is_double_booked, only_ranks_more, played_in, says,
+  are_credited, are_earned, are_ranked, are_tallied, are_tallies, better_records_come_first,
+  games_left, groups_are_counted, has_winner, is_band_settled, is_game_settled, is_group_record,
+  is_group_settled, is_in_group, is_possible, is_same_elsewhere, nobody_is_double_booked,
+  only_ranks_more, played_in, says,
 }
 import ./ranking
 import ./results { Results, ScoreLine, TieLine }
-import ./rules { are_distinct }
 import ./source { key }
-import ./standings { Played, Row, Score, row_count }
+import ./standings { Played, Row, Score }
 
 // Both scores have the fixture's home team first.
 pub data GameResult { goals: Score, penalties: Score? }
@@ -209,7 +210,7 @@ fn Progress.record(
   proof outcome.one_game_fewer(tournament, old @results, at, @results)
   if game.needs_winner {
     proof outcome.entrants_differ(tournament, @holders, game.contest)
-    @fill(tournament, game.contest, 0, finishing_order(game, scores))
+    filling.fill(tournament, edit @holders, game.contest, 0, finishing_order(game, scores))
     prove is_game_settled(@holders, game, scores)
   } else {
     edit group = @groups[game.contest]
@@ -289,28 +290,6 @@ fn finishing_order(game: Game, scores: GameResult) -> List<Slot> {
   if decider.home > decider.away { [game.home, game.away] } else { [game.away, game.home] }
 }
 
-// Gives a contest's places, from `first` down, to some of its entrants. Nothing else fills a place.
-fn Progress.fill(edit self, tournament: Tournament, contest: Size, first: Size, order: [Slot]) {
-  spec flow = tournament.schedule.draw
-  proved require is_outcome(flow, @holders), contest < flow.contests.size
-  proved require first + order.size <= flow.contests[contest].entrants.size, are_distinct(order)
-  proved require every entrant in order { flow.contests[contest].entrants.has(entrant) }
-  proved require every slot, _ in @holders {
-    if slot is :place(id, rank) and id == contest {
-      rank < first and every entrant in order { not is_same_team(@holders, slot, entrant) }
-    }
-  }
-
-  claim is_outcome(flow, @holders) and is_filled(old @holders, contest, first, order, @holders)
-
-  proof outcome.entrants_differ(tournament, @holders, contest)
-  for at, entrant in order {
-    invariant is_filled(old @holders, contest, first, order[..at], @holders)
-
-    @holders[:place(contest, first + at)] = @holders[entrant]
-  }
-}
-
 // Fills the places of a finished group, and returns its table.
 fn Progress.settle_group(
   edit self,
@@ -327,31 +306,8 @@ fn Progress.settle_group(
     and are_tallies(result, played)
 
   ranked = standings.rank(entrants(tournament, contest), @groups[contest].played)
-  var tiers = List<List<Row>>(), above = 0
-  for at, level in ranked {
-    invariant is_group_settled(tournament, ties, @holders, contest, played)
-      and are_tallies(tiers, played)
-    invariant above == row_count(ranked[..at]) and are_open_from(@holders, contest, above)
-
-    if @put_in_order(tournament, contest, level, ties) is some(rows) {
-      order = rows.map(row => row.entrant)
-      spec before = @holders
-      proof outcome.tier_has_no_places(
-        tournament, ties, before, contest, played, above, level, rows,
-      )
-      @fill(tournament, contest, above, order)
-      proof outcome.tier_is_settled(
-        tournament, ties, before, contest, played, above, order, @holders,
-      )
-      tiers += rows.map(row => List.filled(1, row))
-    } else {
-      tiers.push(level)
-    }
-
-    above += level.size
-  }
-
-  tiers
+  proof outcome.group_is_a_table(tournament, @holders, contest, played, ranked)
+  filling.settle_table(tournament, edit @holders, contest, ranked, ties, edit @used_ties)
 }
 
 // A band is settled when the last of its teams is known, whatever the rest of its ranking awaits.
@@ -404,55 +360,6 @@ fn Progress.settle_band(
   claim is_band_settled(tournament, ties, @holders, band, records)
 
   ranked = ranking.rank(records)
-  var tiers = List<List<Row>>(), above = 0
-  for at, level in ranked {
-    invariant above == row_count(ranked[..at]) and are_open_from(@holders, band, above)
-
-    if @put_in_order(tournament, band, level, ties) is some(rows) {
-      spec before = @holders
-      proof outcome.band_tier_has_no_places(
-        tournament, ties, before, band, records, above, level, rows,
-      )
-      @fill(tournament, band, above, rows.map(row => row.entrant))
-      proof outcome.band_tier_is_settled(
-        tournament, ties, before, band, records, above, level, rows, @holders,
-      )
-      tiers += rows.map(row => List.filled(1, row))
-    } else {
-      tiers.push(level)
-    }
-
-    above += level.size
-  }
-
-  tiers
-}
-
-// Level teams have no order, unless one of `ties` gives it.
-fn Progress.put_in_order(
-  edit self,
-  tournament: Tournament,
-  contest: Size,
-  level: [Row],
-  ties: [TieLine],
-) -> List<Row>? {
-  claim if result is some(rows) {
-    is_permutation(rows, level)
-      and is_in_order(tournament, ties, @holders, contest, rows.map(row => row.entrant))
-  }
-
-  if level.size == 1 { return level }
-  names = tournament.names
-  for at, tie in ties {
-    if key(tie.group) != key(names.contests[contest].text) { continue }
-    order = tie.order.map(name => key(name))
-    rows =
-      level.sorted_by(row => order.find(key(names.teams[@holders[row.entrant]])) else order.size)
-    if rows.map(row => key(names.teams[@holders[row.entrant]])) == order {
-      @used_ties.add(at)
-      return rows
-    }
-  }
-
-  none
+  proof outcome.band_is_a_table(tournament, @holders, band, records, ranked)
+  filling.settle_table(tournament, edit @holders, band, ranked, ties, edit @used_ties)
 }

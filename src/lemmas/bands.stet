@@ -88,78 +88,6 @@ proof fn records_differ(
   entrants_differ(tournament, holders, band)
 }
 
-pub proof fn band_tier_has_no_places(
-  tournament: Tournament,
-  ties: [TieLine],
-  holders: Map<Slot, Size>,
-  band: Size,
-  records: [Row],
-  above: Size,
-  level: [Row],
-  rows: [Row],
-) {
-  spec flow = tournament.schedule.draw
-  spec order = rows.map(row => row.entrant)
-
-  require is_outcome(flow, holders), band < flow.contests.size
-  require records.map(row => row.entrant) == flow.contests[band].entrants
-  require ranking.is_tier(level, above, records), is_permutation(rows, level)
-  require is_band_settled(tournament, ties, holders, band, records),
-    are_open_from(holders, band, above)
-
-  claim are_distinct(order) and above + order.size <= records.size
-  claim every entrant in order { flow.contests[band].entrants.has(entrant) }
-  claim every slot, _ in holders {
-    if source(slot) == band {
-      every entrant in order { not is_same_team(holders, slot, entrant) }
-    }
-  }
-
-  records_differ(tournament, holders, band, records)
-  ranking.equals_fit(level[0], records)
-  prove level == equals_of(level[0], records)
-  prove are_distinct(level.map(row => row.entrant))
-  prove every row in rows { records.has(row) and count_better(row, records) == above }
-}
-
-pub proof fn band_tier_is_settled(
-  tournament: Tournament,
-  ties: [TieLine],
-  before: Map<Slot, Size>,
-  band: Size,
-  records: [Row],
-  above: Size,
-  level: [Row],
-  rows: [Row],
-  after: Map<Slot, Size>,
-) {
-  spec order = rows.map(row => row.entrant)
-
-  require ranking.is_tier(level, above, records), is_permutation(rows, level)
-  require is_band_settled(tournament, ties, before, band, records),
-    are_open_from(before, band, above)
-  require is_in_order(tournament, ties, before, band, order),
-    is_filled(before, band, above, order, after)
-
-  claim is_band_settled(tournament, ties, after, band, records)
-
-  // The new places are the ones that were earned.
-  prove every rank in above..above + rows.size {
-    row = rows[rank - above]
-    before.get(row.entrant) is some(seed)
-      and after.get(row.entrant) == seed
-      and records.has(row)
-      and takes_place(
-        tournament,
-        ties,
-        band,
-        seed,
-        rank - count_better(row, records),
-        equals_of(row, records).size,
-      )
-  }
-}
-
 pub proof fn ranked_in_order(tournament: Tournament, ties: [TieLine], progress: Progress) {
   require is_outcome(tournament.schedule.draw, progress.holders),
     are_ranked(tournament, ties, progress)

@@ -17,22 +17,6 @@ pub spec fn groups_are_counted(tournament: Tournament, progress: Progress) -> Bo
   }
 }
 
-pub spec fn is_filled(
-  before: Map<Slot, Size>,
-  contest: Size,
-  first: Size,
-  order: [Slot],
-  after: Map<Slot, Size>,
-) -> Bool {
-  (every entrant in order { before.has(entrant) }) and every slot: Slot {
-    if slot is :place(id, rank) and id == contest and first <= rank < first + order.size {
-      after.get(slot) == before.get(order[rank - first])
-    } else {
-      after.get(slot) == before.get(slot)
-    }
-  }
-}
-
 pub spec fn is_same_elsewhere(
   before: Map<Slot, Size>,
   contest: Size,
@@ -40,35 +24,6 @@ pub spec fn is_same_elsewhere(
 ) -> Bool {
   every slot: Slot {
     source(slot) == contest or after.get(slot) == before.get(slot)
-  }
-}
-
-pub spec fn are_open_from(holders: Map<Slot, Size>, contest: Size, first: Int) -> Bool {
-  every slot, _ in holders {
-    if slot is :place(id, rank) and id == contest { rank < first }
-  }
-}
-
-// Some level teams are in the order in which they take their places.
-pub spec fn is_in_order(
-  tournament: Tournament,
-  ties: [TieLine],
-  holders: Map<Slot, Size>,
-  contest: Size,
-  order: [Slot],
-) -> Bool {
-  every position, entrant in order {
-    if holders.get(entrant) is some(seed) {
-      takes_place(tournament, ties, contest, seed, position, order.size)
-    }
-  }
-}
-
-pub spec fn are_next(order: [Slot], above: Int, entrants: [Slot], played: [Played]) -> Bool {
-  every entrant in order {
-    entrants.has(entrant)
-      and count_above(entrant, entrants, played) == above
-      and level_with(entrant, entrants, played).size == order.size
   }
 }
 
@@ -189,73 +144,6 @@ pub proof fn one_more_played(
         } else {
           []
         }
-  }
-}
-
-pub proof fn tier_has_no_places(
-  tournament: Tournament,
-  ties: [TieLine],
-  holders: Map<Slot, Size>,
-  contest: Size,
-  played: [Played],
-  above: Size,
-  level: [Row],
-  rows: [Row],
-) {
-  require is_outcome(tournament.schedule.draw, holders),
-    contest < tournament.schedule.draw.contests.size
-
-  spec entrants = tournament.schedule.draw.contests[contest].entrants
-  spec order = rows.map(row => row.entrant)
-
-  require is_tier(level, above, entrants, played), is_permutation(rows, level)
-  require is_group_settled(tournament, ties, holders, contest, played),
-    are_open_from(holders, contest, above)
-
-  claim are_distinct(order) and are_next(order, above, entrants, played)
-  claim every slot, _ in holders {
-    if source(slot) == contest {
-      every entrant in order { not is_same_team(holders, slot, entrant) }
-    }
-  }
-
-  entrants_differ(tournament, holders, contest)
-  prove are_distinct(level.map(row => row.entrant))
-}
-
-pub proof fn tier_is_settled(
-  tournament: Tournament,
-  ties: [TieLine],
-  before: Map<Slot, Size>,
-  contest: Size,
-  played: [Played],
-  above: Size,
-  order: [Slot],
-  after: Map<Slot, Size>,
-) {
-  require contest < tournament.schedule.draw.contests.size
-
-  spec entrants = tournament.schedule.draw.contests[contest].entrants
-
-  require is_group_settled(tournament, ties, before, contest, played),
-    are_next(order, above, entrants, played)
-  require is_in_order(tournament, ties, before, contest, order),
-    is_filled(before, contest, above, order, after)
-
-  claim is_group_settled(tournament, ties, after, contest, played)
-
-  // The new places are the ones that were earned.
-  prove every rank in above..above + order.size {
-    if before.get(order[rank - above]) is some(seed) {
-      takes_place(
-        tournament,
-        ties,
-        contest,
-        seed,
-        rank - count_above(order[rank - above], entrants, played),
-        level_with(order[rank - above], entrants, played).size,
-      )
-    }
   }
 }
 
