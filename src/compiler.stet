@@ -91,7 +91,8 @@ spec fn Compiler.needs_are_enough(self) -> Bool {
   }
 }
 
-spec fn Compiler.waits_for(self, slots: [Slot], needs: [Need]) -> Bool {
+// A stage with these needs can take each of the slots.
+spec fn Compiler.needs_cover(self, slots: [Slot], needs: [Need]) -> Bool {
   every slot in slots {
     slot is :team(_) or any need in needs { @stages.hands_on(slot, need) }
   }
@@ -166,7 +167,7 @@ fn Compiler.add_line(edit self, stage: StageLine) {
   lineup = @select(entries, line, edit needs, is_ranking: kind == :ranking)
   entrants = lineup.tiers.flat_map(tier => tier)
   for at, share in deal(entrants, stage.names.size) {
-    invariant @is_sound() and @waits_for(entrants, needs)
+    invariant @is_sound() and @needs_cover(entrants, needs)
     invariant if kind is :ranking { @have_played(entrants) }
 
     name = stage.names[at]
@@ -198,7 +199,7 @@ fn Compiler.select(
   claim if succeeds { are_distinct(result.tiers.flat_map(tier => tier)) }
   claim if succeeds and is_ranking { @have_played(result.tiers.flat_map(tier => tier)) }
   claim if succeeds {
-    every tier in result.tiers { @waits_for(tier, needs) }
+    every tier in result.tiers { @needs_cover(tier, needs) }
   }
 
   var tiers = List<Tier>(), listed: Size = 0
@@ -271,7 +272,7 @@ fn hand_size(count: Size, hand_count: Size, hand: Size) -> Int {
 }
 
 fn Compiler.add_stage(edit self, origin: Origin, needs: [Need]) {
-  proved require @is_sound(), are_distinct(origin.entrants), @waits_for(origin.entrants, needs)
+  proved require @is_sound(), are_distinct(origin.entrants), @needs_cover(origin.entrants, needs)
   proved require if origin.kind is :ranking { @have_played(origin.entrants) }
   claim if origin.kind is :ranking { @games == old @games }
   claim every slot: Slot {

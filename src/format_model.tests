@@ -20,8 +20,8 @@ pub data Stage {
   name: Text,
   entrants: List<Text>,
   start: Int,
-  waits_for: Set<Text>,
-  never_beside: Set<Text> = Set(),  // the stages that it waits for even if their games are moved
+  follows: Set<Text>,               // the stages whose last round it waits for
+  never_beside: Set<Text> = Set(),  // those that it waits for even if `fields:` moves their games
   byes: Int = 0,
   length: Int = 0,
   is_group: Bool = false,
@@ -101,20 +101,20 @@ pub fn Format.with_line(self, line: Line) -> Format {
 
   waits = line.after.map(name => Wait { stage: name, rounds: @stage(name).length })
     + line.picks.filter_map(pick => pick.wait)
-  var longer = Format { ..self, text: @text + line.text() }, start = 0, waits_for = Set<Text>()
+  var longer = Format { ..self, text: @text + line.text() }, start = 0, follows = Set<Text>()
   var never_beside = Set<Text>()
   for wait in waits {
     earlier = @stage(wait.stage)
     start = max(start, earlier.start + wait.rounds)
-    waits_for.add_all(earlier.waits_for)
-    if wait.rounds == earlier.length { waits_for.add(earlier.name) }
+    follows.add_all(earlier.follows)
+    if wait.rounds == earlier.length { follows.add(earlier.name) }
     never_beside.add_all(earlier.never_beside)
     if wait.rounds == earlier.length and not wait.is_for_one_game { never_beside.add(earlier.name) }
   }
 
   there_and_back = line.names + line.names.reversed()
   for name in line.names {
-    var stage = Stage { name, entrants: [], start, waits_for, never_beside }
+    var stage = Stage { name, entrants: [], start, follows, never_beside }
     for at in 0..entrants.size + line.picks.sum(pick => pick.byes) {
       if there_and_back[at % there_and_back.size] != name { continue }
       if at < entrants.size { stage.entrants.push(entrants[at]) } else { stage.byes += 1 }
@@ -229,7 +229,7 @@ fn Format.add_stage(edit self, take stage: Stage, kind: Str) {
     if stage.is_ranking or other.is_ranking { continue }
     taken = Set.of(other.entrants + sides(@games_of(other.name)))
     if taken.any(place => feeding.any(each => @could_be_one_place(place, each))) {
-      if not stage.waits_for.has(other.name) {
+      if not stage.follows.has(other.name) {
         fail Refused { phrase: "can't feed both {other.name} and {stage.name}" }
       }
 

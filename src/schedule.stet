@@ -101,8 +101,13 @@ pub fn Schedule.fitted(take self, fields: FieldCount, timetable: Timetable) -> S
     }
 
     playing = @games[first_in_round..at]
+
+    // A spare field never brings a game forward. But the first game always opens the first round,
+    // which would otherwise be empty.
+    is_too_early = at > 0 and round < game.round
     if playing.size == fields
-        or playing.any(other => round < game.round or must_follow(@draw, timetable, game, other)) {
+        or is_too_early
+        or playing.any(other => needs_later_round(@draw, timetable, game, other)) {
       prove games[first_in_round].round == round
       prove not could_play(self, fields, timetable, games, at, round)
       round += 1
@@ -116,11 +121,12 @@ pub fn Schedule.fitted(take self, fields: FieldCount, timetable: Timetable) -> S
   Schedule { draw: @draw, games }
 }
 
-// This covers a game that decides who is in `game` too, since the two could share a team.
-fn must_follow(draw: Draw, timetable: Timetable, game: Game, earlier: Game) -> Bool {
+// Whether `game` has to be in a later round than `earlier`. This covers a game that decides who is
+// in it too, since the two could share a team.
+fn needs_later_round(draw: Draw, timetable: Timetable, game: Game, earlier: Game) -> Bool {
   claim result == has_to_wait(draw, timetable, game, earlier)
 
-  timetable.bookings[game.stage].waits_for.has(earlier.stage)
+  timetable.bookings[game.stage].never_beside.has(earlier.stage)
     or [game.home, game.away].any(
       side => draw.may_be_same(side, earlier.home) or draw.may_be_same(side, earlier.away)
     )

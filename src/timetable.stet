@@ -7,20 +7,27 @@ import ./rules { share_nothing, take_turns }
 pub data Need {
   stage: Size,
   rounds: Size,
-  is_for_one_game: Bool = false,  // of the last of those rounds
+  // It takes just one game of the last of those rounds. This matters only with `fields:`, which may
+  // split that round, so that the stage can start beside its other games.
+  is_for_one_game: Bool = false,
 }
 
+// A stage's rounds, as they are without a `fields:` line.
 pub data Booking {
   fed_by: Set<Slot>,
-  follows: Set<Size>,    // the stages that it waits for to the end, directly or through others
-  waits_for: Set<Size>,  // those of them whose games can't run over into its own first round
+  // The stages whose last round it waits for, directly or through others. Only these may be fed by
+  // the same slots as it is.
+  follows: Set<Size>,
+  // Those of them that can't share a round with it, even if `fields:` moves their games later. That
+  // leaves out a stage that it takes just one game from, unless a slot feeds both.
+  never_beside: Set<Size>,
   start: Int,
   end: Int,  // the round after its last
 }
 
 // The stage is over before this one starts, and will be however the rounds are split.
 pub spec fn Booking.comes_after(self, bookings: [Booking], stage: Int) -> Bool {
-  0 <= stage < bookings.size and bookings[stage].end <= @start and @waits_for.has(stage)
+  0 <= stage < bookings.size and bookings[stage].end <= @start and @never_beside.has(stage)
 }
 
 // The slot already feeds `stage`, or could through a ranking, and the new stage doesn't wait for
@@ -35,7 +42,7 @@ pub type Timetable { pub readonly bookings: List<Booking> }
   }
 
   claim every booking in @bookings {
-    every stage in booking.waits_for { booking.follows.has(stage) }
+    every stage in booking.never_beside { booking.follows.has(stage) }
   }
 
   // If a slot feeds two stages, one is over before the other starts.
@@ -75,41 +82,44 @@ pub fn Timetable.book(
     every need in needs { (old @bookings)[need.stage].start + need.rounds <= result }
   }
 
-  var start = 0, follows = Set<Size>(), waits_for = Set<Size>()
+  // The needs say when it starts, and which stages it was asked to wait for.
+  var start = 0, follows = Set<Size>(), never_beside = Set<Size>()
   for need in needs {
     invariant every stage in follows { stage < @bookings.size and @bookings[stage].end <= start }
-    invariant every stage in waits_for { follows.has(stage) }
+    invariant every stage in never_beside { follows.has(stage) }
 
     needed = @bookings[need.stage]
     ready = needed.start + need.rounds
     start = max(start, ready)
     follows.add_all(needed.follows)
-    waits_for.add_all(needed.waits_for)
+    never_beside.add_all(needed.never_beside)
     if ready == needed.end {
       follows.add(need.stage)
-      if not need.is_for_one_game { waits_for.add(need.stage) }
+      if not need.is_for_one_game { never_beside.add(need.stage) }
     }
   }
 
+  // It also has to stay clear of any stage that one of its slots feeds. It may have asked for just
+  // one game of that stage, in which case the loop above didn't add it to `never_beside`.
   for stage, booking in @bookings {
-    invariant every earlier in waits_for { follows.has(earlier) }
+    invariant every earlier in never_beside { follows.has(earlier) }
     invariant every earlier in 0..stage {
       every slot in fed_by {
-        waits_for.has(earlier) or not @bookings[earlier].fed_by.has(slot)
+        never_beside.has(earlier) or not @bookings[earlier].fed_by.has(slot)
       }
     }
 
     invariant every earlier in 0..stage {
-      waits_for.has(earlier) or share_nothing(draw, @bookings[earlier].fed_by, fed_by)
+      never_beside.has(earlier) or share_nothing(draw, @bookings[earlier].fed_by, fed_by)
     }
 
-    if waits_for.has(stage) { continue }
+    if never_beside.has(stage) { continue }
     slot = find_shared(draw, fed_by, booking.fed_by) else continue
     if not follows.has(stage) { fail DoubleFeed { slot, stage } }
-    waits_for.add(stage)
+    never_beside.add(stage)
   }
 
-  @bookings.push(Booking { fed_by, follows, waits_for, start, end: start + round_count })
+  @bookings.push(Booking { fed_by, follows, never_beside, start, end: start + round_count })
   start
 }
 

@@ -27,7 +27,7 @@ test "a stage waits for all of another's games, even through one that has none" 
   _ = timetable.book(Draw(2), team(0), [], 3)
   _ = timetable.book(Draw(2), Set(), [Need { stage: 0, rounds: 3 }], 0)
   _ = timetable.book(Draw(2), team(1), [Need { stage: 1, rounds: 0 }], 1)
-  expect timetable.bookings[2].waits_for == Set.of([0, 1])
+  expect timetable.bookings[2].never_beside == Set.of([0, 1])
 }
 
 test "a stage that needs one game waits for the others only if a slot feeds both stages" {
@@ -35,5 +35,5 @@ test "a stage that needs one game waits for the others only if a slot feeds both
   seed: Size = each(0, 1)
   _ = timetable.book(Draw(2), team(0), [], 1)
   _ = timetable.book(Draw(2), team(seed), [Need { stage: 0, rounds: 1, is_for_one_game: true }], 1)
-  expect timetable.bookings[1].waits_for.has(0) == (seed == 0)
+  expect timetable.bookings[1].never_beside.has(0) == (seed == 0)
 }

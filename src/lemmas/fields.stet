@@ -2,7 +2,7 @@
 part of schedule
 
 spec fn has_to_wait(draw: Draw, timetable: Timetable, game: Game, earlier: Game) -> Bool {
-  (timetable.bookings.get(game.stage) is some(booking) and booking.waits_for.has(earlier.stage))
+  (timetable.bookings.get(game.stage) is some(booking) and booking.never_beside.has(earlier.stage))
     or not are_apart(draw, game, earlier)
 }
 
