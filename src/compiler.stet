@@ -1,7 +1,7 @@
 // Expands a format into a flat list of games.
 import ./draw { Draw, Slot }
 import ./entry { Entry }
-import ./layout { Game, Kind, Tier, delayed, lay_out }
+import ./layout { Game, Kind, Tier, delayed, lay_out, sides }
 import ./names { Names }
 import ./rules {
   are_booked, are_decided_in_time, are_distinct, are_games_of, fit_on, has_no_empty_round,
@@ -55,8 +55,11 @@ fn Origin.advice_to_wait(self, other: Text) -> Text {
   "If you mean it to, write \"{@kind.keyword} after {(@after + [other]).join(", ")}:\""
 }
 
-// What a line's entries stand for. `listed` counts the entrants, including those that don't exist.
-data Lineup { tiers: List<Tier>, listed: Size }
+// What a line's entries stand for, and what they have to wait for. `listed` counts the entrants,
+// including those that don't exist.
+data Lineup { tiers: List<Tier>, listed: Size, needs: List<Need> }
+
+fn Lineup.entrants(self) -> List<Slot> { @tiers.flat_map(tier => tier) }
 
 type Compiler {
   draw: Draw,
@@ -137,13 +140,8 @@ pub fn compile(file: Str) -> Tournament {
     proof schedule.order_retime(plan, compiler.timetable, arranged.games)
   }
 
-  var ignored_needs = List<Need>()
-  places = compiler.select(format.places, format.places_line, edit ignored_needs) catch e {
+  places = compiler.final_places(format.places, format.places_line) catch e {
     fail Message { line: format.places_line, text: e.text }
-  }
-
-  if not format.places.is_empty() {
-    compiler.note_unplaced_teams(places.tiers, format.places_line)
   }
 
   compiler.note_idle_teams(format.teams_line)
@@ -153,7 +151,7 @@ pub fn compile(file: Str) -> Tournament {
     origins: compiler.origins,
     fields: format.fields,
     schedule: arranged,
-    places: places.tiers,
+    places,
     notes: compiler.notes,
   }
 }
@@ -164,8 +162,12 @@ fn Compiler.add_line(edit self, stage: StageLine) {
 
   StageLine { line, kind, after, entries, .. } = stage
   var needs = after.map(name => @stages.all_of(name))
-  lineup = @select(entries, line, edit needs, is_ranking: kind == :ranking)
-  entrants = lineup.tiers.flat_map(tier => tier)
+  lineup = @select(entries, line)
+  needs += lineup.needs
+  entrants = lineup.entrants()
+  if kind == :ranking { @check_group_records(entrants) }
+  @check_no_repeats(entrants)
+
   for at, share in deal(entrants, stage.names.size) {
     invariant @is_sound() and @needs_cover(entrants, needs)
     invariant if kind is :ranking { @have_played(entrants) }
@@ -174,9 +176,11 @@ fn Compiler.add_line(edit self, stage: StageLine) {
 
     // The byes are dealt last, as the worst seeds.
     byes = hand_size(lineup.listed, stage.names.size, at) - share.size
-    earlier_games = @games.size
+    earlier_contests = @draw.contests.size
     @add_stage(Origin { name, line, kind, after: copy after, entrants: share, byes }, needs)
-    if @games.size == earlier_games and (kind != :ranking or share.is_empty()) {
+
+    // A stage that adds no contest decides nothing.
+    if @draw.contests.size == earlier_contests {
       why = match share {
         [] => "nobody is in it"
         [only] => "{@names.placeholder(only)} has a bye"
@@ -188,21 +192,12 @@ fn Compiler.add_line(edit self, stage: StageLine) {
   }
 }
 
-// Returns the slots that the entries stand for, and adds what they have to wait for to `needs`.
-fn Compiler.select(
-  edit self,
-  entries: [Entry],
-  line: Int,
-  edit needs: List<Need>,
-  is_ranking: Bool = false,
-) -> Lineup {
-  claim if succeeds { are_distinct(result.tiers.flat_map(tier => tier)) }
-  claim if succeeds and is_ranking { @have_played(result.tiers.flat_map(tier => tier)) }
+fn Compiler.select(edit self, entries: [Entry], line: Int) -> Lineup {
   claim if succeeds {
-    every tier in result.tiers { @needs_cover(tier, needs) }
+    every tier in result.tiers { @needs_cover(tier, result.needs) }
   }
 
-  var tiers = List<Tier>(), listed: Size = 0
+  var tiers = List<Tier>(), listed: Size = 0, needs = List<Need>()
   for item in entries {
     selection = @stages.select(item)
     tiers += selection.tiers
@@ -212,34 +207,32 @@ fn Compiler.select(
     if selection.note is some(text) { @notes.push(Message { line, text }) }
   }
 
-  entrants = tiers.flat_map(tier => tier)
-  if is_ranking and find_without_record(@games, entrants) is some(entrant) {
-    fail Refusal { text: "{@names.placeholder(entrant)} has no group record" }
-  }
-
-  if @draw.find_repeat(entrants) is some((one, other)) {
-    first = @names.placeholder(one)
-    if one == other { fail Refusal { text: "{first} is listed twice" } }
-    fail Refusal { text: "{first} and {@names.placeholder(other)} could be the same team" }
-  }
-
-  Lineup { tiers, listed }
+  Lineup { tiers, listed, needs }
 }
 
-// Finds an entrant that isn't a place in a round robin that's played.
-fn find_without_record(games: [Game], entrants: [Slot]) -> Slot? {
-  claim if result is none {
-    every entrant in entrants { is_played(games, draw.source(entrant)) }
-  }
+fn Compiler.check_no_repeats(self, entrants: [Slot]) {
+  claim if succeeds { are_distinct(entrants) }
+
+  (one, other) = @draw.find_repeat(entrants) else return
+  first = @names.placeholder(one)
+  if one == other { fail Refusal { text: "{first} is listed twice" } }
+  fail Refusal { text: "{first} and {@names.placeholder(other)} could be the same team" }
+}
+
+// Only a place in a round robin that's played has a record that a ranking can compare.
+fn Compiler.check_group_records(self, entrants: [Slot]) {
+  claim if succeeds { @have_played(entrants) }
 
   var groups = Set<Int>()
-  for game in games {
-    invariant every group in groups { is_played(games, group) }
+  for game in @games {
+    invariant every group in groups { is_played(@games, group) }
 
     if not game.needs_winner { groups.add(game.contest) }
   }
 
-  entrants.first_where(entrant => not groups.has(draw.source(entrant)))
+  if entrants.first_where(entrant => not groups.has(draw.source(entrant))) is some(entrant) {
+    fail Refusal { text: "{@names.placeholder(entrant)} has no group record" }
+  }
 }
 
 // Deals the seeds out and back, as in A B B A A B, so that the hands are about equally strong.
@@ -294,14 +287,7 @@ fn Compiler.add_stage(edit self, origin: Origin, needs: [Need]) {
   @stages.add(name, laid_out)
   @names.learn(name, laid_out)
 
-  // A bracket is fed by its own early rounds too, so their winners aren't free to play elsewhere.
-  // Being ranked doesn't use a place up.
-  fed_by = if kind == :ranking {
-    Set<Slot>()
-  } else {
-    Set.of(entrants).union(sides(laid_out.games))
-  }
-
+  fed_by = laid_out.fed_by(entrants)
   proof rules.turns_extend(old @draw, @draw, @timetable.bookings)
   prove every slot in entrants { draw.source(slot) < (old @draw).contests.size }
   prove every slot in fed_by { draw.source(slot) < @draw.contests.size }
@@ -339,17 +325,6 @@ fn Compiler.add_stage(edit self, origin: Origin, needs: [Need]) {
   @origins.push(origin)
 }
 
-fn sides(games: [Game]) -> Set<Slot> {
-  claim every game in games { result.has(game.home) and result.has(game.away) }
-  claim every slot in result {
-    any game in games { slot == game.home or slot == game.away }
-  }
-
-  var slots = Set<Slot>()
-  for game in games { slots.extend([game.home, game.away]) }
-  slots
-}
-
 fn Compiler.explain(self, clash: Clash) -> Message {
   origin = @origins[clash.game.stage]
   other_stage = @origins[clash.other_game.stage].name
@@ -362,12 +337,19 @@ fn Compiler.explain(self, clash: Clash) -> Message {
   }
 }
 
-// `select` has checked that no two of the places could go to one team.
-fn Compiler.note_unplaced_teams(edit self, places: [Tier], line: Int) {
-  (placed, teams) = (places.sum(tier => tier.size), @names.teams.size)
+// Nothing is played after the final places, so they needn't wait for anything.
+fn Compiler.final_places(edit self, entries: [Entry], line: Int) -> List<Tier> {
+  if entries.is_empty() { return [] }
+  lineup = @select(entries, line)
+  entrants = lineup.entrants()
+  @check_no_repeats(entrants)
+
+  (placed, teams) = (entrants.size, @names.teams.size)
   if placed < teams {
     @notes.push(Message { line, text: "final places are given to {placed} of the {teams} teams" })
   }
+
+  lineup.tiers
 }
 
 fn Compiler.note_idle_teams(edit self, line: Int) {

@@ -33,12 +33,36 @@ pub type Tier = List<Slot>
 // Who goes through a knockout round and who goes out, with the best seed first.
 pub data Cut { winners: List<Slot>, losers: List<Slot> }
 
+// How a stage orders its teams. One that isn't played is a knockout in which everyone has a bye,
+// whatever its kind, unless it's a ranking.
+pub type Shape = knockout | group | ranking
+
 pub data Layout {
   games: List<Game> = [],  // with rounds that count from the stage's own start
   round_count: Size = 0,
   cuts: List<Cut> = [],  // one for each round on the way to first place
   finish: List<Tier> = [],
-  is_ranking: Bool = false,
+  shape: Shape = :knockout,
+}
+
+// The slots that the stage uses up, so that no stage that runs beside it can have them.
+pub fn Layout.fed_by(self, entrants: [Slot]) -> Set<Slot> {
+  match @shape {
+    // A bracket is fed by its own early rounds too, so their winners aren't free to play elsewhere.
+    :knockout | :group => Set.of(entrants).union(sides(@games))
+    :ranking => Set()  // Being ranked doesn't use a place up.
+  }
+}
+
+pub fn sides(games: [Game]) -> Set<Slot> {
+  claim every game in games { result.has(game.home) and result.has(game.away) }
+  claim every slot in result {
+    any game in games { slot == game.home or slot == game.away }
+  }
+
+  var slots = Set<Slot>()
+  for game in games { slots.extend([game.home, game.away]) }
+  slots
 }
 
 // Whether a later stage can take the slot from this one, after this many of its rounds.
@@ -127,6 +151,7 @@ pub fn lay_out(edit draw: Draw, kind: Kind, name: Str, entrants: [Slot], byes: S
     }
   }
 
+  claim (result.shape is :ranking) == (kind is :ranking)
   claim if kind is :ranking { result.games.is_empty() }
   claim if kind is :round_robin and are_distinct(entrants) { all_meet(entrants, result.games, 1) }
   claim if kind is :double_round_robin and are_distinct(entrants) {
@@ -196,7 +221,7 @@ fn group(edit draw: Draw, name: Str, entrants: [Slot], legs: Size) -> Layout {
   }
 
   finish = List.filled_by(entrants.size, rank => alone(:place(contest, rank)))
-  Layout { games, round_count: legs * leg_length, finish }
+  Layout { games, round_count: legs * leg_length, finish, shape: :group }
 }
 
 // Group place comes first, so the format alone says which of the places each band has.
@@ -235,7 +260,7 @@ fn ranking(edit draw: Draw, entrants: [Slot]) -> Layout {
     finish += List.filled_by(band.size, rank => alone(:place(contest, rank)))
   }
 
-  Layout { finish, is_ranking: true }
+  Layout { finish, shape: :ranking }
 }
 
 // Plays just enough games to leave `survivors` teams. The best seeds have the byes, and the best of
@@ -369,7 +394,7 @@ fn bracket(
 ) -> Layout {
   spec first = (old draw).contests.size
   claim draw.extends(old draw) and are_games_of(draw, first, result.games)
-  claim result.is_timely(entrants) and result.has_real_losers()
+  claim result.is_timely(entrants) and result.has_real_losers() and result.shape is :knockout
   claim result.round_count == depth(entrants.size) and are_within(result.games, result.round_count)
 
   var layout = Layout {}, left = copy entrants

@@ -18,7 +18,7 @@ pub fn Names.learn(edit self, stage: Str, layout: Layout) {
     @contests[game.contest] = ContestName { text: game.label, has_table: not game.needs_winner }
   }
 
-  if not layout.is_ranking { return }
+  if layout.shape != :ranking { return }
   for places_above, tier in layout.finish {
     if tier is [:place(band, 0)] {
       @contests[band] = ContestName { text: stage, has_table: true, places_above }

@@ -187,16 +187,13 @@ fn Stages.round(self, side: Side, round: RoundName, stage: Size) -> Selection {
   claim if succeeds { @covers(result) }
 
   Stage { name, layout } = @stages[stage]
-  if layout.is_ranking {
-    fail Refusal {
-      text: "{name} is a ranking, so it has no rounds. Use a place, like \"1st in {name}\"",
+  advice = "Use a place, like \"1st in {name}\""
+  match layout.shape {
+    :knockout => {}
+    :group => fail Refusal {
+      text: "{name} is a round robin, so its rounds knock nobody out. {advice}",
     }
-  }
-
-  if layout.games.any(game => not game.needs_winner) {
-    fail Refusal {
-      text: "{name} is a round robin, so its rounds knock nobody out. Use a place, like \"1st in {name}\"",
-    }
+    :ranking => fail Refusal { text: "{name} is a ranking, so it has no rounds. {advice}" }
   }
 
   // In a stage that isn't played, everyone has a bye.
