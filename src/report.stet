@@ -1,5 +1,5 @@
 // The page that's printed.
-import unicode
+import unicode { Align }
 import ./compiler { Tournament }
 import ./layout { Game, Tier }
 import ./names { Names }
@@ -29,11 +29,20 @@ pub fn page(tournament: Tournament, progress: Progress) -> Text {
 // One section for each round. They're formatted as one table, so that their columns line up.
 fn rounds(tournament: Tournament, progress: Progress) -> List<Text> {
   games = tournament.schedule.games
-  var rows = List.filled_by(games.size, at => fixture(at + 1, games[at], progress))
-  var alignments: List<unicode.Align> = [:right, :left, :right]
-  if tournament.fields is not none {
-    alignments.insert(1, :left)
-    for at, field in field_numbers(games) { rows[at].insert(1, "Field {field}") }
+  has_fields = tournament.fields is not none
+  var rows = List<List<Text>>()
+  rows.reserve(games.size)
+  for round in games.chunks_by(game => game.round) {
+    for at, game in round {
+      field: Int? = if has_fields { at + 1 } else { none }
+      rows.push(fixture(rows.size + 1, field, game, progress))
+    }
+  }
+
+  alignments: List<Align> = if has_fields {
+    [:right, :left, :left, :right]  // the number, the field, the label and the home team
+  } else {
+    [:right, :left, :right]
   }
 
   var sections = List<Text>()
@@ -46,82 +55,109 @@ fn rounds(tournament: Tournament, progress: Progress) -> List<Text> {
   sections
 }
 
-fn field_numbers(games: [Game]) -> List<Int> {
-  games.chunks_by(game => game.round).flat_map(round => List.filled_by(round.size, at => at + 1))
-}
-
-fn fixture(number: Size, game: Game, progress: Progress) -> List<Text> {
-  (home, away) = (progress.name(game.home), progress.name(game.away))
-  result = progress.results.get(number) else {
-    versus = if progress.results.is_empty() { "v" } else { " v" }  // under the scores' dashes
-    return ["{number}", game.label, home, versus, away]
+fn fixture(number: Size, field: Int?, game: Game, progress: Progress) -> List<Text> {
+  result = progress.results.get(number)
+  score = match result {
+    some(scores) => "{scores.goals}"
+    none if progress.results.is_empty() => "v"
+    none => " v"  // under the scores' dashes
   }
 
-  var cells: List<Text> = ["{number}", game.label, home, "{result.goals}", away]
-  if result.penalties is some(kicks) { cells.push("{kicks} on penalties") }
+  (home, away) = (progress.name(game.home), progress.name(game.away))
+  var cells: List<Text> = match field {
+    some(position) => ["{number}", "Field {position}", game.label, home, score, away]
+    none => ["{number}", game.label, home, score, away]
+  }
+
+  if result?.penalties is some(kicks) { cells.push("{kicks} on penalties") }
   cells
+}
+
+// Teams that are level, and the best of the places that they share.
+data Level<T> { top: Int, teams: [T] }
+
+fn numbered<T>(tiers: [List<T>], places_above: Int = 0) -> List<Level<T>> {
+  var levels = List<Level<T>>(), top = places_above + 1
+  for teams in tiers {
+    levels.push(Level { top, teams })
+    top += teams.size
+  }
+
+  levels
+}
+
+// A row for each team, which `cells` makes from its printed place.
+fn placed_rows<T>(levels: [Level<T>], cells: fn(Str, T) -> List<Text>) -> List<List<Text>> {
+  var rows = List<List<Text>>()
+  for level in levels {
+    place = if level.teams.size > 1 { "{ordinal(level.top)}=" } else { ordinal(level.top) }
+    for team in level.teams { rows.push(cells(place, team)) }
+  }
+
+  rows
+}
+
+fn advice_on_ties(name: Str, levels: [Level<Row>], progress: Progress) -> Text {
+  var advice = ""
+  for level in levels {
+    if level.teams.size < 2 { continue }
+    teams = level.teams.map(row => progress.name(row.entrant))
+    advice.add(
+      "  To settle {ordinal(level.top)} place, add this to the results, best team first:\n"
+    )
+    advice.add("    tie in {name}: {teams.join(", ")}\n")
+  }
+
+  advice
+}
+
+// Each figure is aligned right, under its heading. The columns before the figures have no headings.
+fn standings_table(text_columns: Size, figures: [Str], take rows: List<List<Text>>) -> Text {
+  headings = List.filled(text_columns, "") + figures
+  rows.insert(0, headings.map(heading => copy heading))
+  alignments = List.filled(text_columns, Align.left) + List.filled(figures.size, Align.right)
+  indented(unicode.format_table(rows, alignments))
 }
 
 fn group_table(name: Str, group: Group, progress: Progress) -> Text {
-  var rows: List<List<Text>> = [["", "", "P", "W", "D", "L", "GF", "GA", "GD", "Pts"]]
-  var ties = ""
-  for tier in group.tiers {
-    place = shared_place(rows.size, tier.size)
-    for row in tier { rows.push(table_row(place, progress.name(row.entrant), row)) }
-    if tier.size > 1 and group.games_left == 0 {
-      ties.add(advice_to_settle(name, rows.size - tier.size, tier, progress))
-    }
+  levels = numbered(group.tiers)
+  rows = placed_rows(levels, (place, row) => [
+    place,
+    progress.name(row.entrant),
+    "{row.played()}",
+    "{row.won}",
+    "{row.drawn}",
+    "{row.lost}",
+    "{row.scored}",
+    "{row.conceded}",
+    signed(row.goal_difference()),
+    "{row.points()}",
+  ])
+  grid = standings_table(2, ["P", "W", "D", "L", "GF", "GA", "GD", "Pts"], rows)
+  if group.games_left > 0 {
+    return "{name} ({group.games_left.with_noun("game", "games")} left)\n{grid}"
   }
 
-  status = if group.games_left == 0 {
-    ""
-  } else {
-    " ({group.games_left.with_noun("game", "games")} left)"
-  }
-
-  alignments = List.filled(2, unicode.Align.left) + List.filled(8, unicode.Align.right)
-  "{name}{status}\n{indented(unicode.format_table(rows, alignments))}{ties}"
-}
-
-fn table_row(place: Str, team: Str, row: Row) -> List<Text> {
-  var cells: List<Text> = [place, team]
-  for count in [row.played(), row.won, row.drawn, row.lost, row.scored, row.conceded] {
-    cells.push("{count}")
-  }
-
-  cells.push(signed(row.goal_difference()))
-  cells.push("{row.points()}")
-  cells
+  "{name}\n{grid}{advice_on_ties(name, levels, progress)}"
 }
 
 // `bands` are those of one ranking whose teams are known.
 fn ranking_table(names: Names, bands: [Size], progress: Progress) -> Text {
   name = names.contests[bands[0]].text
-  var rows: List<List<Text>> = [["", "", "", "P", "GF", "GD", "Pts", "PPG"]]
-  var ties = ""
-  for band in bands {
-    var top = names.contests[band].places_above + 1
-    for tier in progress.bands[band].tiers {
-      for row in tier {
-        rows.push([
-          shared_place(top, tier.size),
-          progress.name(row.entrant),
-          names.placeholder(row.entrant),
-          "{row.played()}",
-          "{row.scored}",
-          signed(row.goal_difference()),
-          "{row.points()}",
-          per_game(row.points(), row.played()),
-        ])
-      }
-
-      if tier.size > 1 { ties.add(advice_to_settle(name, top, tier, progress)) }
-      top += tier.size
-    }
-  }
-
-  alignments = List.filled(3, unicode.Align.left) + List.filled(5, unicode.Align.right)
-  "{name}\n{indented(unicode.format_table(rows, alignments))}{ties}"
+  levels =
+    bands.flat_map(band => numbered(progress.bands[band].tiers, names.contests[band].places_above))
+  rows = placed_rows(levels, (place, row) => [
+    place,
+    progress.name(row.entrant),
+    names.placeholder(row.entrant),
+    "{row.played()}",
+    "{row.scored}",
+    signed(row.goal_difference()),
+    "{row.points()}",
+    per_game(row.points(), row.played()),
+  ])
+  grid = standings_table(3, ["P", "GF", "GD", "Pts", "PPG"], rows)
+  "{name}\n{grid}{advice_on_ties(name, levels, progress)}"
 }
 
 // To two decimals, with halves rounded up.
@@ -134,23 +170,9 @@ fn signed(number: Int) -> Text {
   if number > 0 { "+{number}" } else { "{number}" }
 }
 
-fn advice_to_settle(name: Str, place: Int, level: [Row], progress: Progress) -> Text {
-  "  To settle {ordinal(place)} place, add this to the results, best team first:\n"
-    + "    tie in {name}: {level.map(row => progress.name(row.entrant)).join(", ")}\n"
-}
-
 fn final_places(tiers: [Tier], progress: Progress) -> Text {
-  var rows = List<List<Text>>()
-  for tier in tiers {
-    place = shared_place(rows.size + 1, tier.size)
-    for slot in tier { rows.push([place, progress.name(slot)]) }
-  }
-
+  rows = placed_rows(numbered(tiers), (place, slot) => [place, progress.name(slot)])
   "Final places\n{indented(unicode.format_table(rows, []))}"
-}
-
-fn shared_place(place: Int, teams: Size) -> Text {
-  if teams > 1 { "{ordinal(place)}=" } else { ordinal(place) }
 }
 
 fn indented(text: Str) -> Text { text.lines().map(line => "  {line}\n").join("") }
