@@ -1,20 +1,4 @@
-fn with_teams(count: Size, stages: Str) -> Tournament {
-  compile("teams: {List.filled_by(count, seed => "T{seed + 1}").join(", ")}\n{stages}")
-}
-
-fn outline(tournament: Tournament, from_round: Int = 1) -> List<Text> {
-  called = tournament.names
-  tournament.schedule.games
-    .filter(game => game.round + 1 >= from_round)
-    .map(
-      game => "{game.round + 1} {game.label}: {called.placeholder(game.home)} v {called.placeholder(game.away)}"
-    )
-}
-
-fn mistake(count: Size, stages: Str) -> Text {
-  _ = with_teams(count, stages) catch e { return "{e.line}: {e.text}" }
-  "none"
-}
+import ./helpers { mistake, notes, outline, teams, with_teams }
 
 const two_groups = "A, B = round robin: all teams\n"
 const cup = "Cup = knockout: all teams\n"
@@ -37,7 +21,7 @@ test "groups are dealt evenly, and feed a bracket and placement games" {
     "5 Cup final: winner of Cup semifinal 1 v winner of Cup semifinal 2",
     "5 Bronze: loser of Cup semifinal 2 v loser of Cup semifinal 1",
   ]
-  expect tournament.notes.map(note => "{note.line}: {note.text}")
+  expect notes(tournament)
     == ["6: A has 3 teams, so nobody is 4th", "6: Seventh isn't played: 4th in B has a bye"]
 }
 
@@ -84,10 +68,10 @@ test "a playoff that's short of teams loses their games, and keeps the others as
   listed = each(2..14)
   signed_up = each(1..listed)
   line = "{each("P", "P, Q", "P, Q, R")} = playoff: seeds 1 to {listed}"
-  teams = List.filled_by(signed_up, seed => Slot.team(seed))
+  present = List.filled_by(signed_up, seed => Slot.team(seed))
   planned = with_teams(listed, line).schedule.games.map(game => (game.home, game.away))
   expect with_teams(signed_up, line).schedule.games.map(game => (game.home, game.away))
-    == planned.filter(((home, away)) => teams.has(home) and teams.has(away))
+    == planned.filter(((home, away)) => present.has(home) and present.has(away))
 }
 
 test "a playoff of nothing but byes passes everyone on, and says so" {
@@ -120,12 +104,13 @@ test "an entry that runs to the last team has no byes" {
 test "a vast number of byes is quick, and can't overflow" {
   vast = "seeds 3 to {1 << 55}"
   expect outline(with_teams(2, "P = playoff: all teams, {vast}")).is_empty()
-  expect mistake(2, "P = playoff: {vast}, {vast}, {vast}").ends_with("too many entrants to count")
+  expect mistake(teams(2) + "P = playoff: {vast}, {vast}, {vast}")
+    .ends_with("too many entrants to count")
 }
 
 test "a place can feed a second stage only after the first" {
   gold = two_groups + "Gold = game: 1st in A, 1st in B\n"
-  expect mistake(6, gold + "Silver = game: winner of A, 2nd in B")
+  expect mistake(teams(6) + gold + "Silver = game: winner of A, 2nd in B")
     == "4: 1st in A can't feed both Gold and Silver, which run together. "
       + "If you mean it to, write \"game after Gold:\""
   expect outline(
@@ -135,24 +120,26 @@ test "a place can feed a second stage only after the first" {
 }
 
 test "advice to wait for a stage keeps the stages that the line already waits for" {
-  expect mistake(6, two_groups + "Cup = knockout after A: all teams")
+  expect mistake(teams(6) + two_groups + "Cup = knockout after A: all teams")
     .ends_with("write \"knockout after A, B:\"")
 }
 
 test "teams that are still in a bracket can't be taken out of it" {
-  expect mistake(8, cup + "Side = playoff: round 1 winners of Cup")
+  expect mistake(teams(8) + cup + "Side = playoff: round 1 winners of Cup")
     .starts_with("3: winner of Cup quarterfinal 1 can't feed both Cup and Side")
-  expect mistake(4, "Cup = placement: all teams\nBronze = game: semifinal losers of Cup")
+  expect mistake(teams(4) + "Cup = placement: all teams\nBronze = game: semifinal losers of Cup")
     .contains("can't feed both Cup and Bronze")
 }
 
 test "one team can't get into a round twice under two names" {
-  expect mistake(6, two_groups + "Gold = game: 1st in A, 1st in B\nExtra = game after A, B: T1, T2")
+  expect mistake(
+    teams(6) + two_groups + "Gold = game: 1st in A, 1st in B\nExtra = game after A, B: T1, T2"
+  )
     == "4: T1 (Extra) and 1st in A (Gold) could be the same team, and both play in round 4. "
       + "If you mean it to, write \"game after A, B, Gold:\""
-  expect mistake(6, two_groups + "Gold = game: 1st in A, T1")
+  expect mistake(teams(6) + two_groups + "Gold = game: 1st in A, T1")
     == "3: 1st in A and T1 could be the same team"
-  expect mistake(3, "A = round robin: all teams, T2") == "2: T2 is listed twice"
+  expect mistake(teams(3) + "A = round robin: all teams, T2") == "2: T2 is listed twice"
 }
 
 test "one team can be in two stages that run together, under two names and in different rounds" {
@@ -169,7 +156,7 @@ test "one team can be in two stages that run together, under two names and in di
 }
 
 test "no team can take two final places" {
-  expect mistake(4, cup + "places: winner of Cup, winner of Cup semifinal 1")
+  expect mistake(teams(4) + cup + "places: winner of Cup, winner of Cup semifinal 1")
     == "3: winner of Cup final and winner of Cup semifinal 1 could be the same team"
 }
 
@@ -197,27 +184,29 @@ test "any name that's accepted means the same team or stage on a later line" {
 }
 
 test "other mistakes" {
-  expect mistake(3, "Final = game: all teams").starts_with("2: Final is one game, but has 3 teams")
-  expect mistake(4, "A, a = game: all teams") == "2: there's already a stage or a game called \"a\""
-  expect mistake(4, cup + "Cup final = game: 1st to 2nd in Cup").contains("called \"Cup final\"")
-  expect mistake(2, "A = game: winner of A, T1") == "2: no stage above this line is called \"A\""
-  expect mistake(2, "A = game after A: all teams") == "2: no stage above this line is called \"A\""
+  expect mistake(teams(3) + "Final = game: all teams")
+    .starts_with("2: Final is one game, but has 3 teams")
+  expect mistake(teams(4) + "A, a = game: all teams")
+    == "2: there's already a stage or a game called \"a\""
+  expect mistake(teams(4) + cup + "Cup final = game: 1st to 2nd in Cup")
+    .contains("called \"Cup final\"")
+  expect mistake(teams(2) + "A = game: winner of A, T1")
+    == "2: no stage above this line is called \"A\""
+  expect mistake(teams(2) + "A = game after A: all teams")
+    == "2: no stage above this line is called \"A\""
 }
 
 // With seven teams, A has three, and B and C have two each.
 const three_groups = "A, B, C = round robin: all teams\n"
 const overall = three_groups + "Overall = ranking: all in A, all in B, all in C\n"
 
-fn notes(tournament: Tournament) -> List<Text> {
-  tournament.notes.map(note => "{note.line}: {note.text}")
-}
-
 test "a ranking's places are taken as a group's are, and it gets no note" {
   tournament = with_teams(7, overall + "X = game: winner of Overall, 7th to last in Overall")
   expect outline(tournament, from_round: 4) == ["4 X: 1st in Overall v 7th in Overall"]
   expect tournament.notes.is_empty()
-  expect mistake(7, overall + "places: {each("round 1 winners", "semifinal losers")} of Overall")
-    == "4: Overall is a ranking, so it has no rounds. Use a place, like \"1st in Overall\""
+  expect mistake(
+    teams(7) + overall + "places: {each("round 1 winners", "semifinal losers")} of Overall"
+  ) == "4: Overall is a ranking, so it has no rounds. Use a place, like \"1st in Overall\""
 }
 
 test "a ranking of one has its own place, and a ranking of nobody gets a note" {
@@ -232,12 +221,15 @@ test "a ranking of one has its own place, and a ranking of nobody gets a note" {
 }
 
 test "only a place in a round robin that's played can be ranked" {
-  expect mistake(7, overall + "R = ranking: 1st in A, T1") == "4: T1 has no group record"
-  expect mistake(7, overall + "R = ranking: 4th in Overall")
+  expect mistake(teams(7) + overall + "R = ranking: 1st in A, T1") == "4: T1 has no group record"
+  expect mistake(teams(7) + overall + "R = ranking: 4th in Overall")
     == "4: 4th in Overall has no group record"
-  expect mistake(4, cup + "R = ranking: 1st in Cup") == "3: winner of Cup final has no group record"
-  expect mistake(3, two_groups + "R = ranking: 1st in B, 1st in A") == "3: T1 has no group record"
-  expect mistake(4, two_groups + "Solo = round robin: 1st in A\nR = ranking: 1st in Solo") == "none"
+  expect mistake(teams(4) + cup + "R = ranking: 1st in Cup")
+    == "3: winner of Cup final has no group record"
+  expect mistake(teams(3) + two_groups + "R = ranking: 1st in B, 1st in A")
+    == "3: T1 has no group record"
+  expect mistake(teams(4) + two_groups + "Solo = round robin: 1st in A\nR = ranking: 1st in Solo")
+    == "none"
 }
 
 test "a ranking ends with its groups, and with anything that it's after" {
@@ -249,15 +241,15 @@ test "a ranking ends with its groups, and with anything that it's after" {
 }
 
 test "a ranking's place could be any entrant with the group place that belongs there" {
-  expect mistake(7, overall + "X = game: 4th in Overall, 2nd in B")
+  expect mistake(teams(7) + overall + "X = game: 4th in Overall, 2nd in B")
     == "4: 4th in Overall and 2nd in B could be the same team"
   other = each("1st in B", "3rd in A", "3rd in Overall", "5th in Overall")
-  expect mistake(7, overall + "X = game: 4th in Overall, {other}") == "none"
+  expect mistake(teams(7) + overall + "X = game: 4th in Overall, {other}") == "none"
 }
 
 test "a ranking can't have one team twice" {
   gold = "Gold = round robin: 1st in A, 1st in B\n"
-  expect mistake(4, two_groups + gold + "R = ranking: 1st in A, 2nd in Gold")
+  expect mistake(teams(4) + two_groups + gold + "R = ranking: 1st in A, 2nd in Gold")
     == "4: 1st in A and 2nd in Gold could be the same team"
 }
 
@@ -276,18 +268,18 @@ test "a group place can't reach two stages that run together through rankings" {
   // The second has a bye, so the two games are in different rounds.
   gold = seconds + "Gold = game: {first}, 1st in A\n"
   entries = "{second}, 1st in B, 1st in C"
-  expect mistake(7, "{gold}Shield = knockout: {entries}")
+  expect mistake(teams(7) + "{gold}Shield = knockout: {entries}")
     == "6: 2nd in B can't feed both Gold and Shield, which run together. "
       + "If you mean it to, write \"knockout after Gold:\""
-  expect mistake(7, "{gold}Shield = knockout after Gold: {entries}") == "none"
+  expect mistake(teams(7) + "{gold}Shield = knockout after Gold: {entries}") == "none"
 }
 
 test "a ranking's own place can't feed both either, but its other places can" {
   gold = seconds + "Gold = game: 1st in Seconds, 1st in A\n"
-  expect mistake(7, gold + "Shield = game: 1st in Seconds, 1st in B")
+  expect mistake(teams(7) + gold + "Shield = game: 1st in Seconds, 1st in B")
     .starts_with("6: 1st in Seconds can't feed both Gold and Shield")
   other = each("2nd in Seconds", "2nd in A", "7th in Overall")
-  expect mistake(7, gold + "Shield = game: {other}, 1st in B") == "none"
+  expect mistake(teams(7) + gold + "Shield = game: {other}, 1st in B") == "none"
 }
 
 // The labels of each round's games.
@@ -336,5 +328,5 @@ test "a stage that takes one game waits for the others only if a place feeds bot
 
 test "a clash is refused even if one field would keep the games apart" {
   stages = two_groups + "Gold = game: 1st in A, 1st in B\nExtra = game after A, B: T1, T2\n"
-  expect mistake(6, stages + "fields: 1") == mistake(6, stages)
+  expect mistake(teams(6) + stages + "fields: 1") == mistake(teams(6) + stages)
 }

@@ -3,6 +3,16 @@ import random
 import unicode
 import server/scenarios { CommandResult, run_command, start_command, write_file }
 
+pub fn with_tool(scene: fn()) { scenarios.run(main, autostart: false, scene: scene) }
+
+// Runs the command on a file called "format", and on one called "scores" if that's given.
+pub fn run_with(format: Str, scores: Str? = none) -> CommandResult {
+  write_file("format", format)
+  lines = scores else return run_command("format")
+  write_file("scores", lines)
+  run_command("format scores")
+}
+
 const cup = """
   title: Autumn Cup
   teams: Lions, Tigers, Red Kites
@@ -10,11 +20,7 @@ const cup = """
   Bronze = game: semifinal losers of Cup
   """
 
-const bye_note = "fixtures: note: cup:4: Bronze isn't played: loser of Cup semifinal has a bye\n"
-
-fn with_tool(scene: fn()) {
-  scenarios.run(main, autostart: false, files: [("cup", cup)], scene)
-}
+const bye_note = "fixtures: note: format:4: Bronze isn't played: loser of Cup semifinal has a bye\n"
 
 test "fixtures are printed with placeholders" with scenarios {
   stdout = """
@@ -28,7 +34,7 @@ test "fixtures are printed with placeholders" with scenarios {
 
     """
   with_tool(() => {
-    expect run_command("cup") == CommandResult { stdout, stderr: bye_note }
+    expect run_with(cup) == CommandResult { stdout, stderr: bye_note }
   })
 }
 
@@ -44,8 +50,8 @@ test "results fill them in" with scenarios {
 
     """
   with_tool(() => {
-    write_file("scores", "1: red kites 1-1 Tigers, 4-3 on penalties\r\n")
-    expect run_command("cup scores") == CommandResult { stdout, stderr: bye_note }
+    expect run_with(cup, "1: red kites 1-1 Tigers, 4-3 on penalties\r\n")
+      == CommandResult { stdout, stderr: bye_note }
   })
 }
 
@@ -60,14 +66,12 @@ test "a group's table says how to settle a tie" with scenarios {
         tie in League: a, b
 
     """
+  league = "teams: a, b, c\nLeague = round robin: all teams"
   with_tool(() => {
-    write_file("league", "teams: a, b, c\nLeague = round robin: all teams")
-    write_file("scores", "1: b 0-2 c\n2: c 2-0 a")
-    expect run_command("league scores").stdout.contains("League (1 game left)")
-    write_file("scores", "1: b 0-2 c\n2: c 2-0 a\n3: a 1-1 b")
-    expect run_command("league scores").stdout.ends_with(ending)
-    write_file("scores", "1: b 0-2 c\n2: c 2-0 a\n3: a 1-1 b\ntie in League: b, a")
-    expect run_command("league scores").stdout.ends_with("3rd  a  2  0  1  1   1   3  -2    1\n")
+    expect run_with(league, "1: b 0-2 c\n2: c 2-0 a").stdout.contains("League (1 game left)")
+    expect run_with(league, "1: b 0-2 c\n2: c 2-0 a\n3: a 1-1 b").stdout.ends_with(ending)
+    expect run_with(league, "1: b 0-2 c\n2: c 2-0 a\n3: a 1-1 b\ntie in League: b, a").stdout
+      .ends_with("3rd  a  2  0  1  1   1   3  -2    1\n")
   })
 }
 
@@ -81,10 +85,9 @@ test "final places fill in, and level teams share one" with scenarios {
       5th   e
 
     """
+  five = "teams: a, b, c, d, e\nCup = knockout: all teams\nplaces: all in Cup"
   with_tool(() => {
-    write_file("five", "teams: a, b, c, d, e\nCup = knockout: all teams\nplaces: all in Cup")
-    write_file("scores", "1: d 1-0 e\n3: b 0-1 c")
-    expect run_command("five scores").stdout.ends_with(ending)
+    expect run_with(five, "1: d 1-0 e\n3: b 0-1 c").stdout.ends_with(ending)
   })
 }
 
@@ -107,45 +110,37 @@ test "final places that leave a team out get a note, with or without results" wi
 
     """
   stderr = """
-    fixtures: note: podium:4: Gold has 2 teams, so nobody is 3rd
-    fixtures: note: podium:4: final places are given to 3 of the 4 teams
+    fixtures: note: format:4: Gold has 2 teams, so nobody is 3rd
+    fixtures: note: format:4: final places are given to 3 of the 4 teams
 
     """
   with_tool(() => {
-    write_file("podium", format)
-    expect run_command("podium") == CommandResult { stdout, stderr }
-    write_file("scores", "1: Lions 1-0 Tigers")
-    played = run_command("podium scores")
+    expect run_with(format) == CommandResult { stdout, stderr }
+    played = run_with(format, "1: Lions 1-0 Tigers")
     expect played.exit_code == 0 and played.stderr == stderr
   })
 }
 
 test "a comma at the end of a title is printed, and doesn't carry on" with scenarios {
+  two_games = """
+    teams: Lions, Tigers, Bears, Wolves
+    title: Spring Cup,
+    Gold = game: seeds 1 to 2
+    Blue = game: seeds 3 to 4
+    """
+  one_game = """
+    Title: Spring Cup, Under 10s,  # draft
+    teams: Lions,
+      Tigers
+    Gold = game: Lions,
+      Tigers
+    """
   with_tool(() => {
-    write_file(
-      "two",
-      """
-        teams: Lions, Tigers, Bears, Wolves
-        title: Spring Cup,
-        Gold = game: seeds 1 to 2
-        Blue = game: seeds 3 to 4
-        """,
-    )
-    expect run_command("two") == CommandResult {
+    expect run_with(two_games) == CommandResult {
       stdout: "Spring Cup,\n\nRound 1\n  1  Gold  Lions  v  Tigers\n  2  Blue  Bears  v  Wolves\n",
     }
 
-    write_file(
-      "one",
-      """
-        Title: Spring Cup, Under 10s,  # draft
-        teams: Lions,
-          Tigers
-        Gold = game: Lions,
-          Tigers
-        """,
-    )
-    expect run_command("one") == CommandResult {
+    expect run_with(one_game) == CommandResult {
       stdout: "Spring Cup, Under 10s,\n\nRound 1\n  1  Gold  Lions  v  Tigers\n",
     }
   })
@@ -153,16 +148,14 @@ test "a comma at the end of a title is printed, and doesn't carry on" with scena
 
 test "each exit code" with scenarios {
   with_tool(() => {
-    write_file("bad", "teams: a, b\nFinal = game: a, a")
-    expect run_command("bad")
-      == CommandResult { exit_code: 1, stderr: "fixtures: bad:2: a is listed twice\n" }
-    write_file("scores", "\n9: Lions 1-0 Tigers")
-    expect run_command("cup scores") == CommandResult {
+    expect run_with("teams: a, b\nFinal = game: a, a")
+      == CommandResult { exit_code: 1, stderr: "fixtures: format:2: a is listed twice\n" }
+    expect run_with(cup, "\n9: Lions 1-0 Tigers") == CommandResult {
       exit_code: 1,
       stderr: bye_note + "fixtures: scores:2: there's no game 9\n",
     }
 
-    expect run_command("cup x").exit_code == 2
+    expect run_command("format x").exit_code == 2
     expect run_command("x")
       == CommandResult { exit_code: 2, stderr: "fixtures: \"x\": no such file or folder\n" }
     expect run_command("").exit_code == 2
@@ -172,7 +165,8 @@ test "each exit code" with scenarios {
 
 test "a reader that goes away ends the tool with 141" with scenarios {
   with_tool(() => {
-    process = start_command("cup")
+    write_file("format", cup)
+    process = start_command("format")
     process.close_output()
     expect process.wait_for_exit(1m) == 141
   })
@@ -195,12 +189,6 @@ const two_ties = """
   5: Lions 1-0 Otters
 
   """
-
-fn run_with(format: Str, scores: Str) -> CommandResult {
-  write_file("format", format)
-  write_file("scores", scores)
-  run_command("format scores")
-}
 
 test "the best of the rest joins three group winners" with scenarios {
   format = """
@@ -242,10 +230,7 @@ test "the best of the rest joins three group winners" with scenarios {
 
     """
   stderr = "fixtures: note: format:3: B has 2 teams, so nobody is 3rd\n"
-  with_tool(() => {
-    write_file("format", format)
-    expect run_command("format") == CommandResult { stdout, stderr }
-  })
+  with_tool(() => { expect run_with(format) == CommandResult { stdout, stderr } })
 }
 
 test "a ranking's table goes by group place, and then by record per game" with scenarios {
@@ -1017,9 +1002,7 @@ test "a playoff's byes go through to a cup, and give a plate no losers" with sce
 
     """
   stderr = "fixtures: note: format:2: the tournament has 6 teams, so nobody is 8th\n"
-  with_tool(() => {
-    expect run_with(format, "") == CommandResult { stdout, stderr }
-  })
+  with_tool(() => { expect run_with(format) == CommandResult { stdout, stderr } })
 }
 
 test "a finished group's table splits level teams by their own game, and fills the finals"
@@ -1122,7 +1105,7 @@ test "a stage that takes single games joins the last of the others on a spare fi
       5  Field 2  Extra          winner of Opener game 1  v  winner of Opener game 2
 
     """
-  with_tool(() => { expect run_with(format, "") == CommandResult { stdout } })
+  with_tool(() => { expect run_with(format) == CommandResult { stdout } })
 }
 
 test "it waits for the others if a team feeds both stages" with scenarios {
@@ -1145,7 +1128,7 @@ test "it waits for the others if a team feeds both stages" with scenarios {
       5  Field 1  Extra          winner of Opener game 1  v  Tigers
 
     """
-  with_tool(() => { expect run_with(format, "") == CommandResult { stdout } })
+  with_tool(() => { expect run_with(format) == CommandResult { stdout } })
 }
 
 test "a clash is reported in its round without the fields" with scenarios {
@@ -1159,7 +1142,7 @@ test "a clash is reported in its round without the fields" with scenarios {
   stderr = "fixtures: format:5: Lions (Extra) and 1st in A (Gold) could be the same team, "
     + "and both play in round 4. If you mean it to, write \"game after A, B, Gold:\"\n"
   with_tool(() => {
-    expect run_with(format, "") == CommandResult { exit_code: 1, stderr }
+    expect run_with(format) == CommandResult { exit_code: 1, stderr }
   })
 }
 

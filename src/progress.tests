@@ -1,5 +1,6 @@
 import unicode
 import ./draw { winner_of }
+import ./helpers { located, mistake }
 import ./report
 import ./source { Message }
 
@@ -10,9 +11,7 @@ const tied_group = "1: Bears 0-1 Cats\n2: Cats 1-0 Ants\n3: Ants 0-0 Bears\n"
 
 // The group's three places, and the final's winner.
 fn settled(file: Str) -> Text {
-  progress = apply(compiler.compile(format), results.parse(file)) catch e {
-    return "{e.line}: {e.text}"
-  }
+  progress = apply(compiler.compile(format), results.parse(file)) catch e { return located(e) }
 
   slots = [Slot.place(0, 0), :place(0, 1), :place(0, 2), winner_of(1)]
   slots.map(slot => progress.name(slot)).join(", ")
@@ -64,14 +63,6 @@ test "results that don't fit the fixtures" {
   expect settled(clear_group + "4: Cats 1-1 Bears, 3-3 on penalties").ends_with("level too")
   expect settled(clear_group + "4: Cats 2-1 Bears, 3-4 on penalties").contains("can't go to")
   expect settled("1: Bears 1-1 Cats, 4-3 on penalties").contains("can't go to penalties")
-}
-
-fn mistake(format_file: Str, file: Str) -> Text {
-  _ = apply(compiler.compile(format_file), results.parse(file)) catch e {
-    return "{e.line}: {e.text}"
-  }
-
-  "none"
 }
 
 const pool = "teams: Lions, Tigers, Bears\nPool = round robin: seeds 1 to 2\n"

@@ -3,16 +3,13 @@
 import random
 import ./compiler { Tournament, compile }
 import ./format_model { Format, Line }
+import ./helpers { located, mistake, teams }
 import ./progress { Progress }
 import ./random_formats {
   random_format, random_groups, random_line, random_pick, random_ranked_format, random_ranked_line,
 }
 import ./report
 import ./results
-
-fn team_line(count: Size) -> Text {
-  "teams: {List.filled_by(count, seed => "T{seed + 1}").join(", ")}\n"
-}
 
 fn is_team(name: Str) -> Bool { name.starts_with("T") }
 
@@ -196,11 +193,6 @@ test "any good format can be played by the rules on a few fields" (seed: u32, wi
   for at, game in games { expect game.round >= format.fixtures[at].round }
 }
 
-fn mistake(format: Str) -> Text {
-  _ = compile(format) catch e { return "{e.line}: {e.text}" }
-  "none"
-}
-
 test "a coach who follows the advice to wait gets past every clash" (seed: u32) {
   var rng = random.new(seed)
   format = random_format(edit rng)
@@ -271,9 +263,7 @@ test "either every team ends up with a final place, or a note says how many do" 
 }
 
 fn notes_on_places(tournament: Tournament) -> List<Text> {
-  tournament.notes
-    .filter(note => note.text.starts_with("final places"))
-    .map(note => "{note.line}: {note.text}")
+  tournament.notes.filter(note => note.text.starts_with("final places")).map(located)
 }
 
 const double_elimination: [u8] = embed "../examples/double-elimination.txt"
@@ -283,7 +273,7 @@ test "in the double elimination, all but the finalists go out with two defeats" 
   count = 5 + rng.below(4)
   example = double_elimination.utf8_lossy()
   tournament = compile(
-    team_line(count) + example.lines().filter(line => not line.starts_with("teams:")).join("\n")
+    teams(count) + example.lines().filter(line => not line.starts_with("teams:")).join("\n")
   )
   (meetings, known) = play(edit rng, tournament)
   check_rules(tournament, meetings)
@@ -299,7 +289,7 @@ test "with eleven teams, the semifinalists are the group winners and a runner-up
   var rng = random.new(seed)
   lines =
     eleven_teams.utf8_lossy().lines().filter(line => not line.starts_with("teams:")).join("\n")
-  tournament = compile(team_line(11) + lines)
+  tournament = compile(teams(11) + lines)
   expect tournament.notes.is_empty()
   (meetings, known) = play(edit rng, tournament)
   check_rules(tournament, meetings)

@@ -1,3 +1,5 @@
+import ./helpers { mistake }
+
 test "a whole format" {
   format =
     parse("Title: Cup: 2027\nteams: Lions,\n  Red Kites\nE, W = Round Robin after A, B C: Lions")
@@ -31,11 +33,6 @@ test "a title is its own line, and changes nothing else, whatever it says and wh
   expect untitled.stages.size == 2
   expect parse("{above}\n{line}\n{below}")
     == Format { ..untitled, title: title.words().list().join(" ") }
-}
-
-fn mistake(file: Str) -> Text {
-  _ = parse(file) catch e { return "{e.line}: {e.text}" }
-  "none"
 }
 
 test "mistakes say where and what" {
