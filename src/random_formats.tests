@@ -128,7 +128,7 @@ pub fn random_line(edit rng: random.Rng, format: Format) -> Line {
 }
 
 // Tries lines at random, and keeps whichever the model accepts.
-pub fn random_format(edit rng: random.Rng) -> Format {
+fn random_plain_format(edit rng: random.Rng) -> Format {
   var format = Format(2 + rng.below(11)), attempts = 0
   while attempts < 16 or format.stages.is_empty() {
     format = format.with_line(random_line(edit rng, format)) catch _ { format }
@@ -174,11 +174,21 @@ pub fn random_ranked_line(edit rng: random.Rng, format: Format) -> Line {
   line
 }
 
-pub fn random_ranked_format(edit rng: random.Rng) -> Format {
+fn random_ranked_format(edit rng: random.Rng) -> Format {
   var format = random_groups(edit rng)
   for _ in 0..10 {
     format = format.with_line(random_ranked_line(edit rng, format)) catch _ { format }
   }
 
   format
+}
+
+pub fn random_format(edit rng: random.Rng, with_rankings: Bool = false) -> Format {
+  if with_rankings { random_ranked_format(edit rng) } else { random_plain_format(edit rng) }
+}
+
+// Values for `with_rankings`. A slow test is given only a few hundred seeds, so one that covers
+// both kinds of format tries several of each from every seed.
+pub fn several_of_each_kind(count: Size) -> List<Bool> {
+  List.filled(count, false) + List.filled(count, true)
 }

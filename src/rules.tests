@@ -6,7 +6,7 @@ import ./format_model { Format, Line }
 import ./helpers { located, mistake, teams }
 import ./progress { Progress }
 import ./random_formats {
-  random_format, random_groups, random_line, random_pick, random_ranked_format, random_ranked_line,
+  random_format, random_groups, random_line, random_pick, random_ranked_line, several_of_each_kind,
 }
 import ./report
 import ./results
@@ -108,16 +108,11 @@ fn stage_name(label: Str) -> Text {
 
 test "any good format can be played by the rules" (seed: u32) {
   var rng = random.new(seed)
-  tournament = compile(random_format(edit rng).text)
-  check_feeds(tournament)
-  check_rules(tournament, play(edit rng, tournament).0)
-}
-
-test "any good format with rankings can be played by the rules" (seed: u32) {
-  var rng = random.new(seed)
-  tournament = compile(random_ranked_format(edit rng).text)
-  check_feeds(tournament)
-  check_rules(tournament, play(edit rng, tournament).0)
+  for with_rankings in several_of_each_kind(11) {
+    tournament = compile(random_format(edit rng, with_rankings).text)
+    check_feeds(tournament)
+    check_rules(tournament, play(edit rng, tournament).0)
+  }
 }
 
 // Adds the line to the format, or returns the phrase with which the model refuses it.
@@ -175,14 +170,14 @@ test "the compiler fits the rounds to the fields as the plain model does" (
   with_rankings: Bool,
 ) {
   var rng = random.new(seed)
-  format = if with_rankings { random_ranked_format(edit rng) } else { random_format(edit rng) }
+  format = random_format(edit rng, with_rankings)
   for fields in [1, 2, 3, 4, 5, 99] { check_fixtures(format.with_fields(fields)) }
   expect format.with_fields(99).fixtures == format.fixtures
 }
 
 test "any good format can be played by the rules on a few fields" (seed: u32, with_rankings: Bool) {
   var rng = random.new(seed)
-  format = if with_rankings { random_ranked_format(edit rng) } else { random_format(edit rng) }
+  format = random_format(edit rng, with_rankings)
   fields = 1 + rng.below(4)
   tournament = compile("fields: {fields}\n{format.text}")
   check_feeds(tournament)

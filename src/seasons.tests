@@ -4,7 +4,7 @@ import random
 import ./compiler { Tournament, compile }
 import ./format_model { Format, Line, Pick, Wait }
 import ./progress
-import ./random_formats { random_format, random_ranked_format }
+import ./random_formats { random_format, several_of_each_kind }
 import ./report
 import ./results
 import ./season_model { Known, Report, Season, Tie, work_out }
@@ -69,7 +69,7 @@ fn printed(tournament: Tournament, lines: [Text]) -> List<Text>? {
 
 // Returns what's known at the end.
 fn check_season(edit rng: random.Rng, with_rankings: Bool = false, fields: Int? = none) -> Known {
-  var format = if with_rankings { random_ranked_format(edit rng) } else { random_format(edit rng) }
+  var format = random_format(edit rng, with_rankings)
   if fields is some(count) { format = format.with_fields(count) }
   last = format.stages[rng.below(format.stages.size)]
   tournament = compile("{format.text}places: all in {last.name}")
@@ -98,7 +98,7 @@ fn check_season(edit rng: random.Rng, with_rankings: Bool = false, fields: Int? 
 
 test "the page is the plain model's after each edit, and a bad edit is refused" (seed: u32) {
   var rng = random.new(seed)
-  _ = check_season(edit rng)
+  for with_rankings in several_of_each_kind(5) { _ = check_season(edit rng, with_rankings) }
 }
 
 test "the random seasons get far enough to fill in plenty of places" {
@@ -106,11 +106,6 @@ test "the random seasons get far enough to fill in plenty of places" {
   for _ in 0..30 { filled += check_season(edit rng).teams.keys() }
   expect filled.count(place => place.starts_with("2nd in")) >= 10
   expect filled.count(place => place.starts_with("loser of")) >= 20
-}
-
-test "the page is the plain model's with rankings too" (seed: u32) {
-  var rng = random.new(seed)
-  _ = check_season(edit rng, with_rankings: true)
 }
 
 test "the random seasons fill in plenty of rankings' places" {
@@ -140,7 +135,7 @@ fn apart_from_when_and_where(tournament: Tournament, lines: [Text]) -> List<Text
 
 test "fields change only when and where games are played" (seed: u32, with_rankings: Bool) {
   var rng = random.new(seed), season = Season {}
-  format = if with_rankings { random_ranked_format(edit rng) } else { random_format(edit rng) }
+  format = random_format(edit rng, with_rankings)
   text = "{format.text}places: all in {format.stages[rng.below(format.stages.size)].name}\n"
   (plain, fitted) = (compile(text), compile("{text}fields: {1 + rng.below(4)}"))
   expect fitted.notes == plain.notes
@@ -167,7 +162,7 @@ fn play_some_draws(edit rng: random.Rng, format: Format, known: Known, edit seas
 
 test "no later result or tie line changes a name that has filled in" (seed: u32) {
   var rng = random.new(seed), season = Season {}
-  format = random_ranked_format(edit rng)
+  format = random_format(edit rng, with_rankings: true)
   tournament = compile(format.text)
   var known = work_out(format, season), named = progress.Progress.before_kickoff(tournament).holders
   for _ in 0..12 {
@@ -293,10 +288,8 @@ fn groups_into_groups(team_count: Size) -> Format {
 }
 
 fn check_early_results(edit rng: random.Rng, with_rankings: Bool = false) -> List<Text> {
-  format = if with_rankings {
-    random_ranked_format(edit rng)
-  } else if rng.below(2) == 0 {
-    random_format(edit rng)
+  format = if with_rankings or rng.below(2) == 0 {
+    random_format(edit rng, with_rankings)
   } else {
     groups_into_groups(3 + rng.below(7))
   }
@@ -318,12 +311,7 @@ fn check_early_results(edit rng: random.Rng, with_rankings: Bool = false) -> Lis
 
 test "a result that a tie holds up is blamed on the first bad line that may be for it" (seed: u32) {
   var rng = random.new(seed)
-  _ = check_early_results(edit rng)
-}
-
-test "the same goes for a result that a tie holds up in or behind a ranking" (seed: u32) {
-  var rng = random.new(seed)
-  _ = check_early_results(edit rng, with_rankings: true)
+  for with_rankings in several_of_each_kind(7) { _ = check_early_results(edit rng, with_rankings) }
 }
 
 test "the early results are often held up by a ranking's own tie" {
@@ -364,7 +352,12 @@ fn Tie.complaint(self, format: Format) -> Text {
 // As the season goes on, other tie lines come to depend on each line, and then results do.
 test "a tie line with a misspelt team is the mistake, wherever it stands" (seed: u32) {
   var rng = random.new(seed), season = Season {}
-  format = if rng.below(4) > 0 { random_ranked_format(edit rng) } else { groups_into_groups(8) }
+  format = if rng.below(4) > 0 {
+    random_format(edit rng, with_rankings: true)
+  } else {
+    groups_into_groups(8)
+  }
+
   tournament = compile(format.text)
   for _ in 0..10 {
     play_some_draws(edit rng, format, work_out(format, season), edit season)
@@ -385,7 +378,7 @@ test "a tie line with a misspelt team is the mistake, wherever it stands" (seed:
 
 test "of several lines that settle nothing, a ranking's is the last to be blamed" (seed: u32) {
   var rng = random.new(seed), season = Season {}
-  format = random_ranked_format(edit rng)
+  format = random_format(edit rng, with_rankings: true)
   tournament = compile(format.text)
   for _ in 0..10 {
     known = work_out(format, season)
