@@ -1,7 +1,4 @@
-import ./helpers { mistake, notes, outline, teams, with_teams }
-
-const two_groups = "A, B = round robin: all teams\n"
-const cup = "Cup = knockout: all teams\n"
+import ./helpers { cup, mistake, notes, outline, teams, three_groups, two_groups, with_teams }
 
 test "groups are dealt evenly, and feed a bracket and placement games" {
   tournament = with_teams(
@@ -196,8 +193,6 @@ test "other mistakes" {
     == "2: no stage above this line is called \"A\""
 }
 
-// With seven teams, A has three, and B and C have two each.
-const three_groups = "A, B, C = round robin: all teams\n"
 const overall = three_groups + "Overall = ranking: all in A, all in B, all in C\n"
 
 test "a ranking's places are taken as a group's are, and it gets no note" {

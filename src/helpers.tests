@@ -31,3 +31,18 @@ pub fn outline(tournament: Tournament, from_round: Int = 1) -> List<Text> {
       game => "{game.round + 1} {game.label}: {called.placeholder(game.home)} v {called.placeholder(game.away)}"
     )
 }
+
+pub const two_groups = "A, B = round robin: all teams\n"
+
+// With seven teams, A has three, and B and C have two each.
+pub const three_groups = "A, B, C = round robin: all teams\n"
+
+pub const cup = "Cup = knockout: all teams\n"
+
+pub const four_ranked = """
+  teams: Lions, Tigers, Bears, Wolves
+  A, B = round robin: all teams
+  Overall = ranking: all in A, all in B
+  Final = game: 1st to 2nd in Overall
+
+  """
