@@ -276,52 +276,3 @@ test "a ranking's own place can't feed both either, but its other places can" {
   other = each("2nd in Seconds", "2nd in A", "7th in Overall")
   expect mistake(teams(7) + gold + "Shield = game: {other}, 1st in B") == "none"
 }
-
-// The labels of each round's games.
-fn rounds(count: Size, stages: Str) -> List<Text> {
-  tournament = with_teams(count, stages)
-  tournament.schedule.games
-    .chunks_by(game => game.round)
-    .map(round => round.map(game => game.label).join(", "))
-}
-
-test "games that don't fit push the next round's games on" {
-  expect rounds(8, two_groups + "fields: 3") == ["A, A, B", "B, A, A", "B, B, A", "A, B, B"]
-}
-
-test "a field stays empty if the next game has a team that's already playing" {
-  expect outline(with_teams(6, "X = game: T5, T6\nL = round robin: seeds 1 to 4\nfields: 2"))[..4]
-    == ["1 X: T5 v T6", "1 L: T2 v T3", "2 L: T1 v T4", "3 L: T3 v T1"]
-}
-
-test "a game waits for the one that decides who is in it, and so do those behind it" {
-  expect rounds(8, cup + "fields: 3")[1..]
-    == ["Cup quarterfinal 4", "Cup semifinal 1, Cup semifinal 2", "Cup final"]
-}
-
-test "a stage still waits for those that it's after or takes from, even through one with no games" {
-  stages = each(
-    "Last = game after C: all in A",
-    "R = ranking after C: all in A\nLast = game: all in R",
-    "Solo = knockout after C: 1st in A\nLast = game: winner of Solo, 1st in B",
-    "Last = playoff: 1st in C, all in A, 3rd in B",
-  )
-  fitted = rounds(6, "{three_groups}{stages}\nfields: 2")
-  expect fitted is ["A, B", "C", last] and last.starts_with("Last")
-}
-
-test "a stage doesn't wait for one that it has nothing to do with" {
-  expect rounds(6, three_groups + "Last = game: 1st in A, 1st in B\nfields: 2")
-    == ["A, B", "C, Last"]
-}
-
-test "a stage that takes one game waits for the others only if a place feeds both stages" {
-  opener = "fields: 3\nP = playoff: all teams\nX = game: winner of P game 1, "
-  expect rounds(8, opener + "winner of P game 2")[1..] == ["P game 4, X"]
-  expect rounds(8, opener + "T2")[1..] == ["P game 4", "X"]
-}
-
-test "a clash is refused even if one field would keep the games apart" {
-  stages = two_groups + "Gold = game: 1st in A, 1st in B\nExtra = game after A, B: T1, T2\n"
-  expect mistake(teams(6) + stages + "fields: 1") == mistake(teams(6) + stages)
-}

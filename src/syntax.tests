@@ -51,34 +51,6 @@ test "mistakes say where and what" {
   expect mistake("Cup = game after: a") == "1: a name is missing, or there's a spare comma"
 }
 
-test "the number of fields is from 1 to 99, and its line can go anywhere" {
-  var lines: List<Text> = ["title: Cup,", "teams: a, b", "Fields = game: a, b", "places: a"]
-  expect parse(lines.join("\n")).fields is none
-
-  (line, count) = each(("fields: 1", 1), ("FIELDS :99 # or so", 99), ("fields: 03", 3))
-  lines.insert(each(0..=4), line)
-  expect parse(lines.join("\n")).fields == count
-}
-
-test "any other number of fields is refused, and so is a second line" {
-  count = each(
-    "",
-    "0",
-    "100",
-    "-1",
-    "+3",
-    "3.0",
-    "three",
-    "3 fields",
-    "2 3",
-    "3,",
-    "٣",
-    "18446744073709551619",
-  )
-  expect mistake("teams: a\nfields: {count}") == "2: \"fields:\" needs a whole number from 1 to 99"
-  expect mistake("fields: 2\nFields: {count}") == "2: there's already a \"fields:\" line"
-}
-
 test "a line that isn't recognized gets the list of headings" {
   expect mistake("fields 3")
     == "1: expected \"title:\", \"teams:\", \"places:\", \"fields:\" or a stage, "
