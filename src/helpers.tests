@@ -46,3 +46,5 @@ pub const four_ranked = """
   Final = game: 1st to 2nd in Overall
 
   """
+
+pub const pool = "teams: Lions, Tigers, Bears\nPool = round robin: seeds 1 to 2\n"

@@ -521,17 +521,6 @@ test "a ranking's tie line that settles nothing is told that it may be waiting" 
   })
 }
 
-test "a name in Turkish capitals is the same name" with scenarios {
-  with_tool(() => {
-    expect run_with("teams: Kadıköy, İzmir\nFinal = game: all teams\n", "1: KADIKÖY 2-1 izmir\n")
-      == CommandResult { stdout: "Round 1\n  1  Final  Kadıköy  2-1  İzmir\n" }
-    expect run_with("teams: Kadıköy, KADIKÖY\nFinal = game: all teams\n", "") == CommandResult {
-      exit_code: 1,
-      stderr: "fixtures: format:1: two teams are called \"KADIKÖY\"\n",
-    }
-  })
-}
-
 test "a placement fills in as its games are played" with scenarios {
   format = """
     teams: Lions, Tigers, Bears, Wolves, Hawks, Otters

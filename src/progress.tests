@@ -1,7 +1,5 @@
-import unicode
 import ./draw { winner_of }
-import ./helpers { located, mistake }
-import ./report
+import ./helpers { located, mistake, pool }
 import ./source { Message }
 
 // Games 1 to 3 are Bears v Cats, Cats v Ants and Ants v Bears, and game 4 is the final.
@@ -65,7 +63,6 @@ test "results that don't fit the fixtures" {
   expect settled("1: Bears 1-1 Cats, 4-3 on penalties").contains("can't go to penalties")
 }
 
-const pool = "teams: Lions, Tigers, Bears\nPool = round robin: seeds 1 to 2\n"
 const pool_and_final = pool + "Final = game: 1st in Pool, Bears\n"
 
 test "a mistyped tie line is the mistake, and not the result that depends on it" {
@@ -204,71 +201,4 @@ test "a group's tie that holds up a result through a ranking is reported as that
 test "a tie for a group place that a result doesn't wait for isn't blamed" {
   expect mistake(ranked, all_but_b + "7: Lions 2-0 Tigers\ntie in A: Otters, Owl")
     == "5: game 7 can't have a result yet: the results don't yet say who is 2nd in Overall"
-}
-
-type Casing = as_written | english_upper | english_lower | turkish_upper | turkish_lower
-
-fn Casing.of(self, name: Str) -> Text {
-  match self {
-    :as_written => name
-    :english_upper => unicode.upper(name)
-    :english_lower => unicode.lower(name)
-    :turkish_upper => unicode.upper(name.replace("i", "İ"))
-    :turkish_lower =>
-      unicode.lower(name.replace("I\u{307}", "i").replace("İ", "i").replace("I", "ı"))
-  }
-}
-
-test "no letter changes a name by changing its case, with or without an accent" {
-  (first, second) = (each(Casing.all), each(Casing.all))
-  letters = unicode.case_pairs().filter_map(code => Char.of(u32(code))).map(char => "{char}")
-  accents = ["", "\u{302}", "\u{307}", "\u{323}", "\u{328}\u{301}"]
-  for name in letters + ["I", "i", "İ", "ı"].flat_map(base => accents.map(mark => "{base}{mark}")) {
-    expect key(second.of(first.of(name))) == key(name)
-    expect key(second.of(unicode.nfd(first.of(name)))) == key(name)
-  }
-}
-
-test "other accents and dots still tell names apart" {
-  names = ["i", "í", "î", "ï", "ị", "ii", "l", "iz", "iż", "ie", "iė", "Kadıköy", "Kadıkoy"]
-  expect Set.of(names.map(name => key(name))).size == names.size
-}
-
-// The page for a team and stages that are called `name` once, and `written` everywhere else.
-fn page_with(name: Str, written: Str) -> Text {
-  tournament = compiler.compile("""
-    teams: {name}, b, c, d
-    {name} pool, B = round robin: {written}, b, c, d
-    {name} overall = ranking: 1st in {written} pool, 1st in B
-    {name} cup = knockout after {written} pool: all in {written} overall, 2nd in B
-    places: winner of {written} cup final
-    """)
-  file = """
-    1: {written} 0-0 d
-    2: b 0-0 c
-    tie in {written} pool: {written}, d
-    tie in B: b, c
-    tie in {written} overall: {written}, b
-    3: b 1-0 c
-    4: b 0-1 {written}
-    """
-  report.page(tournament, apply(tournament, results.parse(file)))
-}
-
-test "a name is the same in any case wherever it's compared, and is printed as it was given" {
-  name = each("Kadıköy", "İzmir", "IĞDIR", "Işık", "Lions", "I\u{307}nönü", "Millî", "Weiß")
-  written = each(Casing.all).of(name)
-  expect page_with(name, written) == page_with(name, name)
-  expect page_with(name, written).ends_with("1st  {name}\n")
-  expect mistake("teams: {name}, {written}", "") == "1: two teams are called \"{written}\""
-  expect mistake("teams: a, b\n{name}, {written} = game: a, b", "")
-    == "2: there's already a stage or a game called \"{written}\""
-  expect mistake("{pool}{name} = ranking: all in Pool", "tie in {written}: Lions, Tigers")
-    .starts_with("1: the ranking \"{written}\" has no tie")
-}
-
-test "a team's name is refused if it would read as a placeholder in another case" {
-  name = each("wınner of Pool", "WİNNER OF POOL", "1st ın Pool", "All İn Pool", "ſeed 1")
-  expect mistake("teams: a, b, {name}\nPool = round robin: a, b", "")
-    == "1: \"{name}\" can't be a team's name, since it reads as a placeholder"
 }

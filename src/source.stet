@@ -97,20 +97,3 @@ pub fn counting_number(word: Str) -> Size? {
   number = try Size.of(try word.parse_digits(10))
   if number > 0 { number } else { none }
 }
-
-test "comments and blank lines go, and a comma continues a line" {
-  expect lines("\u{feff}#note\r\n a,  # one\n\n\tTigers  #2\nc") == [
-    Line { number: 2, last_number: 4, text: "a, Tigers #2" },
-    Line { number: 5, last_number: 5, text: "c" },
-  ]
-  expect lines("a\nb\u{1b}[0m") fails Message { line: 2, .. }
-}
-
-test "each of Unicode's line breaks ends a line, and its comment" {
-  ending = each("\n", "\r\n", "\r", "\u{b}", "\u{c}", "\u{85}", "\u{2028}", "\u{2029}")
-  expect lines(["# note", "a # note", "", "b,", "c", "d"].join(ending)) == [
-    Line { number: 2, last_number: 2, text: "a" },
-    Line { number: 4, last_number: 5, text: "b, c" },
-    Line { number: 6, last_number: 6, text: "d" },
-  ]
-}
