@@ -48,3 +48,18 @@ pub const four_ranked = """
   """
 
 pub const pool = "teams: Lions, Tigers, Bears\nPool = round robin: seeds 1 to 2\n"
+
+pub const ranked = """
+  teams: Lions, Tigers, Bears, Wolves, Hawks, Otters, Owls
+  A, B, C = round robin: all teams
+  Overall = ranking: all in A, all in B, all in C
+  Cup = knockout: 1st to 4th in Overall
+  places: all in Overall
+
+  """
+
+// Otters and Owls are level for 2nd in A. With game 2, Lions and Tigers are level in Overall.
+pub const all_but_b =
+  "1: Otters 1-1 Owls\n3: Bears 0-3 Wolves\n4: Owls 0-1 Lions\n5: Lions 1-0 Otters\n"
+
+pub const all_groups = all_but_b + "2: Tigers 1-0 Hawks\n"

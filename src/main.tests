@@ -1,6 +1,5 @@
 // These tests run the real main on a simulated machine.
 import server/scenarios { CommandResult, run_command, start_command, write_file }
-import ./helpers { four_ranked }
 
 pub fn with_tool(scene: fn()) { scenarios.run(main, autostart: false, scene: scene) }
 
@@ -493,34 +492,6 @@ test "mistakes with rankings stop the program" with scenarios {
   })
 }
 
-test "a ranking's good tie line isn't blamed for a group's typo" with scenarios {
-  scores = """
-    1: Lions 1-1 Wolves
-    2: Tigers 1-1 Bears
-    tie in Overall: Lions, Tigers
-    tie in A: Lions, Wolfs
-    tie in B: Tigers, Bears
-    """
-  stderr = "fixtures: scores:4: no finished group called \"A\" has a tie between just these teams\n"
-  with_tool(() => {
-    expect run_with(four_ranked, scores) == CommandResult { exit_code: 1, stderr }
-  })
-}
-
-test "a ranking's tie line that settles nothing is told that it may be waiting" with scenarios {
-  scores = """
-    1: Lions 1-1 Wolves
-    2: Tigers 1-1 Bears
-    tie in Overall: Lions, Tigers
-    tie in B: Tigers, Bears
-    """
-  stderr = "fixtures: scores:3: the ranking \"Overall\" has no tie between just these teams, "
-    + "or still waits for a group's result or \"tie in\" line\n"
-  with_tool(() => {
-    expect run_with(four_ranked, scores) == CommandResult { exit_code: 1, stderr }
-  })
-}
-
 test "a placement fills in as its games are played" with scenarios {
   format = """
     teams: Lions, Tigers, Bears, Wolves, Hawks, Otters
@@ -663,26 +634,4 @@ test "an unfinished group's level teams share a place, with no advice yet" with 
 
     """
   with_tool(() => { expect run_with(format, scores) == CommandResult { stdout } })
-}
-
-test "a ranking's bad tie line is blamed for the result that it holds up, and a group's isn't"
-    with scenarios {
-  format = """
-    teams: Lions, Tigers, Bears, Wolves
-    A, B = round robin: all teams
-    Overall = ranking: all in A, all in B
-    Final = game: 1st to 2nd in Overall
-    """
-  scores = """
-    1: Lions 1-0 Wolves
-    2: Tigers 1-0 Bears
-    tie in Overall: Lions, Tigres
-    3: Lions 2-0 Tigers
-    tie in B: Tigers, Bears
-    """
-  stderr = "fixtures: scores:3: the ranking \"Overall\" has no tie between just these teams, "
-    + "or still waits for a group's result or \"tie in\" line\n"
-  with_tool(() => {
-    expect run_with(format, scores) == CommandResult { exit_code: 1, stderr }
-  })
 }
