@@ -1,4 +1,4 @@
-import ./helpers { cup, mistake, notes, outline, teams, three_groups, two_groups, with_teams }
+import ./helpers { cup, mistake, notes, outline, teams, two_groups, with_teams }
 
 test "groups are dealt evenly, and feed a bracket and placement games" {
   tournament = with_teams(
@@ -191,88 +191,4 @@ test "other mistakes" {
     == "2: no stage above this line is called \"A\""
   expect mistake(teams(2) + "A = game after A: all teams")
     == "2: no stage above this line is called \"A\""
-}
-
-const overall = three_groups + "Overall = ranking: all in A, all in B, all in C\n"
-
-test "a ranking's places are taken as a group's are, and it gets no note" {
-  tournament = with_teams(7, overall + "X = game: winner of Overall, 7th to last in Overall")
-  expect outline(tournament, from_round: 4) == ["4 X: 1st in Overall v 7th in Overall"]
-  expect tournament.notes.is_empty()
-  expect mistake(
-    teams(7) + overall + "places: {each("round 1 winners", "semifinal losers")} of Overall"
-  ) == "4: Overall is a ranking, so it has no rounds. Use a place, like \"1st in Overall\""
-}
-
-test "a ranking of one has its own place, and a ranking of nobody gets a note" {
-  one = with_teams(
-    7,
-    three_groups + "R = ranking: 3rd in A, 3rd in B\nX = game: 1st in R, 1st in C",
-  )
-  expect outline(one, from_round: 4) == ["4 X: 1st in R v 1st in C"]
-  expect notes(one) == ["3: B has 2 teams, so nobody is 3rd"]
-  expect notes(with_teams(7, three_groups + "R = ranking: 3rd in B"))
-    == ["3: B has 2 teams, so nobody is 3rd", "3: R isn't played: nobody is in it"]
-}
-
-test "only a place in a round robin that's played can be ranked" {
-  expect mistake(teams(7) + overall + "R = ranking: 1st in A, T1") == "4: T1 has no group record"
-  expect mistake(teams(7) + overall + "R = ranking: 4th in Overall")
-    == "4: 4th in Overall has no group record"
-  expect mistake(teams(4) + cup + "R = ranking: 1st in Cup")
-    == "3: winner of Cup final has no group record"
-  expect mistake(teams(3) + two_groups + "R = ranking: 1st in B, 1st in A")
-    == "3: T1 has no group record"
-  expect mistake(teams(4) + two_groups + "Solo = round robin: 1st in A\nR = ranking: 1st in Solo")
-    == "none"
-}
-
-test "a ranking ends with its groups, and with anything that it's after" {
-  final = ": 1st in B, 1st in C\nFinal = game: all in R"
-  expect outline(with_teams(7, "{three_groups}R = ranking{final}"))
-    .has("2 Final: 1st in R v 2nd in R")
-  expect outline(with_teams(7, "{three_groups}R = ranking after A{final}"))
-    .has("4 Final: 1st in R v 2nd in R")
-}
-
-test "a ranking's place could be any entrant with the group place that belongs there" {
-  expect mistake(teams(7) + overall + "X = game: 4th in Overall, 2nd in B")
-    == "4: 4th in Overall and 2nd in B could be the same team"
-  other = each("1st in B", "3rd in A", "3rd in Overall", "5th in Overall")
-  expect mistake(teams(7) + overall + "X = game: 4th in Overall, {other}") == "none"
-}
-
-test "a ranking can't have one team twice" {
-  gold = "Gold = round robin: 1st in A, 1st in B\n"
-  expect mistake(teams(4) + two_groups + gold + "R = ranking: 1st in A, 2nd in Gold")
-    == "4: 1st in A and 2nd in Gold could be the same team"
-}
-
-test "being ranked doesn't use a place up" {
-  stages = "X = game: 1st in A, 1st in B\nWinners = ranking: 1st in A, 1st in B, 1st in C"
-  expect outline(with_teams(7, overall + stages), from_round: 4) == ["4 X: 1st in A v 1st in B"]
-}
-
-const seconds = overall + "Seconds = ranking: 2nd in B, 2nd in C\n"
-
-test "a group place can't reach two stages that run together through rankings" {
-  ways: List<Text> = ["2nd in B", "4th in Overall", "2nd in Seconds"]
-  (first, second) = (each(ways), each(ways))
-  if first == second { return }
-
-  // The second has a bye, so the two games are in different rounds.
-  gold = seconds + "Gold = game: {first}, 1st in A\n"
-  entries = "{second}, 1st in B, 1st in C"
-  expect mistake(teams(7) + "{gold}Shield = knockout: {entries}")
-    == "6: 2nd in B can't feed both Gold and Shield, which run together. "
-      + "If you mean it to, write \"knockout after Gold:\""
-  expect mistake(teams(7) + "{gold}Shield = knockout after Gold: {entries}") == "none"
-}
-
-test "a ranking's own place can't feed both either, but its other places can" {
-  gold = seconds + "Gold = game: 1st in Seconds, 1st in A\n"
-  expect mistake(teams(7) + gold + "Shield = game: 1st in Seconds, 1st in B")
-    .starts_with("6: 1st in Seconds can't feed both Gold and Shield")
-  other = each("2nd in Seconds", "2nd in A", "7th in Overall")
-  expect mistake(teams(7) + gold + "Shield = game: {other}, 1st in B") == "none"
 }

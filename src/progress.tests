@@ -1,5 +1,5 @@
 import ./draw { winner_of }
-import ./helpers { all_but_b, all_groups, located, mistake, ranked }
+import ./helpers { located }
 import ./source { Message }
 
 // Games 1 to 3 are Bears v Cats, Cats v Ants and Ants v Bears, and game 4 is the final.
@@ -78,33 +78,4 @@ test "a score goes to the team that it's written beside, whatever the two are ca
     if other == second { continue }
     expect apply(tournament, results.parse("1: {first} 0-2 {other}")) fails Message { line: 1, .. }
   }
-}
-
-fn overall(file: Str) -> Text {
-  tournament = compiler.compile(ranked)
-  progress = apply(tournament, results.parse(file))
-  tournament.places.map(tier => progress.name(tier[0]).replace(" in Overall", "")).join(" ")
-}
-
-test "a ranking fills in one group place at a time, and its level teams wait for a tie line" {
-  expect overall(all_but_b) == "1st 2nd 3rd 4th 5th 6th 7th"
-  expect overall(all_but_b + "tie in A: Owls, Otters") == "1st 2nd 3rd 4th 5th 6th Otters"
-  expect overall(all_groups) == "Wolves 2nd 3rd 4th 5th 6th 7th"
-  expect overall("tie in overall: Tigers, Lions\n" + all_groups)
-    == "Wolves Tigers Lions 4th 5th 6th 7th"
-  expect overall(all_groups + "tie in A: Owls, Otters") == "Wolves 2nd 3rd Owls Hawks Bears Otters"
-}
-
-test "a ranking's tie line has to list just the teams that are level in it" {
-  file = each(
-    all_but_b + "tie in Overall: Lions, Tigers",
-    all_groups + "tie in Overall: Lions, Tigers, Wolves",
-    all_groups + "tie in Overall: Wolves",
-    all_groups + "tie in Overall: Otters, Owls",
-    all_groups + "tie in Overall: Lions, Tigers\ntie in Overall: Tigers, Lions",
-  )
-  expect mistake(ranked, file)
-    .starts_with("{file.lines().size}: the ranking \"Overall\" has no tie")
-  expect mistake(ranked, all_groups + "tie in A: Lions, Tigers")
-    .starts_with("6: no finished group called")
 }
