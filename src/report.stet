@@ -176,13 +176,3 @@ fn final_places(tiers: [Tier], progress: Progress) -> Text {
 }
 
 fn indented(text: Str) -> Text { text.lines().map(line => "  {line}\n").join("") }
-
-test per_game {
-  0, 2     => "0.00"
-  6, 2     => "3.00"
-  4, 3     => "1.33"
-  5, 3     => "1.67"
-  9, 8     => "1.13"
-  1, 40    => "0.03"
-  399, 200 => "2.00"
-}

@@ -1,4 +1,6 @@
+import server/scenarios { CommandResult }
 import ./helpers { mistake }
+import ./main { run_with, with_tool }
 
 test "a whole format" {
   format =
@@ -33,6 +35,31 @@ test "a title is its own line, and changes nothing else, whatever it says and wh
   expect untitled.stages.size == 2
   expect parse("{above}\n{line}\n{below}")
     == Format { ..untitled, title: title.words().list().join(" ") }
+}
+
+test "a comma at the end of a title is printed, and doesn't carry on" with scenarios {
+  two_games = """
+    teams: Lions, Tigers, Bears, Wolves
+    title: Spring Cup,
+    Gold = game: seeds 1 to 2
+    Blue = game: seeds 3 to 4
+    """
+  one_game = """
+    Title: Spring Cup, Under 10s,  # draft
+    teams: Lions,
+      Tigers
+    Gold = game: Lions,
+      Tigers
+    """
+  with_tool(() => {
+    expect run_with(two_games) == CommandResult {
+      stdout: "Spring Cup,\n\nRound 1\n  1  Gold  Lions  v  Tigers\n  2  Blue  Bears  v  Wolves\n",
+    }
+
+    expect run_with(one_game) == CommandResult {
+      stdout: "Spring Cup, Under 10s,\n\nRound 1\n  1  Gold  Lions  v  Tigers\n",
+    }
+  })
 }
 
 test "mistakes say where and what" {
