@@ -2,9 +2,8 @@
 // examples come first, and then random seasons.
 import random
 import server/scenarios { CommandResult }
-import ./compiler { compile }
 import ./format_model { Format, Line, Pick, Wait }
-import ./helpers { all_but_b, all_groups, four_ranked, mistake, pool, ranked }
+import ./helpers { all_but_b, all_groups, compiled, four_ranked, mistake, pool, ranked }
 import ./main { run_with, with_tool }
 import ./random_formats { random_format, several_of_each_kind }
 import ./random_seasons { play_some_draws, random_report, refusal }
@@ -229,7 +228,7 @@ fn check_early_results(edit rng: random.Rng, with_rankings: Bool = false) -> Lis
     groups_into_groups(3 + rng.below(7))
   }
 
-  tournament = compile(format.text)
+  tournament = compiled(format.text)
   var season = Season {}, known = work_out(format, season), messages = List<Text>()
   for _ in 0..12 {
     play_some_draws(edit rng, format, known, edit season)
@@ -293,7 +292,7 @@ test "a tie line with a misspelt team is the mistake, wherever it stands" (seed:
     groups_into_groups(8)
   }
 
-  tournament = compile(format.text)
+  tournament = compiled(format.text)
   for _ in 0..10 {
     play_some_draws(edit rng, format, work_out(format, season), edit season)
     for at in 0..season.ties.size {
@@ -314,7 +313,7 @@ test "a tie line with a misspelt team is the mistake, wherever it stands" (seed:
 test "of several lines that settle nothing, a ranking's is the last to be blamed" (seed: u32) {
   var rng = random.new(seed), season = Season {}
   format = random_format(edit rng, with_rankings: true)
-  tournament = compile(format.text)
+  tournament = compiled(format.text)
   for _ in 0..10 {
     known = work_out(format, season)
     if rng.choice(known.open_ties) is some(open) {

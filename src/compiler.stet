@@ -10,7 +10,7 @@ import ./rules {
 import ./schedule { Clash, FieldCount, Schedule, arrange }
 import ./source { Message }
 import ./stages { Refusal, Stages }
-import ./syntax { StageLine }
+import ./syntax { Format, StageLine }
 import ./timetable { Need, Timetable }
 
 pub type Tournament {
@@ -105,8 +105,7 @@ spec fn Compiler.have_played(self, slots: [Slot]) -> Bool {
   every slot in slots { is_played(@games, draw.source(slot)) }
 }
 
-pub fn compile(file: Str) -> Tournament {
-  format = syntax.parse(file)
+pub fn compile(format: Format) -> Tournament {
   teams = format.teams
   var compiler = Compiler {
     draw: Draw(teams.size),

@@ -1,4 +1,4 @@
-import ./helpers { cup, mistake, notes, outline, teams, two_groups, with_teams }
+import ./helpers { compiled, cup, mistake, notes, outline, teams, two_groups, with_teams }
 
 test "groups are dealt evenly, and feed a bracket and placement games" {
   tournament = with_teams(
@@ -161,8 +161,8 @@ const spring_cup: [u8] = embed "../examples/spring-cup.txt"
 
 test "an eighth team in the spring cup leaves one without a final place, and a note says so" {
   seven = spring_cup.utf8_lossy()
-  expect compile(seven).notes.is_empty()
-  expect compile(seven.replace("Red Kites", "Red Kites, Owls")).notes
+  expect compiled(seven).notes.is_empty()
+  expect compiled(seven.replace("Red Kites", "Red Kites, Owls")).notes
     == [Message { line: 10, text: "final places are given to 7 of the 8 teams" }]
 }
 
@@ -173,10 +173,10 @@ test "any name that's accepted means the same team or stage on a later line" {
     "teams: a,{name}, Pool\nX, Y = round robin: all teams\n",
     "teams: a, b, c, d, e, f\nX,{name}, Pool = round robin: all teams\n",
   )
-  tournament = compile(format) catch _ { return }
+  tournament = compiled(format) catch _ { return }
   for slot in tournament.schedule.draw.slots {
     written = tournament.names.placeholder(slot)
-    expect compile("{format}places: {written}").places == [layout.alone(slot)]
+    expect compiled("{format}places: {written}").places == [layout.alone(slot)]
   }
 }
 

@@ -1,17 +1,16 @@
 // The `fields:` line, from reading it to the printed page. The random formats and seasons in
 // rules.tests and seasons.tests are tried with fields too.
 import server/scenarios { CommandResult }
-import ./helpers { cup, mistake, outline, teams, three_groups, two_groups, with_teams }
+import ./helpers { cup, mistake, outline, parsed, teams, three_groups, two_groups, with_teams }
 import ./main { run_with, with_tool }
-import ./syntax { parse }
 
 test "the number of fields is from 1 to 99, and its line can go anywhere" {
   var lines: List<Text> = ["title: Cup,", "teams: a, b", "Fields = game: a, b", "places: a"]
-  expect parse(lines.join("\n")).fields is none
+  expect parsed(lines.join("\n")).fields is none
 
   (line, count) = each(("fields: 1", 1), ("FIELDS :99 # or so", 99), ("fields: 03", 3))
   lines.insert(each(0..=4), line)
-  expect parse(lines.join("\n")).fields == count
+  expect parsed(lines.join("\n")).fields == count
 }
 
 test "any other number of fields is refused, and so is a second line" {

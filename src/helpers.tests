@@ -3,21 +3,24 @@ import ./compiler { Tournament }
 import ./progress
 import ./results
 import ./source { Message }
+import ./syntax { Format }
+
+pub fn parsed(format: Str) -> Format { syntax.parse(syntax.lines_of(format)) }
+
+pub fn compiled(format: Str) -> Tournament { compiler.compile(parsed(format)) }
 
 // The teams T1, T2 and so on.
 pub fn teams(count: Size) -> Text {
   "teams: {List.filled_by(count, seed => "T{seed + 1}").join(", ")}\n"
 }
 
-pub fn with_teams(count: Size, stages: Str) -> Tournament {
-  compiler.compile(teams(count) + stages)
-}
+pub fn with_teams(count: Size, stages: Str) -> Tournament { compiled(teams(count) + stages) }
 
 pub fn located(message: Message) -> Text { "{message.line}: {message.text}" }
 
 // The first mistake in a format or its results, or "none".
 pub fn mistake(format: Str, scores: Str = "") -> Text {
-  _ = progress.apply(compiler.compile(format), results.parse(scores)) catch e { return located(e) }
+  _ = progress.apply(compiled(format), results.parse(scores)) catch e { return located(e) }
   "none"
 }
 

@@ -32,8 +32,9 @@ fn print_notes(file: cli.File, notes: [Message]) {
 fn read_tournament(file: cli.File) -> compiler.Tournament {
   text = read_text(file)
   {
-    print_notes(file, syntax.comment_notes(text))
-    compiler.compile(text)
+    lines = syntax.lines_of(text)
+    print_notes(file, syntax.comment_notes(lines))
+    compiler.compile(syntax.parse(lines))
   } catch e {
     fail Failure.mistake(located(file, e))
   }

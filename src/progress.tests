@@ -1,5 +1,5 @@
 import ./draw { winner_of }
-import ./helpers { located }
+import ./helpers { compiled, located }
 import ./source { Message }
 
 // Games 1 to 3 are Bears v Cats, Cats v Ants and Ants v Bears, and game 4 is the final.
@@ -9,7 +9,7 @@ const tied_group = "1: Bears 0-1 Cats\n2: Cats 1-0 Ants\n3: Ants 0-0 Bears\n"
 
 // The group's three places, and the final's winner.
 fn settled(file: Str) -> Text {
-  progress = apply(compiler.compile(format), results.parse(file)) catch e { return located(e) }
+  progress = apply(compiled(format), results.parse(file)) catch e { return located(e) }
 
   slots = [Slot.place(0, 0), :place(0, 1), :place(0, 2), winner_of(1)]
   slots.map(slot => progress.name(slot)).join(", ")
@@ -71,7 +71,7 @@ const awkward_names: List<Text> = [
 test "a score goes to the team that it's written beside, whatever the two are called" {
   (first, second) = (each(awkward_names), each(awkward_names))
   if first == second { return }
-  tournament = compiler.compile("teams: {first}, {second}\nFinal = game: all teams")
+  tournament = compiled("teams: {first}, {second}\nFinal = game: all teams")
   line = each("1: {first} 0-2 {second}", "1: {second} 2-0 {first}")
   expect apply(tournament, results.parse(line)).name(winner_of(0)) == second
   for other in awkward_names {

@@ -1,11 +1,10 @@
 // Rankings: the order of records, what a format may do with them, how their places fill in, and
 // their pages. blame.tests has which line is reported for an open tie.
 import server/scenarios { CommandResult }
-import ./compiler
 import ./draw { rank_of }
 import ./helpers {
-  all_but_b, all_groups, cup, mistake, notes, outline, ranked, teams, three_groups, two_groups,
-  with_teams,
+  all_but_b, all_groups, compiled, cup, mistake, notes, outline, ranked, teams, three_groups,
+  two_groups, with_teams,
 }
 import ./main { run_with, with_tool }
 import ./progress { apply }
@@ -127,7 +126,7 @@ test "a ranking's own place can't feed both either, but its other places can" {
 }
 
 fn overall_places(file: Str) -> Text {
-  tournament = compiler.compile(ranked)
+  tournament = compiled(ranked)
   progress = apply(tournament, results.parse(file))
   tournament.places.map(tier => progress.name(tier[0]).replace(" in Overall", "")).join(" ")
 }

@@ -1,9 +1,9 @@
 // Invents formats, plays them to the end with random scores, and checks the rules in NOTES.md on
 // the teams that really meet.
 import random
-import ./compiler { Tournament, compile }
+import ./compiler { Tournament }
 import ./format_model { Format, Line }
-import ./helpers { located, mistake, teams }
+import ./helpers { compiled, located, mistake, teams }
 import ./progress { Progress }
 import ./random_formats {
   random_format, random_groups, random_line, random_pick, random_ranked_line, several_of_each_kind,
@@ -109,7 +109,7 @@ fn stage_name(label: Str) -> Text {
 test "any good format can be played by the rules" (seed: u32) {
   var rng = random.new(seed)
   for with_rankings in several_of_each_kind(11) {
-    tournament = compile(random_format(edit rng, with_rankings).text)
+    tournament = compiled(random_format(edit rng, with_rankings).text)
     check_feeds(tournament)
     check_rules(tournament, play(edit rng, tournament).0)
   }
@@ -129,7 +129,7 @@ fn check_line(edit format: Format, line: Line) -> Text? {
 }
 
 fn check_fixtures(format: Format) {
-  tournament = compile(format.text)
+  tournament = compiled(format.text)
   called = tournament.names
   expect tournament.schedule.games.map(
     game => (game.round, game.label, called.placeholder(game.home), called.placeholder(game.away))
@@ -179,7 +179,7 @@ test "any good format can be played by the rules on a few fields" (seed: u32, wi
   var rng = random.new(seed)
   format = random_format(edit rng, with_rankings)
   fields = 1 + rng.below(4)
-  tournament = compile("fields: {fields}\n{format.text}")
+  tournament = compiled("fields: {fields}\n{format.text}")
   check_feeds(tournament)
   check_rules(tournament, play(edit rng, tournament).0)
 
@@ -228,7 +228,7 @@ test "the random lines make each kind of mistake" {
 test "the random formats pass plenty of teams between stages" {
   var rng = random.new(1), later_games = 0
   for _ in 0..20 {
-    games = compile(random_format(edit rng).text).schedule.games
+    games = compiled(random_format(edit rng).text).schedule.games
     later_games += games.count(game => not game.label.contains("#0."))
   }
 
@@ -238,13 +238,13 @@ test "the random formats pass plenty of teams between stages" {
 test "either every team ends up with a final place, or a note says how many do" (seed: u32) {
   var rng = random.new(seed)
   format = random_format(edit rng)
-  without_places = compile(format.text)
+  without_places = compiled(format.text)
   expect notes_on_places(without_places).is_empty()
 
   (_, known) = play(edit rng, without_places)
   for _ in 0..12 {
     entries = List.filled_by(1 + rng.below(3), _ => random_pick(edit rng, format).text)
-    tournament = compile("{format.text}places: {entries.join(", ")}") catch _ { continue }
+    tournament = compiled("{format.text}places: {entries.join(", ")}") catch _ { continue }
     (_, printed) = report.page(tournament, known).cut_text("Final places")
     placed = format.teams.count(team => (printed else "").words().has(team))
     if placed == format.teams.size {
@@ -267,7 +267,7 @@ test "in the double elimination, all but the finalists go out with two defeats" 
   var rng = random.new(seed)
   count = 5 + rng.below(4)
   example = double_elimination.utf8_lossy()
-  tournament = compile(
+  tournament = compiled(
     teams(count) + example.lines().filter(line => not line.starts_with("teams:")).join("\n")
   )
   (meetings, known) = play(edit rng, tournament)
@@ -284,7 +284,7 @@ test "with eleven teams, the semifinalists are the group winners and a runner-up
   var rng = random.new(seed)
   lines =
     eleven_teams.utf8_lossy().lines().filter(line => not line.starts_with("teams:")).join("\n")
-  tournament = compile(teams(11) + lines)
+  tournament = compiled(teams(11) + lines)
   expect tournament.notes.is_empty()
   (meetings, known) = play(edit rng, tournament)
   check_rules(tournament, meetings)

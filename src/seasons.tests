@@ -1,8 +1,9 @@
 // Edits a results file at random, as a league's secretary might: results arrive in any order, and
 // some are wrong, corrected or taken back. After each edit, the page has to be the plain model's.
 import random
-import ./compiler { Tournament, compile }
+import ./compiler { Tournament }
 import ./format_model { Format, Line, Pick }
+import ./helpers { compiled }
 import ./progress
 import ./random_formats { random_format, several_of_each_kind }
 import ./random_seasons { meddle, play_some, play_some_draws, refusal }
@@ -23,7 +24,7 @@ fn check_season(edit rng: random.Rng, with_rankings: Bool = false, fields: Int? 
   var format = random_format(edit rng, with_rankings)
   if fields is some(count) { format = format.with_fields(count) }
   last = format.stages[rng.below(format.stages.size)]
-  tournament = compile("{format.text}places: all in {last.name}")
+  tournament = compiled("{format.text}places: all in {last.name}")
   var season = Season {}, known = work_out(format, season)
   for step in 0..20 {
     var edited = copy season
@@ -88,7 +89,7 @@ test "fields change only when and where games are played" (seed: u32, with_ranki
   var rng = random.new(seed), season = Season {}
   format = random_format(edit rng, with_rankings)
   text = "{format.text}places: all in {format.stages[rng.below(format.stages.size)].name}\n"
-  (plain, fitted) = (compile(text), compile("{text}fields: {1 + rng.below(4)}"))
+  (plain, fitted) = (compiled(text), compiled("{text}fields: {1 + rng.below(4)}"))
   expect fitted.notes == plain.notes
   for _ in 0..6 {
     known = work_out(format, season)
@@ -104,7 +105,7 @@ test "fields change only when and where games are played" (seed: u32, with_ranki
 test "no later result or tie line changes a name that has filled in" (seed: u32) {
   var rng = random.new(seed), season = Season {}
   format = random_format(edit rng, with_rankings: true)
-  tournament = compile(format.text)
+  tournament = compiled(format.text)
   var known = work_out(format, season), named = progress.Progress.before_kickoff(tournament).holders
   for _ in 0..12 {
     play_some_draws(edit rng, format, known, edit season)
@@ -123,7 +124,7 @@ test "every way that a group of four can go by single goals, before and after it
   everyone = Pick { text: "all teams", entrants: four.teams }
   format = four.with_line(Line { names: ["A"], kind: "round robin", after: [], picks: [everyone] })
   places = format.stage("A").finish
-  tournament = compile("{format.text}places: all in A")
+  tournament = compiled("{format.text}places: all in A")
   for way in 0..3.pow(6) {
     var season = Season {}
     for at, game in format.fixtures {

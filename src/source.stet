@@ -5,8 +5,10 @@ import unicode
 // A mistake that stops the program, or a note that doesn't.
 pub data Message { line: Int, text: Text }
 
-// `text` has no comment, and has one space between words. It carries on as far as `last_number`.
-pub data Line { number: Int, last_number: Int, text: Text }
+// `text` has no comment, and has one space between words. `comments` are those from the line's
+// start to its end, wherever it carries on to. If nothing follows its last comma, that's the file's
+// end.
+pub data Line { number: Int, text: Text, comments: List<Comment> = [] }
 
 pub fn Line.mistake(self, text: Str) -> Message { Message { line: @number, text } }
 
@@ -21,21 +23,26 @@ pub fn Comment.note(self) -> Message {
 // Leaves out blank lines. A line that ends with a comma is joined to the next, unless it
 // `stands_alone`.
 pub fn lines(file: Str, stands_alone: fn(Str) -> Bool = no_line) -> List<Line> {
-  text = plain_text(file)
-  var found = List<Line>(), may_carry_on = false
-  for index, raw in text.lines() {
-    line = Line { number: index + 1, last_number: index + 1, text: cut_comment(raw).0 }
-    if line.text.is_empty() { continue }
-    if line.text.char_list().any(char => char.is_unsafe_to_print()) {
-      fail line.mistake("this line has a control character in it")
+  plain = plain_text(file)
+  var found = List<Line>(), carries_on = false
+  for index, raw in plain.lines() {
+    number = index + 1
+    Parts { text, comment } = take cut_comment(raw)
+    if text.is_empty() and not carries_on { continue }
+    if text.char_list().any(char => char.is_unsafe_to_print()) {
+      fail Message { line: number, text: "this line has a control character in it" }
     }
 
-    if may_carry_on and edit found.last() is some(previous) and previous.text.ends_with(",") {
-      previous.text.add(" {line.text}")
-      previous.last_number = line.number
-    } else {
-      may_carry_on = not stands_alone(line.text)
-      found.push(line)
+    if not carries_on {
+      carries_on = text.ends_with(",") and not stands_alone(text)
+      found.push(Line { number, text })
+    } else if not text.is_empty() {
+      carries_on = text.ends_with(",")
+      found[found.size - 1].text.add(" {text}")
+    }
+
+    if comment is some(remark) {
+      found[found.size - 1].comments.push(Comment { line: number, text: remark })
     }
   }
 
@@ -44,11 +51,12 @@ pub fn lines(file: Str, stands_alone: fn(Str) -> Bool = no_line) -> List<Line> {
 
 pub fn no_line(_line: Str) -> Bool { false }
 
+// Every comment, even in a file that `lines` refuses.
 pub fn comments(file: Str) -> List<Comment> {
   text = plain_text(file)
   var found = List<Comment>()
   for index, raw in text.lines() {
-    if raw.has('#') and cut_comment(raw).1 is some(comment) {
+    if raw.has('#') and cut_comment(raw).comment is some(comment) {
       found.push(Comment { line: index + 1, text: comment })
     }
   }
@@ -66,12 +74,14 @@ fn plain_text(file: Str) -> Text {
   text
 }
 
+data Parts { text: Text, comment: Text? = none }
+
 // After the start of a line, a comment's # has to stand alone, so that a team can be "Tigers #2".
-fn cut_comment(line: Str) -> (Text, Text?) {
+fn cut_comment(line: Str) -> Parts {
   words = unicode.words(line)
-  if unicode.trim(line).starts_with("#") { return ("", words.join(" ")) }
-  start = words.find_where(word => word == "#") else return (words.join(" "), none)
-  (words[..start].join(" "), words[start..].join(" "))
+  if unicode.trim(line).starts_with("#") { return Parts { text: "", comment: words.join(" ") } }
+  start = words.find_where(word => word == "#") else return Parts { text: words.join(" ") }
+  Parts { text: words[..start].join(" "), comment: words[start..].join(" ") }
 }
 
 // Names are compared by this, so that capitals don't matter. English pairs I with i, while Turkish

@@ -1,7 +1,6 @@
 // How a file is cut into lines, and how names are compared wherever they're used.
 import server/scenarios { CommandResult }
-import ./compiler
-import ./helpers { mistake, pool }
+import ./helpers { compiled, mistake, pool }
 import ./main { run_with, with_tool }
 import ./progress { apply }
 import ./report
@@ -9,18 +8,23 @@ import ./results
 
 test "comments and blank lines go, and a comma continues a line" {
   expect lines("\u{feff}#note\r\n a,  # one\n\n\tTigers  #2\nc") == [
-    Line { number: 2, last_number: 4, text: "a, Tigers #2" },
-    Line { number: 5, last_number: 5, text: "c" },
+    Line { number: 2, text: "a, Tigers #2", comments: [Comment { line: 2, text: "# one" }] },
+    Line { number: 5, text: "c" },
   ]
   expect lines("a\nb\u{1b}[0m") fails Message { line: 2, .. }
+}
+
+test "a line has the comments as far as it carries on, and no others" {
+  found = lines("# 1\na, # 2\n# 3\n\nb # 5\n# 6\nc,\n# 8")
+  expect found.map(line => line.comments.map(comment => comment.line)) == [[2, 3, 5], [8]]
 }
 
 test "each of Unicode's line breaks ends a line, and its comment" {
   ending = each("\n", "\r\n", "\r", "\u{b}", "\u{c}", "\u{85}", "\u{2028}", "\u{2029}")
   expect lines(["# note", "a # note", "", "b,", "c", "d"].join(ending)) == [
-    Line { number: 2, last_number: 2, text: "a" },
-    Line { number: 4, last_number: 5, text: "b, c" },
-    Line { number: 6, last_number: 6, text: "d" },
+    Line { number: 2, text: "a", comments: [Comment { line: 2, text: "# note" }] },
+    Line { number: 4, text: "b, c" },
+    Line { number: 6, text: "d" },
   ]
 }
 
@@ -54,7 +58,7 @@ test "other accents and dots still tell names apart" {
 
 // The page for a team and stages that are called `name` once, and `written` everywhere else.
 fn page_with(name: Str, written: Str) -> Text {
-  tournament = compiler.compile("""
+  tournament = compiled("""
     teams: {name}, b, c, d
     {name} pool, B = round robin: {written}, b, c, d
     {name} overall = ranking: 1st in {written} pool, 1st in B

@@ -23,29 +23,44 @@ pub data Format {
   fields: FieldCount? = none,
 }
 
-pub fn parse(file: Str) -> Format {
-  var format = Format {}, headings = Set<Text>()
-  for line in source.lines(file, stands_alone: is_title) {
+type Heading = title | teams | places | fields
+
+// What comes before the line's colon, or the whole line if it has lost that.
+fn heading_of(line: Str) -> Heading? {
+  (head, _) = line.cut(':')
+  Heading.from_name(head.trim().lower_ascii())
+}
+
+// A title never carries on, so that it can end with a comma.
+pub fn lines_of(file: Str) -> List<Line> {
+  source.lines(file, stands_alone: line => heading_of(line) == :title)
+}
+
+pub fn parse(lines: [Line]) -> Format {
+  var format = Format {}, headings = Set<Heading>()
+  for line in lines {
     (head, some(body)) = line.text.cut(':') else fail unrecognized(line)
     if head.cut('=') is (names, some(how)) {
       format.stages.push(stage_line(line, names, how, body))
       continue
     }
 
-    heading = head.trim().lower_ascii()
-    if not headings.add(heading) { fail line.mistake("there's already a \"{heading}:\" line") }
+    heading = heading_of(line.text) else fail unrecognized(line)
+    if not headings.add(heading) {
+      fail line.mistake("there's already a \"{heading.name}:\" line")
+    }
+
     match heading {
-      "title" => format.title = "{body.trim()}"
-      "teams" => {
+      :title => format.title = "{body.trim()}"
+      :teams => {
         format.teams = team_names(line, body)
         format.teams_line = line.number
       }
-      "places" => {
+      :places => {
         format.places = entries(line, body)
         format.places_line = line.number
       }
-      "fields" => format.fields = field_count(line, body)
-      else => fail unrecognized(line)
+      :fields => format.fields = field_count(line, body)
     }
   }
 
@@ -60,22 +75,13 @@ pub fn parse(file: Str) -> Format {
   format
 }
 
-// A comment among the teams that begins with a number may have been meant as part of a name.
-pub fn comment_notes(file: Str) -> List<Message> {
-  lines = source.lines(file, stands_alone: is_title)
-  teams = lines.first_where(line => has_heading(line.text, "teams")) else return []
-  runs_to_end = teams.text.ends_with(",")
-  source.comments(file)
-    .filter(comment => comment.line >= teams.number)
-    .filter(comment => comment.line <= teams.last_number or runs_to_end)
+// A comment among the teams that begins with a number may have been meant as part of a name. This
+// is apart from `parse`, since a format that's refused gets its notes too.
+pub fn comment_notes(lines: [Line]) -> List<Message> {
+  teams = lines.first_where(line => heading_of(line.text) == :teams) else return []
+  teams.comments
     .filter(comment => comment.text[1..].trim_start().get(0) is some('0'..='9'))
     .map(comment => comment.note())
-}
-
-fn is_title(line: Str) -> Bool { has_heading(line, "title") }
-
-fn has_heading(line: Str, heading: Str) -> Bool {
-  line.cut(':').0.trim().equals_no_case_ascii(heading)
 }
 
 fn unrecognized(line: Line) -> Message {

@@ -1,10 +1,10 @@
 import server/scenarios { CommandResult }
-import ./helpers { mistake }
+import ./helpers { mistake, parsed }
 import ./main { run_with, with_tool }
 
 test "a whole format" {
   format =
-    parse("Title: Cup: 2027\nteams: Lions,\n  Red Kites\nE, W = Round Robin after A, B C: Lions")
+    parsed("Title: Cup: 2027\nteams: Lions,\n  Red Kites\nE, W = Round Robin after A, B C: Lions")
   expect format.title == "Cup: 2027" and format.teams == ["Lions", "Red Kites"]
   expect format.stages == [
     StageLine {
@@ -31,9 +31,9 @@ test "a title is its own line, and changes nothing else, whatever it says and wh
   at = each(0..=others.size)
   (above, below) = (others[..at].join("\n"), others[at..].join("\n"))
   line = "{each("title:", " TITLE\t : ")}{title}{each("", " # draft,")}"
-  untitled = parse("{above}\n\n{below}")
+  untitled = parsed("{above}\n\n{below}")
   expect untitled.stages.size == 2
-  expect parse("{above}\n{line}\n{below}")
+  expect parsed("{above}\n{line}\n{below}")
     == Format { ..untitled, title: title.words().list().join(" ") }
 }
 
