@@ -2,8 +2,8 @@
 import ./draw { Draw, Slot, loser_of, rank_of, source, winner_of }
 import ./round_robin
 import ./rules {
-  all_meet, are_distinct, are_games_of, are_in_order, are_ready, are_within, is_between, is_delay,
-  is_played, is_ready,
+  all_meet, are_distinct, are_games_of, are_in_order, are_ready, are_within, goes_by_group_place,
+  is_between, is_delay, is_loser_in, is_played, is_ready,
 }
 import ./words { ordinal }
 
@@ -75,12 +75,6 @@ pub spec fn Layout.hands_on(self, slot: Slot, rounds: Int) -> Bool {
     }
 }
 
-pub spec fn is_loser_in(games: [Game], round: Int, slot: Slot) -> Bool {
-  any game in games {
-    game.needs_winner and game.round == round and slot == loser_of(game.contest)
-  }
-}
-
 // Whoever goes out in a round lost one of that round's games.
 pub spec fn Layout.has_real_losers(self) -> Bool {
   every round, cut in @cuts {
@@ -110,25 +104,6 @@ spec fn Layout.is_timely(self, entrants: [Slot]) -> Bool {
 pub spec fn is_ranked_from(draw: Draw, entrants: [Slot], slot: Slot) -> Bool {
   draw.is_band(source(slot))
     and every place in draw.contests[source(slot)].entrants { entrants.has(place) }
-}
-
-// Nobody who could take one of these places has a better group place than anyone above, and
-// those with the same group place are in one band.
-spec fn goes_by_group_place(draw: Draw, finish: [Tier]) -> Bool {
-  every at, tier in finish {
-    tier.size == 1 and every above in 0..at {
-      every high in finish[above] {
-        every one: Slot {
-          every other: Slot {
-            if draw.ranks(high, one) and draw.ranks(tier[0], other) {
-              rank_of(one) <= rank_of(other)
-                and (rank_of(one) == rank_of(other)) == (source(high) == source(tier[0]))
-            }
-          }
-        }
-      }
-    }
-  }
 }
 
 // `byes` counts the entrants that were listed but don't exist. Only a playoff needs to know, since

@@ -1,13 +1,14 @@
 // The terms in which `progress.apply` states the rules of NOTES.md about results. None of this
-// runs.
+// runs. The order of a group is defined in standings.stet, that of a ranking in ranking.stet, and
+// `is_outcome` in draw.stet. The terms that only proofs need are in lemmas/.
 import ./compiler { Tournament }
-import ./draw { Slot, is_outcome, loser_of, same_team_is_foreseen, source, winner_of }
+import ./draw { Slot, is_outcome, loser_of, same_team_is_foreseen, winner_of }
 import ./layout { Game }
 import ./progress { GameResult, Progress }
 import ./ranking { count_better, equals_of, is_better }
 import ./results { Results, ScoreLine, TieLine }
 import ./rules { are_distinct }
-import ./source as words { key }
+import ./source { key }
 import ./standings {
   Played, Row, Score, are_top_tiers, count_above, is_tally, level_with, row_count,
 }
@@ -18,7 +19,7 @@ part lemmas/outcome, lemmas/filling, lemmas/bands
 // in it.
 pub spec fn is_possible(tournament: Tournament, progress: Progress) -> Bool {
   is_outcome(tournament.schedule.draw, progress.holders) and every slot, _ in progress.holders {
-    is_finished(tournament, progress.results, source(slot))
+    is_finished(tournament, progress.results, draw.source(slot))
   }
 }
 

@@ -3,7 +3,10 @@
 import ./compiler { Origin }
 import ./draw { Draw, Slot, is_outcome, same_team_is_foreseen }
 import ./layout { Game }
-import ./rules { fit_on, fits, has_no_empty_round, is_retiming }
+import ./rules {
+  are_apart, belongs_to_contest, could_play, fit_on, has_no_empty_round, has_to_wait, is_prompt,
+  is_retiming, is_safe, keeps_waits,
+}
 import ./timetable { Timetable }
 
 part lemmas/fields
@@ -19,21 +22,6 @@ pub data Clash { game: Game, one: Slot, other_game: Game, other: Slot }
 pub type Schedule { pub readonly draw: Draw, pub readonly games: List<Game> }
   claim is_safe(@draw, @games)
   claim every at in 1..@games.size { @games[at - 1].round <= @games[at].round }
-
-spec fn are_apart(draw: Draw, a: Game, b: Game) -> Bool {
-  not draw.may_be_same(a.home, b.home)
-    and not draw.may_be_same(a.home, b.away)
-    and not draw.may_be_same(a.away, b.home)
-    and not draw.may_be_same(a.away, b.away)
-}
-
-spec fn is_safe(draw: Draw, games: [Game]) -> Bool {
-  every at, game in games {
-    not draw.may_be_same(game.home, game.away) and every earlier in 0..at {
-      if games[earlier].round == game.round { are_apart(draw, game, games[earlier]) }
-    }
-  }
-}
 
 // Games in the same round keep their order.
 pub fn arrange(take draw: Draw, games: [Game]) -> Schedule {
@@ -67,7 +55,7 @@ fn keep_apart(draw: Draw, game: Game, one: Slot, other_game: Game, other: Slot) 
 
 // Takes the games in order. Each joins the round of the one before if it can, or starts the next.
 pub fn Schedule.fitted(take self, fields: FieldCount, timetable: Timetable) -> Schedule {
-  proved require every game in @games { fits(@draw, game) }
+  proved require every game in @games { belongs_to_contest(@draw, game) }
 
   // Rule 13.
   claim fit_on(fields, result.games) and has_no_empty_round(result.games)

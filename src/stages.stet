@@ -1,7 +1,8 @@
 // The teams and stages that a format has named so far, and the slots that an entry picks from them.
 import ./draw { Slot, loser_of, winner_of }
 import ./entry { Entry, RoundName, Side, Span }
-import ./layout { Game, Layout, Tier, alone, is_loser_in }
+import ./layout { Game, Layout, Tier, alone }
+import ./rules { is_loser_in }
 import ./source { key }
 import ./timetable { Need }
 import ./words { ordinal }

@@ -9,7 +9,7 @@ pub spec fn only_ranks_more(
 ) -> Bool {
   every slot: Slot {
     after.get(slot) == before.get(slot)
-      or (tournament.schedule.draw.is_band(source(slot)) and not before.has(slot))
+      or (tournament.schedule.draw.is_band(draw.source(slot)) and not before.has(slot))
   }
 }
 
@@ -49,7 +49,7 @@ pub proof fn bands_stay_ranked(
 ) {
   require are_ranked(tournament, ties, before),
     is_same_elsewhere(before.holders, contest, after.holders)
-  require every slot, _ in before.holders { source(slot) != contest }
+  require every slot, _ in before.holders { draw.source(slot) != contest }
   require not before.bands.has(contest)
   require every other: Size {
     other == contest

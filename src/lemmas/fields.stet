@@ -1,50 +1,5 @@
-// How the rules carry over as the rounds are fitted to the fields, and the terms that this needs.
+// How the rules carry over as the rounds are fitted to the fields.
 part of schedule
-
-spec fn has_to_wait(draw: Draw, timetable: Timetable, game: Game, earlier: Game) -> Bool {
-  (timetable.bookings.get(game.stage) is some(booking) and booking.never_beside.has(earlier.stage))
-    or not are_apart(draw, game, earlier)
-}
-
-// Each game of `moved` is in a later round than the earlier games that it has to wait for.
-pub spec fn keeps_waits(plan: Schedule, timetable: Timetable, moved: [Game]) -> Bool {
-  moved.size <= plan.games.size and every at in 0..moved.size {
-    every earlier in 0..at {
-      if has_to_wait(plan.draw, timetable, plan.games[at], plan.games[earlier]) {
-        moved[earlier].round < moved[at].round
-      }
-    }
-  }
-}
-
-// No game of `moved` is later than it has to be.
-pub spec fn is_prompt(plan: Schedule, fields: Int, timetable: Timetable, moved: [Game]) -> Bool {
-  moved.size <= plan.games.size and every at in 0..moved.size {
-    not could_play(plan, fields, timetable, moved, at, moved[at].round - 1)
-  }
-}
-
-// Whether the game at `at` could be in `round`. It's due by then, it would overtake no game, and
-// those that are in that round leave it a field, and include none that it has to wait for.
-spec fn could_play(
-  plan: Schedule,
-  fields: Int,
-  timetable: Timetable,
-  moved: [Game],
-  at: Int,
-  round: Int,
-) -> Bool {
-  0 <= at < plan.games.size
-    and at <= moved.size
-    and round >= max(0, plan.games[at].round)
-    and every earlier in 0..at {
-      moved[earlier].round <= round
-        and if moved[earlier].round == round {
-          at - earlier < fields
-            and not has_to_wait(plan.draw, timetable, plan.games[at], plan.games[earlier])
-        }
-    }
-}
 
 pub proof fn order_retime(plan: Schedule, timetable: Timetable, moved: [Game]) {
   require is_retiming(plan.games, moved), keeps_waits(plan, timetable, moved)
@@ -64,7 +19,7 @@ pub proof fn order_retime(plan: Schedule, timetable: Timetable, moved: [Game]) {
 
 proof fn side_retime(plan: Schedule, timetable: Timetable, moved: [Game], at: Int, side: Slot) {
   require is_retiming(plan.games, moved), keeps_waits(plan, timetable, moved)
-  require every game in plan.games { rules.fits(plan.draw, game) }
+  require every game in plan.games { rules.belongs_to_contest(plan.draw, game) }
   require 0 <= at < moved.size, side == plan.games[at].home or side == plan.games[at].away
   require rules.is_decided(plan.draw, plan.games, side, plan.games[at].round)
   claim rules.is_decided(plan.draw, moved, side, moved[at].round)

@@ -163,7 +163,7 @@ pub proof fn tier_has_no_places(
   claim row_count(tiers[..at]) + order.size <= flow.contests[contest].entrants.size
   claim every entrant in order { flow.contests[contest].entrants.has(entrant) }
   claim every slot, _ in holders {
-    if source(slot) == contest {
+    if draw.source(slot) == contest {
       every entrant in order { not is_same_team(holders, slot, entrant) }
     }
   }

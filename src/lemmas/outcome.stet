@@ -23,7 +23,7 @@ pub spec fn is_same_elsewhere(
   after: Map<Slot, Size>,
 ) -> Bool {
   every slot: Slot {
-    source(slot) == contest or after.get(slot) == before.get(slot)
+    draw.source(slot) == contest or after.get(slot) == before.get(slot)
   }
 }
 
@@ -204,6 +204,6 @@ proof fn group_stays_settled(
 ) {
   require is_group_settled(tournament, ties, before, contest, played)
   require every slot, team in before { after.get(slot) == team }
-  require every slot, team in after { source(slot) != contest or before.get(slot) == team }
+  require every slot, team in after { draw.source(slot) != contest or before.get(slot) == team }
   claim is_group_settled(tournament, ties, after, contest, played)
 }
