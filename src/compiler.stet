@@ -169,7 +169,6 @@ fn Compiler.add_line(edit self, stage: StageLine) {
 
   for at, share in deal(entrants, stage.names.size) {
     invariant @is_sound() and @needs_cover(entrants, needs)
-    invariant if kind is :ranking { @have_played(entrants) }
 
     name = stage.names[at]
 

@@ -60,8 +60,10 @@ pub fn settle_table(
   var tiers = List<List<Row>>(), above = 0
   for at, level in ranked {
     invariant is_outcome(flow, holders) and is_same_elsewhere(old holders, contest, holders)
-    invariant is_table_settled(tournament, ties, holders, contest, ranked)
     invariant are_rows_of(ranked, tiers)
+
+    // The places above this tier that are filled were earned, and the rest are still open.
+    invariant is_table_settled(tournament, ties, holders, contest, ranked)
     invariant above == row_count(ranked[..at]) and are_open_from(holders, contest, above)
 
     if put_in_order(tournament, holders, contest, level, ties, edit used_ties) is some(rows) {

@@ -106,9 +106,7 @@ pub proof fn group_is_a_table(
   claim is_table_of(entrants, tiers)
 
   entrants_differ(tournament, holders, contest)
-  prove every tier in tiers { are_distinct(tier.map(row => row.entrant)) } by {
-    prove level_with(tier[0].entrant, entrants, played) == tier.map(row => row.entrant)
-  }
+  prove every tier in tiers { are_distinct(tier.map(row => row.entrant)) }
 }
 
 pub proof fn band_is_a_table(
@@ -132,7 +130,6 @@ pub proof fn band_is_a_table(
       and row_count(tiers[..at]) + tier.size <= records.size
   } by {
     ranking.equals_fit(tier[0], records)
-    prove tier == equals_of(tier[0], records)
   }
 
   prove every a in records {
