@@ -54,6 +54,24 @@ test "results fill them in" with scenarios {
   })
 }
 
+const readme: [u8] = embed "../README.md"
+const spring_cup: [u8] = embed "../examples/spring-cup.txt"
+const spring_cup_results: [u8] = embed "../examples/spring-cup-results.txt"
+
+fn is_shown_in_readme(text: Str) -> Bool {
+  block = text.lines().map(line => if line.is_empty() { "\n" } else { "    {line}\n" }).join("")
+  readme.contains("\n\n{block}\n")
+}
+
+test "the first example in README.md runs just as it's shown" with scenarios {
+  (format, scores) = (spring_cup.utf8_lossy(), spring_cup_results.utf8_lossy())
+  expect is_shown_in_readme(format) and is_shown_in_readme(scores)
+  with_tool(() => {
+    printed = run_with(format, scores)
+    expect printed.exit_code == 0 and printed.stderr == "" and is_shown_in_readme(printed.stdout)
+  })
+}
+
 test "each exit code" with scenarios {
   with_tool(() => {
     expect run_with("teams: a, b\nFinal = game: a, a")
