@@ -207,7 +207,7 @@ In the results, a line that begins, after any spaces, with a `#` and then a digi
 **Names.** Wherever names are compared, in either file, I, i, İ and ı count as one letter, so `KADIKÖY` means Kadıköy, and `izmir` means İzmir. Two teams, or two stages, whose names differ only in those letters share a name, and are refused. Names are printed as the format writes them.
 
 ## What's proved, and what's tested
-If the program accepts your format and results, you can rely on these things, for any number of teams. Every pair in a round robin meets exactly once. No team plays twice in a round. No game has a bye in it, or comes before the games that decide who is in it. A score goes to the teams that its line names, and a place goes only to the team that earned it.
+If the program accepts your format and results, you can rely on these things, for any number of teams. Every pair in a round robin meets exactly once. No team plays twice in a round. No game has a bye in it, or comes before the games that decide who is in it. A score goes to the teams that its line names, and a place in a game, a group or a ranking goes only to the team that earned it.
 
 That's proved of what the program works out once it has read the two files, and before it prints the page. The reading and the printing are only tested, and so is giving each stage the entrants that you asked for. The rest of this section says just where the proofs stop.
 
